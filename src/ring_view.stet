@@ -1,0 +1,78 @@
+// The picture of the station, seen along its axis by a camera that turns with it.
+import math { tau }
+import extra/tui { Frame, Style }
+import ./app { App }
+import ./dots { Dots, dots_across, dots_down }
+import ./geometry { Deck, Plot, Vector, sector_count }
+import ./palette
+
+const rim_centimeters = 10_000
+
+// Maps the station onto a frame. The hub is in the cell at `column` and `row`.
+type Camera { column: Int, row: Int, rim_rows: Int }
+
+fn Camera.new(frame: Frame) -> Camera {
+  rim_rows = min((frame.rows - 1) / 2, (frame.columns - 3) / 4)
+  Camera { column: frame.columns / 2, row: (frame.rows - 1) / 2, rim_rows }
+}
+
+// Divides, and rounds so that opposite places are drawn the same distance from the hub.
+fn scaled(centimeters: Int, rim_size: Int) -> Int {
+  centimeters.sign() * ((centimeters.abs() * rim_size + rim_centimeters / 2) / rim_centimeters)
+}
+
+fn Camera.cell(self, position: Vector) -> (Int, Int) {
+  (@column + scaled(position.x, 2 * @rim_rows), @row - scaled(position.y, @rim_rows))
+}
+
+fn Camera.dot(self, position: Vector) -> (Int, Int) {
+  rim_dots = @rim_rows * dots_down
+  x = @column * dots_across + 1 + scaled(position.x, rim_dots)
+  y = @row * dots_down + 2 - scaled(position.y, rim_dots)
+  (x, y)
+}
+
+// Writes text that's centered on a position.
+fn Camera.label(self, edit frame: Frame, position: Vector, text: Str, style: Style) {
+  (column, row) = @cell(position)
+  frame.put(column - text.char_count() / 2, row, text, style)
+}
+
+fn polar(centimeters: Int, turns: F64) -> Vector {
+  (radius, angle) = (F64(centimeters), turns * tau)
+  Vector {
+    x: (radius * angle.sin()).round().to_int() else panic("a sine is finite"),
+    y: (radius * angle.cos()).round().to_int() else panic("a cosine is finite"),
+  }
+}
+
+pub fn draw(edit frame: Frame, state: App) {
+  camera = Camera.new(frame)
+  draw_hull(edit frame, camera)
+  camera.label(edit frame, Vector {}, "+", palette.muted)
+  for deck in Deck.all {
+    for sector in 0..sector_count { draw_plot(edit frame, camera, state, Plot { sector, deck }) }
+  }
+}
+
+// The rim is a solid line, and the decks are dotted.
+fn draw_hull(edit frame: Frame, camera: Camera) {
+  var hull = Dots.new()
+  for deck in Deck.all {
+    count = camera.rim_rows * deck.level * (if deck is :rim { 4 } else { 1 })
+    for at in 0..count {
+      hull.set(camera.dot(polar(deck.level * 1000, F64(at) / F64(count))))
+    }
+  }
+
+  hull.draw(edit frame, palette.hull)
+}
+
+fn draw_plot(edit frame: Frame, camera: Camera, state: App, plot: Plot) {
+  position = plot.spot().position()
+  if plot == state.cursor {
+    camera.label(edit frame, position, "[ ]", palette.heading)
+  } else {
+    camera.label(edit frame, position, "·", palette.muted)
+  }
+}

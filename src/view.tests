@@ -1,0 +1,39 @@
+// A Session runs the view with no terminal.
+
+const up = "\x1b[A"
+const down = "\x1b[B"
+const right = "\x1b[C"
+const left = "\x1b[D"
+
+type Game { state: App, session: ui.Session }
+
+fn Game.new() -> Game { Game { state: App.new(), session: ui.Session.new((80, 24)) } }
+
+fn Game.screen(edit self) -> Text {
+  @session.render((edit provider) => with ui.View = edit provider { show(edit @state) }).text()
+}
+
+// Returns the text on the screen after these keys are typed.
+fn Game.press(edit self, keys: Str) -> Text {
+  _ = @screen()
+  @session.send_keys(keys)
+  @screen()
+}
+
+fn screen_after(keys: Str) -> Text {
+  var game = Game.new()
+  game.press(keys)
+}
+
+test "the cursor goes round the ring, and stops at the rim and the inner deck" {
+  expect screen_after("").contains("12 o'clock, outer deck")
+  expect screen_after(left + down).contains("11 o'clock, middle deck")
+  expect screen_after(right + up + up).contains("1 o'clock, rim")
+  expect screen_after(down.repeat(5)).contains("12 o'clock, inner deck")
+}
+
+test "a small window says what it needs, and q still quits" {
+  var game = Game.new()
+  game.session.resize((79, 24))
+  expect game.press("q").contains("needs 80 columns and 24 rows") and game.session.has_quit()
+}
