@@ -46,6 +46,12 @@ pub fn direction(bearing: Bearing) -> Vector {
   Vector { x: sines[bearing], y: sines[(bearing + bearing_count / 4) % bearing_count] }
 }
 
+pub fn Vector.plus(self, other: Vector) -> Vector { Vector { x: @x + other.x, y: @y + other.y } }
+
+pub fn Vector.minus(self, other: Vector) -> Vector { Vector { x: @x - other.x, y: @y - other.y } }
+
+pub fn Vector.squared_length(self) -> Int { @x * @x + @y * @y }
+
 pub fn Vector.times(self, factor: Int) -> Vector { Vector { x: @x * factor, y: @y * factor } }
 
 // In centimeters from the hub. A level is 1,000 of them.

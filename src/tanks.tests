@@ -1,0 +1,77 @@
+fn levels(tanks: Tanks) -> List<Int> { tanks.all.map(tank => Int(tank.casks)) }
+
+// One cask from three o'clock to nine shifts the moment by this much.
+const across = 2 * 25 * 10_000
+
+test "the pumps move water away from the heavy side" {
+  var tanks = Tanks.new()
+  expect tanks.pump(Vector { x: 10 * across }) == Transfer { from: 1, to: 3, casks: 1 }
+  expect levels(tanks) == [30, 29, 30, 31] and tanks.moment() == Vector { x: -across }
+}
+
+test "they rest in balance, and when a cask would only swap the heavy side" {
+  var tanks = Tanks.new()
+  expect tanks.pump(Vector { x: each(0, 1, across / 2) }) is none
+  expect tanks == Tanks.new()
+}
+
+test "strong pumps lift less than they could if that's better" {
+  var tanks = Tanks { ..Tanks.new(), lift: 4 }
+  expect tanks.pump(Vector { y: 2 * across }) == Transfer { from: 0, to: 2, casks: 2 }
+}
+
+test "they go round a shut valve" {
+  var tanks = Tanks.new()
+  tanks.all[3].is_open = false
+  expect tanks.pump(Vector { x: 10 * across }) == Transfer { from: 1, to: 0, casks: 1 }
+}
+
+test "they come to rest when the tanks can do no more" {
+  var tanks = Tanks.new()
+  for _ in 0..100 { _ = tanks.pump(Vector { x: 1000 * across }) }
+  expect levels(tanks) == [35, 0, 35, 50] and tanks.pump(Vector { x: 1000 * across }) is none
+}
+
+// Weighs the water from scratch, with a table of its own.
+fn plain_imbalance(sectors: [Int], casks: [Int], load: Vector) -> Int {
+  clock = [0, 500, 866, 1000, 866, 500, 0, -500, -866, -1000, -866, -500]
+  var x = load.x, y = load.y
+  for at, sector in sectors {
+    x += casks[at] * 25 * 10 * clock[sector]
+    y += casks[at] * 25 * 10 * clock[(sector + 3) % 12]
+  }
+
+  x * x + y * y
+}
+
+test "each transfer is as good as the best that trial and error finds" (
+  extra: [(Sector, Bool); 3],
+  lift: Lift,
+  loads: [(i16, i16); 3],
+) {
+  empty = extra.map(((sector, is_open)) => Tank { sector, casks: 0, is_open })
+  var tanks = Tanks { all: Tanks.new().all + empty, lift }
+  sectors = tanks.all.map(tank => Int(tank.sector))
+  for (x, y) in loads {
+    load = Vector { x: Int(x) * 20_000, y: Int(y) * 20_000 }
+    for _ in 0..20 {
+      var least = plain_imbalance(sectors, levels(tanks), load)
+      for from, source in tanks.all {
+        for to, target in tanks.all {
+          for casks in 1..=lift {
+            var tried = levels(tanks)
+            tried[from] -= casks
+            tried[to] += casks
+            if source.is_open and target.is_open and tried.all(level => 0 <= level <= 50) {
+              least = min(least, plain_imbalance(sectors, tried, load))
+            }
+          }
+        }
+      }
+
+      _ = tanks.pump(load)
+      expect plain_imbalance(sectors, levels(tanks), load) == least
+      expect levels(tanks).sum() == 120
+    }
+  }
+}
