@@ -1,9 +1,30 @@
 // The state of the interface, and what the player can do to it.
 import ./geometry { Plot }
+import ./settlement { Settlement }
 
-pub data App { cursor: Plot = Plot { sector: 0, deck: :outer } }
+// Little happens at night, so it passes this many times as fast.
+const night_ticks = 6
 
-pub fn App.new() -> App { App {} }
+// `beat` is the real time that a tick takes by day.
+pub table Pace | key: Char | beat: Duration | mark: Str {
+  slow         | '1'       | 100ms          | "▸"
+  brisk        | '2'       | 50ms           | "▸▸"
+  fast         | '3'       | 20ms           | "▸▸▸"
+}
+
+pub data App {
+  settlement: Settlement,
+  cursor: Plot = Plot { sector: 0, deck: :outer },
+  pace: Pace = :slow,
+  is_paused: Bool = false,
+}
+
+pub fn App.new() -> App { App { settlement: Settlement.new() } }
+
+pub fn App.beat(edit self) {
+  ticks = if @settlement.station.time.is_night() { night_ticks } else { 1 }
+  for _ in 0..ticks { @settlement.tick() }
+}
 
 pub fn App.move_around(edit self, sectors: Int) { @cursor = @cursor.turned(sectors) }
 

@@ -5,8 +5,11 @@ import ./app { App }
 import ./dots { Dots, dots_across, dots_down }
 import ./geometry { Deck, Plot, Vector, sector_count }
 import ./palette
+import ./station { Station }
+import ./tanks { Tank, tank_casks }
 
 const rim_centimeters = 10_000
+const water_levels = [" ", "▁", "▂", "▃", "▄", "▅", "▆", "▇", "█"]
 
 // Maps the station onto a frame. The hub is in the cell at `column` and `row`.
 type Camera { column: Int, row: Int, rim_rows: Int }
@@ -53,6 +56,8 @@ pub fn draw(edit frame: Frame, state: App) {
   for deck in Deck.all {
     for sector in 0..sector_count { draw_plot(edit frame, camera, state, Plot { sector, deck }) }
   }
+
+  camera.label(edit frame, state.settlement.station.center_of_mass(), "◆", palette.danger)
 }
 
 // The rim is a solid line, and the decks are dotted.
@@ -70,9 +75,27 @@ fn draw_hull(edit frame: Frame, camera: Camera) {
 
 fn draw_plot(edit frame: Frame, camera: Camera, state: App, plot: Plot) {
   position = plot.spot().position()
-  if plot == state.cursor {
-    camera.label(edit frame, position, "[ ]", palette.heading)
+  is_selected = plot == state.cursor
+  if sign_on(state.settlement.station, plot) is some((text, style)) {
+    camera.label(edit frame, position, text, Style { ..style, reverse: is_selected })
+  } else if is_selected {
+    camera.label(edit frame, position, "[ ]", Style { reverse: true })
   } else {
     camera.label(edit frame, position, "·", palette.muted)
   }
+}
+
+// Returns the three characters that stand for what's built on a plot.
+fn sign_on(station: Station, plot: Plot) -> (Text, Style)? {
+  if plot.deck is :rim {
+    return tank_sign(station.tanks.all[try station.tanks.find(plot.sector)])
+  }
+
+  room = try station.room_at(plot)
+  (" {room.kind.letter} ", Style { ..palette.of_room(room.kind), bold: true })
+}
+
+fn tank_sign(tank: Tank) -> (Text, Style) {
+  level = water_levels[(tank.casks * 8).ceil_div(tank_casks)]
+  ("{level}{tank.casks.zero_pad(2)}", palette.water)
 }

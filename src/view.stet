@@ -1,7 +1,8 @@
 // How the screen is laid out, and what each key does.
 import extra/term_ui as ui
-import ./app { App }
+import ./app { App, Pace }
 import ./palette
+import ./panels
 import ./ring_view
 
 const min_columns = 80
@@ -19,6 +20,7 @@ pub fn show(edit state: App) {
     } else {
       show_game(state)
       handle_cursor_keys(edit state)
+      handle_time(edit state)
     }
   })
 
@@ -26,14 +28,18 @@ pub fn show(edit state: App) {
 }
 
 fn show_game(state: App) {
-  ui.label("Keep the Ring Turning", style: palette.heading)
+  panels.heading(state)
   ui.row(height: :fill, gap: 1, () => {
     ui.canvas((edit frame) => ring_view.draw(edit frame, state))
-    ui.column(width: :fixed(side_columns), () => ui.label(state.cursor.title()))
+    ui.column(width: :fixed(side_columns), () => {
+      panels.gauges(state.settlement.station)
+      ui.spacer()
+      panels.selection(state)
+    })
   })
 
   ui.label("")
-  ui.label("arrows move  q quit", style: palette.muted)
+  ui.label("arrows move  space pause  1 2 3 pace  q quit", style: palette.muted)
 }
 
 fn handle_cursor_keys(edit state: App) {
@@ -41,4 +47,13 @@ fn handle_cursor_keys(edit state: App) {
   if ui.is_pressed(:left) { state.move_around(-1) }
   if ui.is_pressed(:up) { state.move_outward() }
   if ui.is_pressed(:down) { state.move_inward() }
+}
+
+fn handle_time(edit state: App) {
+  if ui.is_pressed(:char(' ')) { state.is_paused = not state.is_paused }
+  for pace in Pace.all {
+    if ui.is_pressed(:char(pace.key)) { (state.pace, state.is_paused) = (pace, false) }
+  }
+
+  if not state.is_paused and ui.every("beat", state.pace.beat) { state.beat() }
 }

@@ -20,6 +20,16 @@ fn Game.press(edit self, keys: Str) -> Text {
   @screen()
 }
 
+// Lets this many beats of real time go by.
+fn Game.wait(edit self, beats: Int) -> Text {
+  for _ in 0..beats {
+    _ = @screen()
+    @session.advance(@state.pace.beat)
+  }
+
+  @screen()
+}
+
 fn screen_after(keys: Str) -> Text {
   var game = Game.new()
   game.press(keys)
@@ -36,4 +46,26 @@ test "a small window says what it needs, and q still quits" {
   var game = Game.new()
   game.session.resize((79, 24))
   expect game.press("q").contains("needs 80 columns and 24 rows") and game.session.has_quit()
+}
+
+test "the clock runs, and the pumps with it" {
+  var game = Game.new()
+  expect game.screen().contains("Day 1 06:00")
+  screen = game.wait(1)
+  expect screen.contains("Day 1 06:02") and screen.contains("1 cask, 9 → 3 o'clock")
+}
+
+test "Space pauses, and choosing a pace carries on" {
+  var game = Game.new()
+  _ = game.press(" ")
+  expect game.wait(5).contains("06:00  PAUSED")
+  _ = game.press("3")
+  expect game.wait(5).contains("06:10  ▸▸▸")
+}
+
+test "time stands still while the window is too small" {
+  var game = Game.new()
+  game.session.resize((80, 23))
+  _ = game.wait(5)
+  expect game.state.settlement.station.time.minute == 6 * 60
 }

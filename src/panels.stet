@@ -1,0 +1,49 @@
+// The text around the picture: the heading, the gauges and what's under the cursor.
+import extra/term_ui as ui
+import ./app { App }
+import ./clock { hours_and_minutes }
+import ./geometry { Sector, hour_of }
+import ./palette
+import ./rooms { Room }
+import ./station { Station }
+import ./tanks { tank_casks }
+
+pub fn heading(state: App) {
+  time = state.settlement.station.time
+  ui.row(gap: 2, () => {
+    ui.label("Keep the Ring Turning", style: palette.heading)
+    ui.label("Day {time.day} {hours_and_minutes(time.minute)}")
+    ui.label(if state.is_paused { "PAUSED" } else { state.pace.mark }, style: palette.warning)
+  })
+}
+
+pub fn gauges(station: Station) { ui.label("Pumps   {pump_text(station)}") }
+
+fn pump_text(station: Station) -> Text {
+  transfer = station.transfer else return "resting"
+  from = hour_of(station.tanks.all[transfer.from].sector)
+  to = hour_of(station.tanks.all[transfer.to].sector)
+  "{transfer.casks.with_noun("cask", "casks")}, {from} → {to} o'clock"
+}
+
+pub fn selection(state: App) {
+  station = state.settlement.station
+  ui.label(state.cursor.title(), style: palette.heading)
+  if state.cursor.deck is :rim {
+    tank_details(station, state.cursor.sector)
+  } else if station.room_at(state.cursor) is some(room) {
+    room_details(room)
+  } else {
+    ui.label("Empty")
+  }
+}
+
+fn tank_details(station: Station, sector: Sector) {
+  at = station.tanks.find(sector) else return ui.label("Empty")
+  tank = station.tanks.all[at]
+  ui.label("Tank: {tank.casks} of {tank_casks} casks", style: palette.water)
+}
+
+fn room_details(room: Room) {
+  ui.label("{room.kind.title}: {room.kind.places} places", style: palette.of_room(room.kind))
+}
