@@ -19,7 +19,7 @@ pub data App {
   is_paused: Bool = false,
 }
 
-pub fn App.new() -> App { App { settlement: Settlement.new() } }
+pub fn App.new(seed: u64) -> App { App { settlement: Settlement.new(seed) } }
 
 pub fn App.beat(edit self) {
   ticks = if @settlement.station.time.is_night() { night_ticks } else { 1 }

@@ -59,6 +59,28 @@ pub fn Spot.position(self) -> Vector { direction(@bearing).times(@level) }
 
 pub fn Spot.meters_from_hub(self) -> Int { @level * meters_per_level }
 
+// People walk round their deck by the shorter way, and then take a lift.
+pub fn Spot.step_toward(self, goal: Spot) -> Spot {
+  // It's one step, and it's a step closer, so they always arrive.
+  claim result.steps_to(self) <= 1
+  claim result.steps_to(goal) == max(@steps_to(goal) - 1, 0)
+
+  clockwise = (goal.bearing - @bearing).floor_mod(bearing_count)
+  if clockwise == 0 {
+    return Spot { ..self, level: @level + (goal.level - @level).sign() }
+  }
+
+  turn = if clockwise <= bearing_count / 2 { 1 } else { -1 }
+  Spot { ..self, bearing: (@bearing + turn).floor_mod(bearing_count) }
+}
+
+pub fn Spot.steps_to(self, other: Spot) -> Int {
+  claim (result == 0) == (self == other)
+
+  apart = (other.bearing - @bearing).abs()
+  min(apart, bearing_count - apart) + (other.level - @level).abs()
+}
+
 pub fn Plot.spot(self) -> Spot {
   Spot { bearing: @sector * bearings_per_sector, level: @deck.level }
 }

@@ -13,3 +13,12 @@ test "opposite plots cancel exactly" {
 
 expect Plot { sector: 3, deck: :outer }.spot().position() == Vector { x: 8000 }
 expect Plot { sector: 1, deck: :rim }.turned(-1).title() == "12 o'clock, rim"
+
+test "a walk takes the short way past twelve o'clock, and then the lift" {
+  goal = Spot { bearing: 35, level: 6 }
+  var spot = Spot { bearing: 1, level: 8 }
+  for (bearing, level) in [(0, 8), (35, 8), (35, 7), (35, 6), (35, 6)] {
+    spot = spot.step_toward(goal)
+    expect spot == Spot { bearing, level }
+  }
+}

@@ -10,7 +10,11 @@ import ./app { App }
 import ./view
 
 // Grow a spinning space settlement, and keep it in balance.
-data Options is cli.Cli {}
+data Options {
+  seed: u64?,  // play the same game again
+}
+
+Options is cli.Cli { seed as "--seed N" }
 
 // How long the program has to finish after a signal such as SIGTERM.
 const time_to_stop = 5s
@@ -29,8 +33,8 @@ fn run_on_screen(edit app: App) -> ui.Ending {
 }
 
 fn main() -> u8 {
-  _ = cli.read<Options>("ring") catch e { return cli.report(e) }
-  var app = App.new()
+  options = cli.read<Options>("ring") catch e { return cli.report(e) }
+  var app = App.new(options.seed else u64(Random.below(1_000_000)))
   ending = run_on_screen(edit app) catch e {
     return io.report(1, "ring: can't use the terminal: {e}")
   }

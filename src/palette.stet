@@ -6,6 +6,7 @@ pub const plain = Style {}
 pub const heading = Style { bold: true }
 pub const muted = Style { color: :numbered(245) }
 pub const hull = Style { color: :numbered(240) }
+pub const people = Style { color: :numbered(227), bold: true }
 pub const water = Style { color: :numbered(39) }
 pub const warning = Style { color: :numbered(214), bold: true }
 pub const danger = Style { color: :numbered(196), bold: true }

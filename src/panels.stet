@@ -32,7 +32,7 @@ pub fn selection(state: App) {
   if state.cursor.deck is :rim {
     tank_details(station, state.cursor.sector)
   } else if station.room_at(state.cursor) is some(room) {
-    room_details(room)
+    room_details(station, room)
   } else {
     ui.label("Empty")
   }
@@ -44,6 +44,12 @@ fn tank_details(station: Station, sector: Sector) {
   ui.label("Tank: {tank.casks} of {tank_casks} casks", style: palette.water)
 }
 
-fn room_details(room: Room) {
-  ui.label("{room.kind.title}: {room.kind.places} places", style: palette.of_room(room.kind))
+fn room_details(station: Station, room: Room) {
+  taken = "{station.places_taken(room.plot)} of {room.kind.places} places taken"
+  ui.label("{room.kind.title}: {taken}", style: palette.of_room(room.kind))
+  if room.event() is some(event) {
+    ui.label(
+      "{event.activity.title} {hours_and_minutes(event.start)}-{hours_and_minutes(event.end())}"
+    )
+  }
 }

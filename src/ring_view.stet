@@ -53,6 +53,7 @@ pub fn draw(edit frame: Frame, state: App) {
   camera = Camera.new(frame)
   draw_hull(edit frame, camera)
   camera.label(edit frame, Vector {}, "+", palette.muted)
+  draw_people(edit frame, camera, state.settlement.station)
   for deck in Deck.all {
     for sector in 0..sector_count { draw_plot(edit frame, camera, state, Plot { sector, deck }) }
   }
@@ -73,6 +74,18 @@ fn draw_hull(edit frame: Frame, camera: Camera) {
   hull.draw(edit frame, palette.hull)
 }
 
+// Everybody is a dot. A room's sign covers those who are inside it, and counts them.
+fn draw_people(edit frame: Frame, camera: Camera, station: Station) {
+  var people = Dots.new()
+  for at, resident in station.residents {
+    // People who share a spot stand side by side.
+    (x, y) = camera.dot(resident.spot.position())
+    people.set((x + at % 3 - 1, y + at / 3 % 3 - 1))
+  }
+
+  people.draw(edit frame, palette.people)
+}
+
 fn draw_plot(edit frame: Frame, camera: Camera, state: App, plot: Plot) {
   position = plot.spot().position()
   is_selected = plot == state.cursor
@@ -80,7 +93,7 @@ fn draw_plot(edit frame: Frame, camera: Camera, state: App, plot: Plot) {
     camera.label(edit frame, position, text, Style { ..style, reverse: is_selected })
   } else if is_selected {
     camera.label(edit frame, position, "[ ]", Style { reverse: true })
-  } else {
+  } else if state.settlement.station.headcount(plot) == 0 {
     camera.label(edit frame, position, "·", palette.muted)
   }
 }
@@ -92,7 +105,14 @@ fn sign_on(station: Station, plot: Plot) -> (Text, Style)? {
   }
 
   room = try station.room_at(plot)
-  (" {room.kind.letter} ", Style { ..palette.of_room(room.kind), bold: true })
+  inside = station.headcount(plot)
+  sign = if inside == 0 {
+    " {room.kind.letter} "
+  } else {
+    "{room.kind.letter}{inside}".pad_start(3)
+  }
+
+  (sign, Style { ..palette.of_room(room.kind), bold: inside > 0 })
 }
 
 fn tank_sign(tank: Tank) -> (Text, Style) {

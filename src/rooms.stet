@@ -1,5 +1,7 @@
 // What can be built on the decks.
+import ./clock { Minute }
 import ./geometry { Plot }
+import ./timetable { Activity, Event }
 
 // `places` are beds in a home, and seats or jobs anywhere else.
 pub table Kind | title: Str   | letter: Char | kilograms: Int | places: Int {
@@ -9,6 +11,20 @@ pub table Kind | title: Str   | letter: Char | kilograms: Int | places: Int {
   hall         | "Music hall" | 'M'          | 600            | 40
 }
 
-pub data Room { plot: Plot, kind: Kind }
+pub table activity_in(kind: Kind) -> Activity? {
+  :home    => none
+  :farm    => :harvest
+  :canteen => :lunch
+  :hall    => :concert
+}
 
-pub fn Room.new(plot: Plot, kind: Kind) -> Room { Room { plot, kind } }
+// `start` is the time of the room's daily event. A home has none.
+pub data Room { plot: Plot, kind: Kind, start: Minute? }
+
+pub fn Room.new(plot: Plot, kind: Kind) -> Room {
+  Room { plot, kind, start: activity_in(kind)?.usual }
+}
+
+pub fn Room.event(self) -> Event? {
+  Event { activity: try activity_in(@kind), plot: @plot, start: try @start }
+}

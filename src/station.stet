@@ -1,9 +1,10 @@
 // The station as a physical thing: what's on it, where its weight is, and how that changes from
 // one tick to the next.
 import ./clock { Time }
-import ./geometry { Plot, Vector }
+import ./geometry { Plot, Spot, Vector }
+import ./residents { Kilograms, Lateness, Resident, book_places }
 import ./rooms { Room }
-import ./tanks { Tanks, Transfer, cask_kilograms, total_casks }
+import ./tanks { Tanks, Transfer, cask_kilograms, is_unbeaten, total_casks, water_x, water_y }
 
 // The bare hull is in perfect balance.
 const hull_kilograms = 12_000
@@ -11,6 +12,7 @@ const hull_kilograms = 12_000
 pub type Station {
   pub readonly time: Time = Time {},
   pub readonly rooms: List<Room>,
+  pub readonly residents: List<Resident> = [],
   pub readonly tanks: Tanks = Tanks.new(),
   // What the pumps did in the last tick.
   pub readonly transfer: Transfer? = none,
@@ -20,20 +22,56 @@ pub fn Station.new(take rooms: List<Room>) -> Station { Station { rooms } }
 
 pub fn Station.room_at(self, plot: Plot) -> Room? { @rooms.first_where(room => room.plot == plot) }
 
+pub fn Station.headcount(self, plot: Plot) -> Size {
+  @residents.count(resident => resident.spot == plot.spot())
+}
+
+pub fn Station.places_taken(self, plot: Plot) -> Size {
+  @residents.count(
+    resident => resident.home == plot or resident.bookings.any(event => event.plot == plot)
+  )
+}
+
+// Returns the home that has the most free beds, if any has one.
+fn Station.emptiest_home(self) -> Plot? {
+  homes = @rooms.filter(room => room.kind is :home and @places_taken(room.plot) < room.kind.places)
+  homes.min_by(room => @places_taken(room.plot))?.plot
+}
+
+// A newcomer steps off the shuttle at the hub. Returns false if there's no bed for them.
+pub fn Station.admit(edit self, kilograms: Kilograms, lateness: Lateness) -> Bool {
+  home = @emptiest_home() else return false
+  @residents.push(Resident { kilograms, lateness, home, spot: Spot { ..home.spot(), level: 0 } })
+  book_places(edit @residents, @rooms)
+  true
+}
+
 fn Station.kilograms(self) -> Int {
-  hull_kilograms + total_casks * cask_kilograms + @rooms.sum(room => room.kind.kilograms)
+  hull_kilograms
+    + total_casks * cask_kilograms
+    + @rooms.sum(room => room.kind.kilograms)
+    + @residents.sum(resident => resident.kilograms)
 }
 
 // The moment of everything but the water.
 fn Station.load(self) -> Vector {
+  claim result.x == load_x(self) and result.y == load_y(self)
+
   Vector {
-    x: @rooms.sum(room => room.kind.kilograms * room.plot.spot().position().x),
-    y: @rooms.sum(room => room.kind.kilograms * room.plot.spot().position().y),
+    x: @rooms.sum(room => room.kind.kilograms * room.plot.spot().position().x)
+      + @residents.sum(resident => resident.kilograms * resident.spot.position().x),
+    y: @rooms.sum(room => room.kind.kilograms * room.plot.spot().position().y)
+      + @residents.sum(resident => resident.kilograms * resident.spot.position().y),
   }
 }
 
 // The moment of the whole station about its hub. It's zero in perfect balance.
-pub fn Station.imbalance(self) -> Vector { @load().plus(@tanks.moment()) }
+pub fn Station.imbalance(self) -> Vector {
+  claim result.x == load_x(self) + water_x(@tanks.all)
+  claim result.y == load_y(self) + water_y(@tanks.all)
+
+  @load().plus(@tanks.moment())
+}
 
 pub fn Station.center_of_mass(self) -> Vector {
   (moment, kilograms) = (@imbalance(), @kilograms())
@@ -41,6 +79,31 @@ pub fn Station.center_of_mass(self) -> Vector {
 }
 
 pub fn Station.tick(edit self) {
+  // The pumps answer to where everybody is now, after this tick's step.
+  claim is_unbeaten(old @tanks, @tanks, load_x(self), load_y(self))
+
+  // Nobody appears, vanishes, changes weight or goes more than a step.
+  claim @residents.size == (old @residents).size
+    and every at in 0..@residents.size { is_same_walker((old @residents)[at], @residents[at]) }
+
   @time = @time.next()
+  for edit resident in @residents { resident.walk(@time.minute) }
   @transfer = @tanks.pump(@load())
+}
+
+// The terms that the claims use.
+
+// Every room counts where it's built, and every resident where they're standing.
+spec fn load_x(station: Station) -> Int {
+  station.rooms.sum(room => room.kind.kilograms * room.plot.spot().position().x)
+    + station.residents.sum(resident => resident.kilograms * resident.spot.position().x)
+}
+
+spec fn load_y(station: Station) -> Int {
+  station.rooms.sum(room => room.kind.kilograms * room.plot.spot().position().y)
+    + station.residents.sum(resident => resident.kilograms * resident.spot.position().y)
+}
+
+spec fn is_same_walker(before: Resident, now: Resident) -> Bool {
+  now.kilograms == before.kilograms and now.spot.steps_to(before.spot) <= 1
 }

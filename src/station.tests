@@ -21,3 +21,23 @@ test "rooms that face each other need no water" {
   station.tick()
   expect station.imbalance() == Vector {} and station.tanks == Tanks.new()
 }
+
+test "a resident's weight counts at home, halfway to lunch, and at the table" {
+  var station = Station.new([Room(outer(0), :home), Room(outer(6), :canteen)])
+  expect station.admit(100, 0) and station.load() == Vector {}
+
+  station.run_for(6 * 60 - 2)
+  expect station.load() == Vector { y: 100 * 8000 }
+  station.run_for(18)
+  expect station.load() == Vector { x: 100 * 8000 }
+  station.run_for(18)
+  expect station.load() == Vector { y: -100 * 8000 } and station.headcount(outer(6)) == 1
+}
+
+test "newcomers spread over the homes, until every bed is taken" {
+  var station = Station.new([Room(outer(0), :home), Room(outer(6), :home)])
+  expect station.admit(70, 0) and station.admit(70, 0)
+  expect station.places_taken(outer(0)) == 1
+  for _ in 0..14 { expect station.admit(70, 0) }
+  expect not station.admit(70, 0) and station.residents.size == 16
+}

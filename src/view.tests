@@ -7,7 +7,9 @@ const left = "\x1b[D"
 
 type Game { state: App, session: ui.Session }
 
-fn Game.new() -> Game { Game { state: App.new(), session: ui.Session.new((80, 24)) } }
+fn Game.new() -> Game {
+  Game { state: App.new(1), session: ui.Session.new((80, 24)) }
+}
 
 fn Game.screen(edit self) -> Text {
   @session.render((edit provider) => with ui.View = edit provider { show(edit @state) }).text()
@@ -68,4 +70,11 @@ test "time stands still while the window is too small" {
   game.session.resize((80, 23))
   _ = game.wait(5)
   expect game.state.settlement.station.time.minute == 6 * 60
+}
+
+test "the signs count people as they go from home to lunch" {
+  var game = Game.new()
+  expect game.wait(15).count("H6") == 2
+  screen = game.wait(195)
+  expect screen.contains("13:00") and screen.contains("C12") and not screen.contains("H6")
 }

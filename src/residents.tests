@@ -1,0 +1,46 @@
+import ./clock { hour }
+import ./geometry { Sector }
+
+const home = Plot { sector: 0, deck: :outer }
+
+fn middle(sector: Sector) -> Plot { Plot { sector, deck: :middle } }
+
+fn at_home() -> Resident {
+  Resident { kilograms: 70, lateness: 0, home, spot: home.spot() }
+}
+
+test "somebody who's late arrives late and leaves late" {
+  lunch = Event { activity: :lunch, plot: middle(1), start: 12 * hour }
+  resident = Resident { ..at_home(), lateness: 10, bookings: [lunch] }
+  expect resident.engagement(each(12 * hour + 8, 13 * hour + 40)) is none
+  expect resident.engagement(each(12 * hour + 10, 13 * hour + 38)) == lunch
+}
+
+test "a hand leaves the harvest for lunch, and goes back afterward" {
+  harvest = Event { activity: :harvest, plot: middle(1), start: 11 * hour }
+  lunch = Event { activity: :lunch, plot: middle(2), start: 12 * hour }
+  resident = Resident { ..at_home(), bookings: [harvest, lunch] }
+  expect resident.engagement(12 * hour) == lunch
+  expect resident.engagement(13 * hour + 30) == harvest
+}
+
+test "everybody is home by midnight, however late and far the event" {
+  activity = each(Activity.all)
+  event = Event { activity, plot: Plot { sector: 6, deck: :inner }, start: activity.latest }
+  var resident = Resident { ..at_home(), lateness: 14, bookings: [event] }, has_been = false
+  for minute in 0..clock.day_minutes by clock.tick_minutes {
+    resident.walk(minute)
+    if resident.spot == event.plot.spot() { has_been = true }
+  }
+
+  expect has_been and resident.spot == home.spot()
+}
+
+test "the nearest canteen fills first, and those who find no seat stay home" {
+  var residents = List.filled(45, at_home())
+  book_places(edit residents, [Room(middle(5), :canteen), Room(middle(11), :canteen)])
+  sectors = residents.map(resident => resident.bookings.map(event => Int(event.plot.sector)))
+  expect sectors[..20].all(booked => booked == [11])
+  expect sectors[20..40].all(booked => booked == [5])
+  expect sectors[40..].all(booked => booked.is_empty())
+}
