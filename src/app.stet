@@ -17,6 +17,8 @@ pub data App {
   cursor: Plot = Plot { sector: 0, deck: :outer },
   pace: Pace = :slow,
   is_paused: Bool = false,
+  // How far the stars have wheeled round the picture, in turns.
+  sky_turns: F64 = 0.0,
 }
 
 pub fn App.new(seed: u64) -> App { App { settlement: Settlement.new(seed) } }
@@ -24,6 +26,7 @@ pub fn App.new(seed: u64) -> App { App { settlement: Settlement.new(seed) } }
 pub fn App.beat(edit self) {
   ticks = if @settlement.station.time.is_night() { night_ticks } else { 1 }
   for _ in 0..ticks { @settlement.tick() }
+  @sky_turns += F64(@settlement.station.spin.rate) / 1000.0 * @pace.beat.float_seconds() / 60.0
 }
 
 pub fn App.move_around(edit self, sectors: Int) { @cursor = @cursor.turned(sectors) }

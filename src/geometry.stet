@@ -52,6 +52,8 @@ pub fn Vector.minus(self, other: Vector) -> Vector { Vector { x: @x - other.x, y
 
 pub fn Vector.squared_length(self) -> Int { @x * @x + @y * @y }
 
+pub fn Vector.length(self) -> Int { @squared_length().isqrt() }
+
 pub fn Vector.times(self, factor: Int) -> Vector { Vector { x: @x * factor, y: @y * factor } }
 
 // In centimeters from the hub. A level is 1,000 of them.

@@ -6,6 +6,8 @@ pub const plain = Style {}
 pub const heading = Style { bold: true }
 pub const muted = Style { color: :numbered(245) }
 pub const hull = Style { color: :numbered(240) }
+pub const good = Style { color: :numbered(77) }
+pub const stars = Style { color: :numbered(250) }
 pub const people = Style { color: :numbered(227), bold: true }
 pub const water = Style { color: :numbered(39) }
 pub const warning = Style { color: :numbered(214), bold: true }
@@ -16,4 +18,10 @@ pub table of_room(kind: Kind) -> Style {
   :farm    => Style { color: :numbered(77) }
   :canteen => Style { color: :numbered(209) }
   :hall    => Style { color: :numbered(177) }
+}
+
+pub table of_percent(percent: Int) -> Style {
+  80..=100 => good
+  50..=79  => warning
+  else     => danger
 }

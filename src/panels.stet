@@ -4,7 +4,8 @@ import ./app { App }
 import ./clock { hours_and_minutes }
 import ./geometry { Sector, hour_of }
 import ./palette
-import ./rooms { Room }
+import ./rooms { Room, wanted_gravity }
+import ./spin { in_units }
 import ./station { Station }
 import ./tanks { tank_casks }
 
@@ -17,7 +18,11 @@ pub fn heading(state: App) {
   })
 }
 
-pub fn gauges(station: Station) { ui.label("Pumps   {pump_text(station)}") }
+pub fn gauges(station: Station) {
+  ui.label("Spin   {in_units(station.spin.rate)} rpm, set to {in_units(station.spin.setting)}")
+  ui.label("Pumps  {pump_text(station)}")
+  ui.label("Wobble {station.wobble()} mg")
+}
 
 fn pump_text(station: Station) -> Text {
   transfer = station.transfer else return "resting"
@@ -28,7 +33,10 @@ fn pump_text(station: Station) -> Text {
 
 pub fn selection(state: App) {
   station = state.settlement.station
-  ui.label(state.cursor.title(), style: palette.heading)
+  ui.label(
+    "{state.cursor.title()}, {in_units(station.gravity_at(state.cursor))} g",
+    style: palette.heading,
+  )
   if state.cursor.deck is :rim {
     tank_details(station, state.cursor.sector)
   } else if station.room_at(state.cursor) is some(room) {
@@ -47,6 +55,12 @@ fn tank_details(station: Station, sector: Sector) {
 fn room_details(station: Station, room: Room) {
   taken = "{station.places_taken(room.plot)} of {room.kind.places} places taken"
   ui.label("{room.kind.title}: {taken}", style: palette.of_room(room.kind))
+  (least, most) = wanted_gravity(room.kind)
+  comfort = station.comfort_in(room)
+  ui.label(
+    "Wants {in_units(least)}-{in_units(most)} g: comfort {comfort}%",
+    style: palette.of_percent(comfort),
+  )
   if room.event() is some(event) {
     ui.label(
       "{event.activity.title} {hours_and_minutes(event.start)}-{hours_and_minutes(event.end())}"

@@ -9,6 +9,7 @@ import ./station { Station }
 import ./tanks { Tank, tank_casks }
 
 const rim_centimeters = 10_000
+const star_count = 90
 const water_levels = [" ", "▁", "▂", "▃", "▄", "▅", "▆", "▇", "█"]
 
 // Maps the station onto a frame. The hub is in the cell at `column` and `row`.
@@ -51,6 +52,7 @@ fn polar(centimeters: Int, turns: F64) -> Vector {
 
 pub fn draw(edit frame: Frame, state: App) {
   camera = Camera.new(frame)
+  draw_stars(edit frame, camera, state.sky_turns)
   draw_hull(edit frame, camera)
   camera.label(edit frame, Vector {}, "+", palette.muted)
   draw_people(edit frame, camera, state.settlement.station)
@@ -59,6 +61,18 @@ pub fn draw(edit frame: Frame, state: App) {
   }
 
   camera.label(edit frame, state.settlement.station.center_of_mass(), "◆", palette.danger)
+}
+
+// The camera turns clockwise, so the stars go the other way. Steps of the golden ratio scatter
+// them.
+fn draw_stars(edit frame: Frame, camera: Camera, sky_turns: F64) {
+  var stars = Dots.new()
+  for star in 0..star_count {
+    distance = rim_centimeters + 1200 + star * 150
+    stars.set(camera.dot(polar(distance, F64(star) * 0.618034 - sky_turns)))
+  }
+
+  stars.draw(edit frame, palette.stars)
 }
 
 // The rim is a solid line, and the decks are dotted.

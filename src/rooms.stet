@@ -11,6 +11,27 @@ pub table Kind | title: Str   | letter: Char | kilograms: Int | places: Int {
   hall         | "Music hall" | 'M'          | 600            | 40
 }
 
+// The least and the most gravity that a room is happy with.
+pub table wanted_gravity(kind: Kind) -> (Int, Int) {
+  :home    => (900, 1100)
+  :farm    => (600, 780)
+  :canteen => (750, 950)
+  :hall    => (300, 480)
+}
+
+pub type Percent = Int where 0 <= it <= 100
+
+// A room loses a point of comfort for each 0.003 g that it's too light or too heavy.
+pub fn comfort(kind: Kind, gravity: Int) -> Percent {
+  (least, most) = wanted_gravity(kind)
+  miss = max(max(least - gravity, gravity - most), 0)
+  max(100 - miss.ceil_div(3), 0)
+}
+
+expect comfort(:home, each(900, 1100)) == 100
+expect comfort(:home, each(870, 1130)) == 90
+expect comfort(:hall, 1000) == 0
+
 pub table activity_in(kind: Kind) -> Activity? {
   :home    => none
   :farm    => :harvest

@@ -32,3 +32,5 @@ fn Settlement.welcome(edit self, newcomers: Int) -> Int {
 }
 
 pub fn Settlement.tick(edit self) { @station.tick() }
+
+pub fn Settlement.turn_dial(edit self, clicks: Int) { _ = @station.turn_dial(clicks) }

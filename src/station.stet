@@ -3,17 +3,20 @@
 import ./clock { Time }
 import ./geometry { Plot, Spot, Vector }
 import ./residents { Kilograms, Lateness, Resident, book_places }
-import ./rooms { Room }
+import ./rooms { Percent, Room, comfort }
+import ./spin { Spin }
 import ./tanks { Tanks, Transfer, cask_kilograms, is_unbeaten, total_casks, water_x, water_y }
 
 // The bare hull is in perfect balance.
 const hull_kilograms = 12_000
+const hull_meters = 70
 
 pub type Station {
   pub readonly time: Time = Time {},
   pub readonly rooms: List<Room>,
   pub readonly residents: List<Resident> = [],
   pub readonly tanks: Tanks = Tanks.new(),
+  pub readonly spin: Spin = Spin.new(),
   // What the pumps did in the last tick.
   pub readonly transfer: Transfer? = none,
 }
@@ -78,6 +81,30 @@ pub fn Station.center_of_mass(self) -> Vector {
   Vector { x: moment.x / kilograms, y: moment.y / kilograms }
 }
 
+// The ring turns about its center of mass, so that's where gravity is measured from.
+pub fn Station.gravity_at(self, plot: Plot) -> Int {
+  @spin.gravity_at(plot.spot().position().minus(@center_of_mass()).length())
+}
+
+pub fn Station.comfort_in(self, room: Room) -> Percent {
+  comfort(room.kind, @gravity_at(room.plot))
+}
+
+// The gravity at the hub, which would be none if the ring ran true.
+pub fn Station.wobble(self) -> Int { @spin.gravity_at(@center_of_mass().length()) }
+
+// In kilograms times square meters, about the hub.
+fn Station.inertia(self) -> Int {
+  water =
+    total_casks * cask_kilograms * Plot { sector: 0, deck: :rim }.spot().meters_from_hub().pow(2)
+  hull_kilograms * hull_meters.pow(2)
+    + water
+    + @rooms.sum(room => room.kind.kilograms * room.plot.spot().meters_from_hub().pow(2))
+    + @residents.sum(resident => resident.kilograms * resident.spot.meters_from_hub().pow(2))
+}
+
+pub fn Station.turn_dial(edit self, clicks: Int) -> Bool { @spin.turn_dial(clicks) }
+
 pub fn Station.tick(edit self) {
   // The pumps answer to where everybody is now, after this tick's step.
   claim is_unbeaten(old @tanks, @tanks, load_x(self), load_y(self))
@@ -87,7 +114,9 @@ pub fn Station.tick(edit self) {
     and every at in 0..@residents.size { is_same_walker((old @residents)[at], @residents[at]) }
 
   @time = @time.next()
+  inertia_before = @inertia()
   for edit resident in @residents { resident.walk(@time.minute) }
+  @spin.tick(inertia_before, @inertia())
   @transfer = @tanks.pump(@load())
 }
 

@@ -41,3 +41,23 @@ test "newcomers spread over the homes, until every bed is taken" {
   for _ in 0..14 { expect station.admit(70, 0) }
   expect not station.admit(70, 0) and station.residents.size == 16
 }
+
+test "the heavy side is nearer the center of mass, so it has less gravity" {
+  station = Station.new([Room(outer(3), :farm)])
+  expect station.gravity_at(outer(3)) < station.gravity_at(outer(0)) < station.gravity_at(outer(9))
+  expect station.wobble() == 43  // 3.56 m off center, at 3.3 rpm
+}
+
+test "a concert near the hub speeds the ring up, and going home slows it down" {
+  hall = Room(Plot { sector: 0, deck: :inner }, :hall)
+  var station = Station.new([Room(outer(0), :home), hall])
+  for _ in 0..8 { expect station.admit(100, 0) }
+  station.run_for(12 * 60 - 2)
+  expect station.spin.rate == 3300
+  station.run_for(8)
+  expect station.spin.rate > 3400
+  station.run_for(112)
+  expect station.spin.rate == 3300
+  station.run_for(8)
+  expect station.spin.rate < 3200
+}

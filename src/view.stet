@@ -20,6 +20,7 @@ pub fn show(edit state: App) {
     } else {
       show_game(state)
       handle_cursor_keys(edit state)
+      handle_order_keys(edit state)
       handle_time(edit state)
     }
   })
@@ -39,7 +40,7 @@ fn show_game(state: App) {
   })
 
   ui.label("")
-  ui.label("arrows move  space pause  1 2 3 pace  q quit", style: palette.muted)
+  ui.label("arrows move  - + spin  space pause  1 2 3 pace  q quit", style: palette.muted)
 }
 
 fn handle_cursor_keys(edit state: App) {
@@ -47,6 +48,20 @@ fn handle_cursor_keys(edit state: App) {
   if ui.is_pressed(:left) { state.move_around(-1) }
   if ui.is_pressed(:up) { state.move_outward() }
   if ui.is_pressed(:down) { state.move_inward() }
+}
+
+fn handle_order_keys(edit state: App) {
+  if is_typed("-_") { state.settlement.turn_dial(-1) }
+  if is_typed("+=") { state.settlement.turn_dial(1) }
+}
+
+// Tests for any of these keys, so that Shift needn't matter.
+fn is_typed(keys: Str) -> Bool {
+  for key in keys.chars {
+    if ui.is_pressed(:char(key)) { return true }
+  }
+
+  false
 }
 
 fn handle_time(edit state: App) {

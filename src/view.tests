@@ -78,3 +78,12 @@ test "the signs count people as they go from home to lunch" {
   screen = game.wait(195)
   expect screen.contains("13:00") and screen.contains("C12") and not screen.contains("H6")
 }
+
+test "a slower spin leaves the homes too light" {
+  var game = Game.new()
+  expect game.wait(25).contains("Wants 0.90-1.10 g: comfort 100%")
+  expect game.press("+-------").contains("set to 3.00")
+  screen = game.wait(120)
+  expect screen.contains("3.00 rpm") and screen.contains("outer deck, 0.80 g")
+  expect not screen.contains("comfort 100%")
+}
