@@ -1,5 +1,7 @@
 // The state of the interface, and what the player can do to it.
 import ./geometry { Plot }
+import ./orders { Order }
+import ./refusal { Refusal }
 import ./settlement { Settlement }
 
 // Little happens at night, so it passes this many times as fast.
@@ -17,6 +19,8 @@ pub data App {
   cursor: Plot = Plot { sector: 0, deck: :outer },
   pace: Pace = :slow,
   is_paused: Bool = false,
+  // Why the last order was refused, until that has been on the screen for a while.
+  refusal: Refusal? = none,
   // How far the stars have wheeled round the picture, in turns.
   sky_turns: F64 = 0.0,
 }
@@ -27,6 +31,11 @@ pub fn App.beat(edit self) {
   ticks = if @settlement.station.time.is_night() { night_ticks } else { 1 }
   for _ in 0..ticks { @settlement.tick() }
   @sky_turns += F64(@settlement.station.spin.rate) / 1000.0 * @pace.beat.float_seconds() / 60.0
+}
+
+pub fn App.give(edit self, order: Order) {
+  @refusal = none
+  @settlement.obey(order) catch refusal { @refusal = refusal }
 }
 
 pub fn App.move_around(edit self, sectors: Int) { @cursor = @cursor.turned(sectors) }

@@ -3,8 +3,9 @@ import extra/term_ui as ui
 import ./app { App }
 import ./clock { hours_and_minutes }
 import ./geometry { Sector, hour_of }
+import ./orders { room_price }
 import ./palette
-import ./rooms { Room, wanted_gravity }
+import ./rooms { Kind, Room, wanted_gravity }
 import ./spin { in_units }
 import ./station { Station }
 import ./tanks { tank_casks }
@@ -15,7 +16,13 @@ pub fn heading(state: App) {
     ui.label("Keep the Ring Turning", style: palette.heading)
     ui.label("Day {time.day} {hours_and_minutes(time.minute)}")
     ui.label(if state.is_paused { "PAUSED" } else { state.pace.mark }, style: palette.warning)
+    ui.spacer()
+    ui.label("{state.settlement.credits} credits")
   })
+}
+
+pub fn notice(state: App) {
+  ui.label(state.refusal?.message else "", style: palette.warning)
 }
 
 pub fn gauges(station: Station) {
@@ -42,7 +49,16 @@ pub fn selection(state: App) {
   } else if station.room_at(state.cursor) is some(room) {
     room_details(station, room)
   } else {
-    ui.label("Empty")
+    catalog(station.gravity_at(state.cursor))
+  }
+}
+
+// Lists what could be built on an empty plot, and how it would like the gravity there.
+fn catalog(gravity: Int) {
+  for kind in Kind.all {
+    comfort = rooms.comfort(kind, gravity)
+    offer = "{kind.letter.lower_ascii()} {kind.title.pad_end(10)} {room_price(kind)} credits"
+    ui.label("{offer} comfort {comfort}%", style: palette.of_percent(comfort))
   }
 }
 
@@ -63,7 +79,7 @@ fn room_details(station: Station, room: Room) {
   )
   if room.event() is some(event) {
     ui.label(
-      "{event.activity.title} {hours_and_minutes(event.start)}-{hours_and_minutes(event.end())}"
+      "{event.activity.title} {hours_and_minutes(event.start)}-{hours_and_minutes(event.end())}  [ ] to move"
     )
   }
 }

@@ -1,12 +1,21 @@
 // The game that's played on the station.
 import random
 import ./geometry { Plot }
+import ./orders { Order }
+import ./refusal { Refusal }
 import ./rooms { Room }
 import ./station { Station }
 
 const first_settlers = 12
+const first_credits = 150
 
-pub type Settlement { pub readonly station: Station, rng: random.Rng }
+pub type Settlement {
+  pub readonly station: Station,
+  pub readonly credits: Int = first_credits,
+  rng: random.Rng,
+}
+  // The player is never in debt.
+  claim @credits >= 0
 
 // The first settlers built where they docked, with no thought for balance.
 pub fn Settlement.new(seed: u64) -> Settlement {
@@ -33,4 +42,12 @@ fn Settlement.welcome(edit self, newcomers: Int) -> Int {
 
 pub fn Settlement.tick(edit self) { @station.tick() }
 
-pub fn Settlement.turn_dial(edit self, clicks: Int) { _ = @station.turn_dial(clicks) }
+pub fn Settlement.obey(edit self, order: Order) {
+  claim if fails { identical(self, old self) }
+  claim if succeeds { @credits == old @credits - order.price(old @station) }
+
+  price = order.price(@station)
+  if price > @credits { fail Refusal.too_costly }
+  order.carry_out(edit @station)
+  @credits -= price
+}

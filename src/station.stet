@@ -2,8 +2,9 @@
 // one tick to the next.
 import ./clock { Time }
 import ./geometry { Plot, Spot, Vector }
+import ./refusal { Refusal }
 import ./residents { Kilograms, Lateness, Resident, book_places }
-import ./rooms { Percent, Room, comfort }
+import ./rooms { Kind, Percent, Room, comfort }
 import ./spin { Spin }
 import ./tanks { Tanks, Transfer, cask_kilograms, is_unbeaten, total_casks, water_x, water_y }
 
@@ -27,6 +28,10 @@ pub fn Station.room_at(self, plot: Plot) -> Room? { @rooms.first_where(room => r
 
 pub fn Station.headcount(self, plot: Plot) -> Size {
   @residents.count(resident => resident.spot == plot.spot())
+}
+
+pub fn Station.places_in(self, kind: Kind) -> Int {
+  @rooms.count(room => room.kind == kind) * kind.places
 }
 
 pub fn Station.places_taken(self, plot: Plot) -> Size {
@@ -103,7 +108,41 @@ fn Station.inertia(self) -> Int {
     + @residents.sum(resident => resident.kilograms * resident.spot.meters_from_hub().pow(2))
 }
 
-pub fn Station.turn_dial(edit self, clicks: Int) -> Bool { @spin.turn_dial(clicks) }
+pub fn Station.turn_dial(edit self, clicks: Int) {
+  if not @spin.turn_dial(clicks) { fail Refusal.dial_at_end }
+}
+
+pub fn Station.build(edit self, plot: Plot, kind: Kind) {
+  if plot.deck is :rim { fail Refusal.room_on_rim }
+  if @room_at(plot) is not none { fail Refusal.occupied }
+  @rooms.push(Room(plot, kind))
+  book_places(edit @residents, @rooms)
+}
+
+// Anybody who lived there walks to another home.
+pub fn Station.take_down(edit self, plot: Plot) {
+  at = @rooms.find_where(room => room.plot == plot) else fail Refusal.nothing_here
+  if @rooms[at].kind is :home and @places_in(:home) - Kind.home.places < @residents.size {
+    fail Refusal.no_other_beds
+  }
+
+  _ = @rooms.remove(at)
+  while @residents.find_where(resident => resident.home == plot) is some(homeless) {
+    @residents[homeless].home = @emptiest_home() else panic("the other homes have enough beds")
+  }
+
+  book_places(edit @residents, @rooms)
+}
+
+pub fn Station.reschedule(edit self, plot: Plot, minutes: Int) {
+  at = @rooms.find_where(room => room.plot == plot) else fail Refusal.no_event
+  event = @rooms[at].event() else fail Refusal.no_event
+  start = event.start + minutes
+  if start < event.activity.earliest { fail Refusal.too_early }
+  if start > event.activity.latest { fail Refusal.too_late }
+  @rooms[at].start = start
+  book_places(edit @residents, @rooms)
+}
 
 pub fn Station.tick(edit self) {
   // The pumps answer to where everybody is now, after this tick's step.

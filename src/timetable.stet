@@ -2,6 +2,9 @@
 import ./clock { Minute, hour }
 import ./geometry { Plot, hour_of }
 
+// Events start on the hour or the half hour.
+pub const slot_minutes = 30
+
 // An event lasts `minutes`, and may start at any time from `earliest` to `latest`. Even the latest
 // leaves time to walk home by midnight.
 pub table Activity | title: Str | minutes: Int | earliest: Minute | usual: Minute | latest: Minute {

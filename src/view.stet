@@ -4,10 +4,12 @@ import ./app { App, Pace }
 import ./palette
 import ./panels
 import ./ring_view
+import ./rooms { Kind }
 
 const min_columns = 80
 const min_rows = 24
 const side_columns = 36
+const refusal_time = 4s
 
 // This runs again after every key or timer, so change the state only inside a handler, such as
 // `if ui.is_pressed(…)` or `if ui.every(…)`.
@@ -39,8 +41,11 @@ fn show_game(state: App) {
     })
   })
 
-  ui.label("")
-  ui.label("arrows move  - + spin  space pause  1 2 3 pace  q quit", style: palette.muted)
+  panels.notice(state)
+  ui.label(
+    "arrows move  x take down  - + spin  space pause  1 2 3 pace  q quit",
+    style: palette.muted,
+  )
 }
 
 fn handle_cursor_keys(edit state: App) {
@@ -51,8 +56,19 @@ fn handle_cursor_keys(edit state: App) {
 }
 
 fn handle_order_keys(edit state: App) {
-  if is_typed("-_") { state.settlement.turn_dial(-1) }
-  if is_typed("+=") { state.settlement.turn_dial(1) }
+  if is_typed("-_") { state.give(:spin_slower) }
+  if is_typed("+=") { state.give(:spin_faster) }
+  if is_typed("[,") { state.give(:reschedule(state.cursor, :earlier)) }
+  if is_typed("].") { state.give(:reschedule(state.cursor, :later)) }
+  if is_typed("x") { state.give(:take_down(state.cursor)) }
+  for kind in Kind.all {
+    if ui.is_pressed(:char(kind.letter.lower_ascii())) { state.give(:build(state.cursor, kind)) }
+  }
+
+  // The timer is named after the refusal, so a new one gets its full time.
+  if state.refusal is some(refusal) and ui.after(refusal.name, refusal_time) {
+    state.refusal = none
+  }
 }
 
 // Tests for any of these keys, so that Shift needn't matter.

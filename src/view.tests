@@ -87,3 +87,19 @@ test "a slower spin leaves the homes too light" {
   expect screen.contains("3.00 rpm") and screen.contains("outer deck, 0.80 g")
   expect not screen.contains("comfort 100%")
 }
+
+test "an empty plot offers each room, and its letter builds it" {
+  expect screen_after(right).contains("h Home       40 credits comfort 100%")
+  screen = screen_after(right + "h")
+  expect screen.contains("Home: 0 of 8 places") and screen.contains("110 credits")
+}
+
+test "brackets move an event by half an hour" {
+  expect screen_after(right.repeat(4) + down + "]][").contains("Lunch 12:30-14:00")
+}
+
+test "a refusal is shown for a while" {
+  var game = Game.new()
+  expect game.press("x").contains("nowhere to sleep")
+  expect not game.wait(41).contains("nowhere to sleep")
+}

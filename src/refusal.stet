@@ -1,0 +1,13 @@
+// Why an order can't be carried out.
+
+pub table Refusal | message: Str {
+  too_costly      | "You can't afford that yet."
+  occupied        | "Something is already built here."
+  room_on_rim     | "Only tanks go on the rim. Rooms go on the three decks."
+  nothing_here    | "There's nothing here to take down."
+  no_other_beds   | "The people who live here would have nowhere to sleep."
+  no_event        | "Move to a farm, a canteen or a music hall to change its time."
+  too_early       | "Nobody would come any earlier."
+  too_late        | "Nobody would come any later."
+  dial_at_end     | "The spin dial goes no further."
+}

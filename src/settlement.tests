@@ -1,0 +1,84 @@
+import ./clock { hour }
+import ./geometry { Deck, Sector }
+import ./rooms { Kind }
+
+const canteen = Plot { sector: 4, deck: :middle }
+
+fn plot(sector: Sector, deck: Deck) -> Plot { Plot { sector, deck } }
+
+fn Settlement.run_for(edit self, minutes: Int) {
+  for _ in 0..minutes / clock.tick_minutes { @tick() }
+}
+
+test "a room costs its price, and half comes back when it's taken down" {
+  var settlement = Settlement.new(1)
+  settlement.obey(:build(plot(5, :outer), :home))
+  expect settlement.credits == 110 and settlement.station.room_at(plot(5, :outer))?.kind == :home
+  settlement.obey(:take_down(plot(5, :outer)))
+  expect settlement.credits == 130 and settlement.station.room_at(plot(5, :outer)) is none
+}
+
+test "the last credit can be spent, and no more" {
+  var settlement = Settlement { ..Settlement.new(1), credits: 40 }
+  expect settlement.obey(:build(plot(5, :middle), :farm)) fails :too_costly
+  settlement.obey(:build(plot(5, :outer), :home))
+  expect settlement.credits == 0
+}
+
+test "an order that makes no sense says why" {
+  var settlement = Settlement.new(1)
+  expect settlement.obey(:build(canteen, :farm)) fails :occupied
+  expect settlement.obey(:build(plot(1, :rim), :farm)) fails :room_on_rim
+  expect settlement.obey(:take_down(plot(1, :inner))) fails :nothing_here
+  expect settlement.obey(:reschedule(plot(0, :outer), :later)) fails :no_event
+}
+
+test "a home comes down only when its people can move" {
+  var settlement = Settlement.new(1)
+  expect settlement.obey(:take_down(plot(0, :outer))) fails :no_other_beds
+  settlement.obey(:build(plot(5, :outer), :home))
+  settlement.obey(:take_down(plot(0, :outer)))
+  expect settlement.station.places_taken(plot(5, :outer)) == 6
+}
+
+test "lunch can be moved between 11:00 and 15:00, and people come at the new time" {
+  var settlement = Settlement.new(1)
+  for _ in 0..2 { settlement.obey(:reschedule(canteen, :earlier)) }
+  expect settlement.obey(:reschedule(canteen, :earlier)) fails :too_early
+  for _ in 0..8 { settlement.obey(:reschedule(canteen, :later)) }
+  expect settlement.obey(:reschedule(canteen, :later)) fails :too_late
+
+  settlement.run_for(7 * hour)
+  expect settlement.station.headcount(canteen) == 0
+  settlement.run_for(3 * hour)
+  expect settlement.station.headcount(canteen) == 12
+}
+
+fn expect_sound(station: Station) {
+  expect Set.of(station.rooms.map(room => room.plot)).size == station.rooms.size
+  expect station.rooms.all(room => station.places_taken(room.plot) <= room.kind.places)
+  for resident in station.residents {
+    expect station.room_at(resident.home)?.kind == Kind.home
+    expect resident.bookings.all(event => station.room_at(event.plot)?.event() == event)
+  }
+}
+
+// `take_down_room` picks a room that's there, which a generated order would seldom hit.
+type Move = order(Order) | take_down_room(u8) | welcome(u8) | wait(u8)
+
+test "whatever the player does, everybody has a bed and no room is overbooked" (moves: List<Move>) {
+  var settlement = Settlement { ..Settlement.new(1), credits: 5000 }
+  for move in moves.first_items(30) {
+    match move {
+      :order(order) => settlement.obey(order) catch _ {}
+      :take_down_room(at) => {
+        built = settlement.station.rooms
+        settlement.obey(:take_down(built[at % built.size].plot)) catch _ {}
+      }
+      :welcome(count) => _ = settlement.welcome(count)
+      :wait(minutes) => settlement.run_for(minutes)
+    }
+
+    expect_sound(settlement.station)
+  }
+}
