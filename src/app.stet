@@ -38,6 +38,10 @@ pub fn App.give(edit self, order: Order) {
   @settlement.obey(order) catch refusal { @refusal = refusal }
 }
 
+pub fn App.take_down(edit self) {
+  @give(if @cursor.deck is :rim { :adjust_tank(@cursor, :take_down) } else { :take_down(@cursor) })
+}
+
 pub fn App.move_around(edit self, sectors: Int) { @cursor = @cursor.turned(sectors) }
 
 pub fn App.move_outward(edit self) { @cursor.deck = geometry.next_outward(@cursor.deck) }

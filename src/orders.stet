@@ -2,6 +2,7 @@
 import ./geometry { Plot }
 import ./rooms { Kind }
 import ./station { Station }
+import ./tanks { Adjustment, max_lift }
 import ./timetable { slot_minutes }
 
 pub type Shift = earlier | later
@@ -10,6 +11,8 @@ pub type Order =
   | build(Plot, Kind)
   | take_down(Plot)
   | reschedule(Plot, Shift)
+  | adjust_tank(Plot, Adjustment)
+  | strengthen_pumps
   | spin_faster
   | spin_slower
 
@@ -18,6 +21,17 @@ pub table room_price(kind: Kind) -> Size {
   :farm    => 50
   :canteen => 50
   :hall    => 80
+}
+
+pub table adjustment_price(adjustment: Adjustment) -> Size {
+  :put_up                   => 20
+  :carry_in or :carry_out   => 1
+  :take_down or :turn_valve => 0
+}
+
+// Each cask of lift costs more than the one before. At the top, there's nothing left to buy.
+pub fn pump_price(station: Station) -> Size {
+  if station.tanks.lift < max_lift { 100 * station.tanks.lift } else { 0 }
 }
 
 // In credits. Taking a room down pays back half of its price.
@@ -29,6 +43,8 @@ pub fn Order.price(self, station: Station) -> Int {
     } else {
       0
     }
+    :adjust_tank(_, adjustment) => adjustment_price(adjustment)
+    :strengthen_pumps => pump_price(station)
     :reschedule(_, _) | :spin_faster | :spin_slower => 0
   }
 }
@@ -41,6 +57,8 @@ pub fn Order.carry_out(self, edit station: Station) {
     :take_down(plot) => station.take_down(plot)
     :reschedule(plot, :earlier) => station.reschedule(plot, -slot_minutes)
     :reschedule(plot, :later) => station.reschedule(plot, slot_minutes)
+    :adjust_tank(plot, adjustment) => station.adjust_tank(plot, adjustment)
+    :strengthen_pumps => station.strengthen_pumps()
     :spin_faster => station.turn_dial(1)
     :spin_slower => station.turn_dial(-1)
   }

@@ -3,12 +3,12 @@ import extra/term_ui as ui
 import ./app { App }
 import ./clock { hours_and_minutes }
 import ./geometry { Sector, hour_of }
-import ./orders { room_price }
+import ./orders { adjustment_price, pump_price, room_price }
 import ./palette
 import ./rooms { Kind, Room, wanted_gravity }
 import ./spin { in_units }
 import ./station { Station }
-import ./tanks { tank_casks }
+import ./tanks { max_lift, tank_casks }
 
 pub fn heading(state: App) {
   time = state.settlement.station.time
@@ -46,6 +46,7 @@ pub fn selection(state: App) {
   )
   if state.cursor.deck is :rim {
     tank_details(station, state.cursor.sector)
+    ui.label(pump_offer(station))
   } else if station.room_at(state.cursor) is some(room) {
     room_details(station, room)
   } else {
@@ -63,9 +64,17 @@ fn catalog(gravity: Int) {
 }
 
 fn tank_details(station: Station, sector: Sector) {
-  at = station.tanks.find(sector) else return ui.label("Empty")
+  at = station.tanks.find(sector)
+    else return ui.label("t Empty tank, {adjustment_price(:put_up)} credits")
   tank = station.tanks.all[at]
   ui.label("Tank: {tank.casks} of {tank_casks} casks", style: palette.water)
+  ui.label(if tank.is_open { "v Shut its valve" } else { "v Open its valve, which is shut" })
+  ui.label("i o Carry a cask in or out, {adjustment_price(:carry_in)} credit")
+}
+
+fn pump_offer(station: Station) -> Text {
+  if station.tanks.lift == max_lift { return "The pumps lift {max_lift} casks at once" }
+  "p Pumps that lift {station.tanks.lift + 1}, {pump_price(station)} credits"
 }
 
 fn room_details(station: Station, room: Room) {

@@ -130,6 +130,7 @@ fn sign_on(station: Station, plot: Plot) -> (Text, Style)? {
 }
 
 fn tank_sign(tank: Tank) -> (Text, Style) {
+  if not tank.is_open { return ("×{tank.casks.zero_pad(2)}", palette.muted) }
   level = water_levels[(tank.casks * 8).ceil_div(tank_casks)]
   ("{level}{tank.casks.zero_pad(2)}", palette.water)
 }

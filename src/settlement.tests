@@ -54,7 +54,15 @@ test "lunch can be moved between 11:00 and 15:00, and people come at the new tim
   expect settlement.station.headcount(canteen) == 12
 }
 
+test "the pumps can be strengthened three times" {
+  var settlement = Settlement { ..Settlement.new(1), credits: 600 }
+  for _ in 0..3 { settlement.obey(:strengthen_pumps) }
+  expect settlement.credits == 0 and settlement.station.tanks.lift == 4
+  expect settlement.obey(:strengthen_pumps) fails :strongest_pumps
+}
+
 fn expect_sound(station: Station) {
+  expect Set.of(station.tanks.all.map(tank => tank.sector)).size == station.tanks.all.size
   expect Set.of(station.rooms.map(room => room.plot)).size == station.rooms.size
   expect station.rooms.all(room => station.places_taken(room.plot) <= room.kind.places)
   for resident in station.residents {

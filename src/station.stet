@@ -6,7 +6,9 @@ import ./refusal { Refusal }
 import ./residents { Kilograms, Lateness, Resident, book_places }
 import ./rooms { Kind, Percent, Room, comfort }
 import ./spin { Spin }
-import ./tanks { Tanks, Transfer, cask_kilograms, is_unbeaten, total_casks, water_x, water_y }
+import ./tanks {
+  Adjustment, Tanks, Transfer, cask_kilograms, is_unbeaten, total_casks, water_x, water_y,
+}
 
 // The bare hull is in perfect balance.
 const hull_kilograms = 12_000
@@ -111,6 +113,16 @@ fn Station.inertia(self) -> Int {
 pub fn Station.turn_dial(edit self, clicks: Int) {
   if not @spin.turn_dial(clicks) { fail Refusal.dial_at_end }
 }
+
+pub fn Station.adjust_tank(edit self, plot: Plot, adjustment: Adjustment) {
+  if plot.deck is not :rim { fail Refusal.off_rim }
+  @tanks.adjust(plot.sector, adjustment)
+
+  // That transfer's tanks may have changed places in the list.
+  @transfer = none
+}
+
+pub fn Station.strengthen_pumps(edit self) { @tanks.strengthen_pumps() }
 
 pub fn Station.build(edit self, plot: Plot, kind: Kind) {
   if plot.deck is :rim { fail Refusal.room_on_rim }

@@ -1,6 +1,7 @@
 // The water tanks on the rim, and the pumps that move water between them. Water is counted in
 // casks. A moment is a weight times its position, in kilogram-centimeters.
 import ./geometry { Plot, Sector, Vector }
+import ./refusal { Refusal }
 
 pub const total_casks = 120
 pub const tank_casks = 50
@@ -16,6 +17,9 @@ pub data Tank { sector: Sector, casks: Casks, is_open: Bool = true }
 
 // `from` and `to` are positions in the list of tanks.
 pub data Transfer { from: Size, to: Size, casks: Lift }
+
+// What the player can do at a place on the rim.
+pub type Adjustment = put_up | take_down | turn_valve | carry_in | carry_out
 
 pub type Tanks { pub readonly all: List<Tank>, pub readonly lift: Lift = 1 }
   // No water is ever made or lost.
@@ -122,6 +126,42 @@ fn Tanks.move(edit self, transfer: Transfer) {
 
   @all[transfer.from].casks -= transfer.casks
   @all[transfer.to].casks += transfer.casks
+}
+
+// A cask that's carried by hand comes from the fullest other tank, or goes to the emptiest,
+// whatever the valves say.
+pub fn Tanks.adjust(edit self, sector: Sector, adjustment: Adjustment) {
+  claim if fails { identical(self, old self) }
+
+  found = @find(sector)
+  match (adjustment, found) {
+    (:put_up, none) => @all.push(Tank { sector, casks: 0 })
+    (:put_up, some(_)) => fail Refusal.occupied
+    (_, none) => fail Refusal.no_tank
+    (:take_down, some(at)) => {
+      if @all[at].casks > 0 { fail Refusal.tank_in_use }
+      _ = @all.remove(at)
+    }
+    (:turn_valve, some(at)) => @all[at].is_open = not @all[at].is_open
+    (:carry_in, some(to)) => @carry(@other_than(to, tank => -tank.casks), to)
+    (:carry_out, some(from)) => @carry(from, @other_than(from, tank => tank.casks))
+  }
+}
+
+// Returns the tank with the lowest rank, leaving one out.
+fn Tanks.other_than(self, one: Size, rank: fn(Tank) -> Int) -> Size {
+  sector = @all[one].sector
+  @all.find_min_by(tank => (tank.sector == sector, rank(tank))) else panic("there are tanks")
+}
+
+fn Tanks.carry(edit self, from: Size, to: Size) {
+  if @all[from].casks == 0 { fail Refusal.no_water }
+  if @all[to].casks == tank_casks { fail Refusal.no_room_for_water }
+  @move(Transfer { from, to, casks: 1 })
+}
+
+pub fn Tanks.strengthen_pumps(edit self) {
+  @lift = Lift.of(@lift + 1) else fail Refusal.strongest_pumps
 }
 
 // The terms that the claims use.

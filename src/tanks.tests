@@ -32,6 +32,38 @@ test "they come to rest when the tanks can do no more" {
   expect levels(tanks) == [35, 0, 35, 50] and tanks.pump(Vector { x: 1000 * across }) is none
 }
 
+test "a cask is carried from the fullest other tank, or to the emptiest" {
+  var tanks = Tanks.new()
+  tanks.adjust(0, :carry_in)
+  tanks.adjust(0, :carry_in)
+  expect levels(tanks) == [32, 29, 29, 30]
+  tanks.adjust(3, :carry_out)
+  expect levels(tanks) == [32, 28, 30, 30]
+}
+
+test "a tank comes empty, and comes down only when it's empty" {
+  var tanks = Tanks.new()
+  expect tanks.adjust(0, :put_up) fails :occupied
+  expect tanks.adjust(1, :turn_valve) fails :no_tank
+  tanks.adjust(1, :put_up)
+  expect tanks.adjust(1, :carry_out) fails :no_water
+  tanks.adjust(1, :carry_in)
+  expect tanks.adjust(1, :take_down) fails :tank_in_use
+  tanks.adjust(1, :carry_out)
+  tanks.adjust(1, :take_down)
+  expect tanks == Tanks.new()
+}
+
+test "three tanks are the fewest that hold all of the water" {
+  var tanks = Tanks.new()
+  for _ in 0..30 { tanks.adjust(0, :carry_out) }
+  tanks.adjust(0, :take_down)
+  for _ in 0..20 { tanks.adjust(3, :carry_out) }
+  expect tanks.adjust(3, :carry_out) fails :no_room_for_water
+  expect tanks.adjust(6, :carry_in) fails :no_room_for_water
+  expect levels(tanks) == [20, 50, 50]
+}
+
 // Weighs the water from scratch, with a table of its own.
 fn plain_imbalance(sectors: [Int], casks: [Int], load: Vector) -> Int {
   clock = [0, 500, 866, 1000, 866, 500, 0, -500, -866, -1000, -866, -500]

@@ -60,7 +60,12 @@ fn handle_order_keys(edit state: App) {
   if is_typed("+=") { state.give(:spin_faster) }
   if is_typed("[,") { state.give(:reschedule(state.cursor, :earlier)) }
   if is_typed("].") { state.give(:reschedule(state.cursor, :later)) }
-  if is_typed("x") { state.give(:take_down(state.cursor)) }
+  if is_typed("x") { state.take_down() }
+  if is_typed("t") { state.give(:adjust_tank(state.cursor, :put_up)) }
+  if is_typed("v") { state.give(:adjust_tank(state.cursor, :turn_valve)) }
+  if is_typed("i") { state.give(:adjust_tank(state.cursor, :carry_in)) }
+  if is_typed("o") { state.give(:adjust_tank(state.cursor, :carry_out)) }
+  if is_typed("p") { state.give(:strengthen_pumps) }
   for kind in Kind.all {
     if ui.is_pressed(:char(kind.letter.lower_ascii())) { state.give(:build(state.cursor, kind)) }
   }

@@ -103,3 +103,17 @@ test "a refusal is shown for a while" {
   expect game.press("x").contains("nowhere to sleep")
   expect not game.wait(41).contains("nowhere to sleep")
 }
+
+test "the pumps leave a shut tank alone, but water can be carried to it" {
+  var game = Game.new()
+  expect game.press(up + "viiio").contains("146 credits")
+  screen = game.wait(50)
+  expect screen.contains("×32") and screen.contains("v Open its valve")
+}
+
+test "a tank is built and taken down on the rim only" {
+  expect screen_after("t").contains("Tanks are on the rim")
+  expect screen_after(up + right + "t").contains("Tank: 0 of 50 casks")
+  expect screen_after(up + right + "tx").contains("t Empty tank")
+  expect screen_after(up + "p").contains("p Pumps that lift 3, 200 credits")
+}
