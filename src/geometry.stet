@@ -50,6 +50,8 @@ pub fn Vector.plus(self, other: Vector) -> Vector { Vector { x: @x + other.x, y:
 
 pub fn Vector.minus(self, other: Vector) -> Vector { Vector { x: @x - other.x, y: @y - other.y } }
 
+pub fn Vector.dot(self, other: Vector) -> Int { @x * other.x + @y * other.y }
+
 pub fn Vector.squared_length(self) -> Int { @x * @x + @y * @y }
 
 pub fn Vector.length(self) -> Int { @squared_length().isqrt() }

@@ -16,6 +16,8 @@ pub data Resident {
   spot: Spot,
   // The events where they have a place, with at most one of each activity.
   bookings: List<Event> = [],
+  // The event that they're going to, are at, or are on their way home from.
+  outing: Event? = none,
 }
 
 // Returns the event that they want to be at. If two clash, they leave the earlier for the later.
@@ -27,8 +29,10 @@ pub fn Resident.engagement(self, minute: Minute) -> Event? {
 pub fn Resident.walk(edit self, minute: Minute) {
   claim @kilograms == old @kilograms and @spot.steps_to(old @spot) <= 1
 
-  goal = @engagement(minute)?.plot else @home
+  engagement = @engagement(minute)
+  goal = engagement?.plot else @home
   @spot = @spot.step_toward(goal.spot())
+  if engagement is not none or @spot == @home.spot() { @outing = engagement }
 }
 
 // Gives each resident in turn the free place that's nearest home, for each activity that has one.

@@ -60,10 +60,15 @@ fn Tanks.is_available(self, transfer: Transfer) -> Bool {
     and transfer.casks <= min(source.casks, tank_casks - target.casks)
 }
 
+// Returns what a transfer adds to the water's moment.
+pub fn Tanks.shift_of(self, transfer: Transfer) -> Vector {
+  (from, to) = (@all[transfer.from].sector, @all[transfer.to].sector)
+  cask_moment(to).minus(cask_moment(from)).times(transfer.casks)
+}
+
 // Returns the square of the imbalance that a transfer would leave.
 fn Tanks.left_by(self, transfer: Transfer, imbalance: Vector) -> Int {
-  shift = cask_moment(@all[transfer.to].sector).minus(cask_moment(@all[transfer.from].sector))
-  imbalance.plus(shift.times(transfer.casks)).squared_length()
+  imbalance.plus(@shift_of(transfer)).squared_length()
 }
 
 // Of equally good transfers, this returns the first.

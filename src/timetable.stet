@@ -1,6 +1,6 @@
 // The events that draw people out of their homes.
 import ./clock { Minute, hour }
-import ./geometry { Plot, hour_of }
+import ./geometry { Plot }
 
 // Events start on the hour or the half hour.
 pub const slot_minutes = 30
@@ -18,5 +18,3 @@ pub data Event { activity: Activity, plot: Plot, start: Minute }
 pub fn Event.end(self) -> Int { @start + @activity.minutes }
 
 pub fn Event.is_on(self, minute: Int) -> Bool { @start <= minute < @end() }
-
-pub fn Event.title(self) -> Text { "{@activity.title} at {hour_of(@plot.sector)} o'clock" }

@@ -1,0 +1,66 @@
+import ./clock { Minute, hour }
+import ./geometry { Sector }
+import ./rooms { Room }
+
+fn outer(sector: Sector) -> Plot { Plot { sector, deck: :outer } }
+
+fn venue(sector: Sector, kind: rooms.Kind, start: Minute) -> Room {
+  Room { plot: Plot { sector, deck: :middle }, kind, start }
+}
+
+// Fills two homes that face each other, so that the station is in balance at night.
+fn settled(venues: [Room]) -> Station {
+  var station = Station.new([Room(outer(0), :home), Room(outer(6), :home)] + venues)
+  for _ in 0..16 { expect station.admit(100, 0) }
+  station
+}
+
+// Returns what's blamed while the ring wobbles, between two times of the first day.
+fn blamed(take station: Station, from: Minute, until: Minute) -> List<Text> {
+  var blame = Blame.new(), titles = List<Text>()
+  while station.time.minute < until {
+    station.tick()
+    cause = blame.follow(station)
+    if station.time.minute >= from and station.wobble() >= 10 { titles.push_unique(cause.title()) }
+  }
+
+  titles
+}
+
+test "a lopsided station with no events has only its layout to blame" {
+  station = Station.new([Room(outer(2), :home), Room(outer(3), :home)])
+  expect blamed(station, 6 * hour, 12 * hour) == ["The layout"]
+}
+
+test "an event is blamed as its crowd arrives, and for the water that's left when they've gone" {
+  station = settled([venue(3, :canteen, 12 * hour), venue(9, :hall, 18 * hour)])
+  expect blamed(station, 7 * hour, 12 * hour - 2).is_empty()
+  expect blamed(station, 12 * hour, 13 * hour) == ["Lunch at 3 o'clock"]
+  expect blamed(station, 13 * hour + 52, 17 * hour) == ["Lunch at 3 o'clock"]
+  expect blamed(station, 18 * hour, 23 * hour) == ["Concert at 9 o'clock"]
+}
+
+test "two lunches that face each other at the same time rattle nothing" {
+  station = settled([venue(1, :canteen, 12 * hour), venue(7, :canteen, 12 * hour)])
+  expect blamed(station, 7 * hour, 23 * hour).is_empty()
+}
+
+test "but each is blamed in its turn if they're hours apart" {
+  station = settled([venue(2, :canteen, 11 * hour), venue(8, :canteen, 15 * hour)])
+  expect blamed(station, 7 * hour, 14 * hour) == ["Lunch at 2 o'clock"]
+  expect blamed(station, 15 * hour, 23 * hour) == ["Lunch at 8 o'clock"]
+}
+
+fn share(sector: Sector, x: Int) -> Share {
+  Share { cause: :event(:lunch, outer(sector)), moment: Vector { x } }
+}
+
+test "big crowds that cancel aren't blamed for a small one" {
+  expect culprit([share(1, 900), share(2, -900), share(3, 100)], Vector { x: 100 })
+    is :event(_, Plot { sector: 3, .. })
+}
+
+test "of big crowds that nearly cancel, the bigger is blamed" {
+  expect culprit([share(1, 900), share(2, -700), share(3, 10)], Vector { x: 210 })
+    is :event(_, Plot { sector: 1, .. })
+}
