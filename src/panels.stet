@@ -1,14 +1,19 @@
 // The text around the picture: the heading, the gauges and what's under the cursor.
 import extra/term_ui as ui
 import ./app { App }
-import ./clock { hours_and_minutes }
+import ./clock { hours_and_minutes, tick_minutes }
 import ./geometry { Sector, hour_of }
 import ./orders { adjustment_price, pump_price, room_price }
 import ./palette
 import ./rooms { Kind, Room, wanted_gravity }
+import ./settlement { Settlement }
 import ./spin { in_units }
 import ./station { Station }
 import ./tanks { max_lift, tank_casks }
+import ./wobble { rattle_limit }
+
+const still_cup = "  c[_]  "
+const rattling_cup = ["(c[_] ))", "(( c[_])"]
 
 pub fn heading(state: App) {
   time = state.settlement.station.time
@@ -25,10 +30,26 @@ pub fn notice(state: App) {
   ui.label(state.refusal?.message else "", style: palette.warning)
 }
 
-pub fn gauges(station: Station) {
+pub fn gauges(settlement: Settlement) {
+  station = settlement.station
   ui.label("Spin   {in_units(station.spin.rate)} rpm, set to {in_units(station.spin.setting)}")
   ui.label("Pumps  {pump_text(station)}")
-  ui.label("Wobble {station.wobble()} mg")
+
+  wobble = station.wobble()
+  is_rattling = wobble > rattle_limit and not station.time.is_night()
+  style = if is_rattling { palette.danger } else { palette.plain }
+  cup = if is_rattling { rattling_cup[station.time.minute / tick_minutes % 2] } else { still_cup }
+  ui.label(
+    "Wobble {"{wobble}".pad_start(3)} mg {cup} {settlement.trace.cups_broken()} broken",
+    style: style,
+  )
+  if is_rattling {
+    ui.label("Cause  {settlement.trace.cause.title()}", style: style)
+  } else if settlement.trace.worst_cause() is some(cause) {
+    ui.label("Worst  {cause.title()}", style: palette.muted)
+  } else {
+    ui.label("       The teacups are still", style: palette.muted)
+  }
 }
 
 fn pump_text(station: Station) -> Text {

@@ -39,6 +39,12 @@ pub table activity_in(kind: Kind) -> Activity? {
   :hall    => :concert
 }
 
+pub table venue_for(activity: Activity) -> Kind {
+  :harvest => :farm
+  :lunch   => :canteen
+  :concert => :hall
+}
+
 // `start` is the time of the room's daily event. A home has none.
 pub data Room { plot: Plot, kind: Kind, start: Minute? }
 

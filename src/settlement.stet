@@ -5,6 +5,7 @@ import ./orders { Order }
 import ./refusal { Refusal }
 import ./rooms { Room }
 import ./station { Station }
+import ./wobble { Trace }
 
 const first_settlers = 12
 const first_credits = 150
@@ -12,6 +13,7 @@ const first_credits = 150
 pub type Settlement {
   pub readonly station: Station,
   pub readonly credits: Int = first_credits,
+  pub readonly trace: Trace = Trace.new(),
   rng: random.Rng,
 }
   // The player is never in debt.
@@ -40,7 +42,10 @@ fn Settlement.welcome(edit self, newcomers: Int) -> Int {
   newcomers
 }
 
-pub fn Settlement.tick(edit self) { @station.tick() }
+pub fn Settlement.tick(edit self) {
+  @station.tick()
+  @trace.record(@station)
+}
 
 pub fn Settlement.obey(edit self, order: Order) {
   claim if fails { identical(self, old self) }

@@ -5,10 +5,15 @@ import ./palette
 import ./panels
 import ./ring_view
 import ./rooms { Kind }
+import ./trace_view
 
 const min_columns = 80
 const min_rows = 24
-const side_columns = 36
+
+// The trace has a column for each half hour, or for each twenty minutes if there's room.
+const narrow_side = 36
+const wide_side = 54
+const wide_columns = 120
 const refusal_time = 4s
 
 // This runs again after every key or timer, so change the state only inside a handler, such as
@@ -20,7 +25,7 @@ pub fn show(edit state: App) {
         "The station needs {min_columns} columns and {min_rows} rows. Enlarge the window, or press q."
       )
     } else {
-      show_game(state)
+      show_game(state, if columns >= wide_columns { wide_side } else { narrow_side })
       handle_cursor_keys(edit state)
       handle_order_keys(edit state)
       handle_time(edit state)
@@ -30,14 +35,15 @@ pub fn show(edit state: App) {
   if ui.is_pressed(:char('q')) { ui.quit() }
 }
 
-fn show_game(state: App) {
+fn show_game(state: App, side_columns: Size) {
   panels.heading(state)
   ui.row(height: :fill, gap: 1, () => {
     ui.canvas((edit frame) => ring_view.draw(edit frame, state))
     ui.column(width: :fixed(side_columns), () => {
-      panels.gauges(state.settlement.station)
-      ui.spacer()
-      panels.selection(state)
+      panels.gauges(state.settlement)
+      ui.canvas((edit frame) => trace_view.draw(edit frame, state))
+      ui.separator()
+      ui.column(height: :fixed(5), () => panels.selection(state))
     })
   })
 

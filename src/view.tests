@@ -117,3 +117,17 @@ test "a tank is built and taken down on the rim only" {
   expect screen_after(up + right + "tx").contains("t Empty tank")
   expect screen_after(up + "p").contains("p Pumps that lift 3, 200 credits")
 }
+
+test "the trace names the lunch that rattles the teacups, and keeps its mark" {
+  var game = Game.new()
+  expect game.wait(194).contains("Cause  Lunch at 4 o'clock")
+  screen = game.wait(100)
+  expect screen.contains("Worst  Lunch at 4 o'clock") and screen.contains(" C4 ")
+}
+
+test "the screen can be drawn at any size" {
+  var game = Game.new()
+  (columns, rows) = (each(0, 1, 80, 81, 120, 400), each(0, 1, 24, 25, 150))
+  game.session.resize((columns, rows))
+  expect game.wait(2).contains("Wobble") == (columns >= 80 and rows >= 24)
+}

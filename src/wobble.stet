@@ -1,0 +1,51 @@
+// The record of the wobble, and what it does to the teacups. They're put away at night, so only the
+// waking hours count.
+import ./blame { Blame, Cause }
+import ./clock { dawn, day_minutes }
+import ./station { Station }
+
+// Any wobble above this, in thousandths of a g, rattles the teacups.
+pub const rattle_limit = 20
+
+// Each tick adds the wobble above that limit to the strain, and this much of it breaks a cup.
+const strain_per_cup = 100
+
+const reading_minutes = 10
+pub const reading_count = (day_minutes - dawn) / reading_minutes
+
+// The worst moment in ten minutes.
+pub data Reading { day: Int, wobble: Int, cause: Cause }
+
+pub type Trace {
+  // From dawn to midnight. Today's replace yesterday's as the day goes on.
+  pub readonly readings: List<Reading?> = List.filled(reading_count, none),
+  // What's behind the wobble now.
+  pub readonly cause: Cause = :layout,
+  // Today's strain on the teacups.
+  strain: Map<Cause, Int> = Map(),
+  blame: Blame = Blame.new(),
+}
+
+pub fn Trace.new() -> Trace { Trace {} }
+
+// Call this after each tick.
+pub fn Trace.record(edit self, station: Station) {
+  // Everybody has been home for hours, so whatever is left isn't an event's doing.
+  if station.time.minute == dawn { (@blame, @strain) = (Blame.new(), Map()) }
+  @cause = @blame.follow(station)
+  if station.time.is_night() { return }
+
+  reading = Reading { day: station.time.day, wobble: station.wobble(), cause: @cause }
+  edit kept = @readings[(station.time.minute - dawn) / reading_minutes]
+  is_outdone =
+    kept is some(earlier) and earlier.day == reading.day and earlier.wobble >= reading.wobble
+  if not is_outdone { kept = reading }
+  if reading.wobble > rattle_limit {
+    @strain.get_or_insert(@cause, 0) += reading.wobble - rattle_limit
+  }
+}
+
+pub fn Trace.cups_broken(self) -> Int { @strain.values().sum() / strain_per_cup }
+
+// Returns what has rattled the teacups most since dawn, if anything has.
+pub fn Trace.worst_cause(self) -> Cause? { @strain.entry_list().max_by(entry => entry.value)?.key }
