@@ -6,7 +6,7 @@ import ./geometry { Sector, hour_of }
 import ./orders { adjustment_price, pump_price, room_price }
 import ./palette
 import ./rooms { Kind, Room, wanted_gravity }
-import ./settlement { Settlement }
+import ./settlement { Settlement, goal_residents }
 import ./spin { in_units }
 import ./station { Station }
 import ./tanks { max_lift, tank_casks }
@@ -22,7 +22,9 @@ pub fn heading(state: App) {
     ui.label("Day {time.day} {hours_and_minutes(time.minute)}")
     ui.label(if state.is_paused { "PAUSED" } else { state.pace.mark }, style: palette.warning)
     ui.spacer()
-    ui.label("{state.settlement.credits} credits")
+    ui.label("{state.settlement.station.residents.size}/{goal_residents} people")
+    ui.label("{state.settlement.meals} meals")
+    ui.label("{state.settlement.credits} cr")
   })
 }
 

@@ -1,19 +1,31 @@
 // The game that's played on the station.
 import random
+import ./clock { Time }
 import ./geometry { Plot }
 import ./orders { Order }
 import ./refusal { Refusal }
 import ./rooms { Room }
 import ./station { Station }
+import ./tally { Report, Tally }
 import ./wobble { Trace }
 
 const first_settlers = 12
 const first_credits = 150
+const first_meals = 24
+pub const goal_residents = 80
+
+// `growth` is how many arrived on the midnight shuttle, or minus how many left on it.
+pub data Yesterday { report: Report, growth: Int }
 
 pub type Settlement {
   pub readonly station: Station,
   pub readonly credits: Int = first_credits,
   pub readonly trace: Trace = Trace.new(),
+  pub readonly meals: Size = first_meals,
+  pub readonly yesterday: Yesterday? = none,
+  // The day on which there were first `goal_residents`. The game goes on after that.
+  pub readonly won_on: Int? = none,
+  tally: Tally = Tally.new(),
   rng: random.Rng,
 }
   // The player is never in debt.
@@ -28,8 +40,10 @@ pub fn Settlement.new(seed: u64) -> Settlement {
     Room(Plot { sector: 4, deck: :middle }, :canteen),
     Room(Plot { sector: 6, deck: :inner }, :hall),
   ]
-  var settlement = Settlement { station: Station.new(first_rooms), rng: random.new(seed) }
+  station = Station.new(first_rooms, Time { minute: 0 })
+  var settlement = Settlement { station, rng: random.new(seed) }
   _ = settlement.welcome(first_settlers)
+  while settlement.station.time.is_night() { settlement.tick() }
   settlement
 }
 
@@ -43,8 +57,28 @@ fn Settlement.welcome(edit self, newcomers: Int) -> Int {
 }
 
 pub fn Settlement.tick(edit self) {
+  if @is_abandoned() { return }
+
+  today = @station.time.day
   @station.tick()
   @trace.record(@station)
+  @tally.record(@station, edit @meals)
+  if @station.time.day != today { @close_day(today) }
+}
+
+pub fn Settlement.is_abandoned(self) -> Bool { @station.residents.is_empty() }
+
+// The rent and the crop come in, and the shuttle calls.
+fn Settlement.close_day(edit self, day: Int) {
+  report = @tally.report(@station, day, @trace.cups_broken())
+  @tally = Tally.new()
+  @credits += report.rent()
+  @meals += report.crop
+
+  @station.see_off(report.leavers())
+  growth = @welcome(report.applicants()) - report.leavers()
+  @yesterday = Yesterday { report, growth }
+  if @won_on is none and @station.residents.size >= goal_residents { @won_on = day }
 }
 
 pub fn Settlement.obey(edit self, order: Order) {

@@ -61,6 +61,29 @@ test "the pumps can be strengthened three times" {
   expect settlement.obey(:strengthen_pumps) fails :strongest_pumps
 }
 
+test "the game opens at dawn, with everybody home and the ring in trim" {
+  station = Settlement.new(u64(each(0..20))).station
+  expect station.time == Time {} and station.residents.size == 12 and station.wobble() < 5
+  expect station.residents.all(resident => resident.spot == resident.home.spot())
+}
+
+test "midnight brings the rent, the crop and as many newcomers as there are beds" {
+  var settlement = Settlement.new(1)
+  settlement.run_for(18 * hour)
+  yesterday = settlement.yesterday else panic("a day has gone by")
+  expect yesterday.report.applicants() > 4 and yesterday.growth == 4
+  expect settlement.credits == 150 + yesterday.report.rent()
+  expect settlement.meals == 24 - 12 + yesterday.report.crop
+}
+
+test "a station with no gravity to speak of and no lunch is abandoned, and time stops" {
+  var settlement = Settlement.new(1)
+  settlement.obey(:take_down(canteen))
+  for _ in 0..26 { settlement.obey(:spin_slower) }
+  settlement.run_for(10 * 24 * hour)
+  expect settlement.is_abandoned() and settlement.station.time.day < 10
+}
+
 fn expect_sound(station: Station) {
   expect Set.of(station.tanks.all.map(tank => tank.sector)).size == station.tanks.all.size
   expect Set.of(station.rooms.map(room => room.plot)).size == station.rooms.size

@@ -15,7 +15,7 @@ const hull_kilograms = 12_000
 const hull_meters = 70
 
 pub type Station {
-  pub readonly time: Time = Time {},
+  pub readonly time: Time,
   pub readonly rooms: List<Room>,
   pub readonly residents: List<Resident> = [],
   pub readonly tanks: Tanks = Tanks.new(),
@@ -24,7 +24,9 @@ pub type Station {
   pub readonly transfer: Transfer? = none,
 }
 
-pub fn Station.new(take rooms: List<Room>) -> Station { Station { rooms } }
+pub fn Station.new(take rooms: List<Room>, time: Time = Time {}) -> Station {
+  Station { time, rooms }
+}
 
 pub fn Station.room_at(self, plot: Plot) -> Room? { @rooms.first_where(room => room.plot == plot) }
 
@@ -55,6 +57,9 @@ pub fn Station.admit(edit self, kilograms: Kilograms, lateness: Lateness) -> Boo
   book_places(edit @residents, @rooms)
   true
 }
+
+// The latest to arrive are the first to go.
+pub fn Station.see_off(edit self, leavers: Size) { @residents.truncate(@residents.size - leavers) }
 
 fn Station.kilograms(self) -> Int {
   hull_kilograms

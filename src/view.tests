@@ -53,8 +53,10 @@ test "a small window says what it needs, and q still quits" {
 test "the clock runs, and the pumps with it" {
   var game = Game.new()
   expect game.screen().contains("Day 1 06:00")
-  screen = game.wait(1)
-  expect screen.contains("Day 1 06:02") and screen.contains("1 cask, 9 → 3 o'clock")
+  expect game.wait(1).contains("Day 1 06:02") and game.screen().contains("Pumps  resting")
+
+  // The hands leave twelve o'clock for the farm at eight.
+  expect game.wait(39).contains("1 cask, 6 → 12 o'clock")
 }
 
 test "Space pauses, and choosing a pace carries on" {
@@ -91,7 +93,7 @@ test "a slower spin leaves the homes too light" {
 test "an empty plot offers each room, and its letter builds it" {
   expect screen_after(right).contains("h Home       40 credits comfort 100%")
   screen = screen_after(right + "h")
-  expect screen.contains("Home: 0 of 8 places") and screen.contains("110 credits")
+  expect screen.contains("Home: 0 of 8 places") and screen.contains("110 cr")
 }
 
 test "brackets move an event by half an hour" {
@@ -106,9 +108,10 @@ test "a refusal is shown for a while" {
 
 test "the pumps leave a shut tank alone, but water can be carried to it" {
   var game = Game.new()
-  expect game.press(up + "viiio").contains("146 credits")
+  expect game.screen().contains("▁03")
+  expect game.press(up + "viiio").contains("146 cr")
   screen = game.wait(50)
-  expect screen.contains("×32") and screen.contains("v Open its valve")
+  expect screen.contains("×05") and screen.contains("v Open its valve")
 }
 
 test "a tank is built and taken down on the rim only" {
