@@ -101,7 +101,7 @@ fn pump_offer(station: Station) -> Text {
 }
 
 fn room_details(station: Station, room: Room) {
-  taken = "{station.places_taken(room.plot)} of {room.kind.places} places taken"
+  taken = "{station.places_taken(room.plot)} of {room.places(station.headline)} places taken"
   ui.label("{room.kind.title}: {taken}", style: palette.of_room(room.kind))
   (least, most) = wanted_gravity(room.kind)
   comfort = station.comfort_in(room)

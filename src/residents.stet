@@ -36,14 +36,16 @@ pub fn Resident.walk(edit self, minute: Minute) {
 }
 
 // Gives each resident in turn the free place that's nearest home, for each activity that has one.
-pub fn book_places(edit residents: [Resident], rooms: [Room]) {
+// The `headline` room comes before a nearer one, and squeezes in more people than usual.
+pub fn book_places(edit residents: [Resident], rooms: [Room], headline: Plot? = none) {
   for edit resident in residents { resident.bookings.clear() }
   for activity in Activity.all {
-    var vacancies = rooms.filter_map(room => vacancy_in(room, activity))
+    var vacancies = rooms.filter_map(room => vacancy_in(room, activity, headline))
     for edit resident in residents {
       home = resident.home.spot()
-      nearest =
-        vacancies.find_min_by(vacancy => home.steps_to(vacancy.event.plot.spot())) else break
+      nearest = vacancies.find_min_by(
+        vacancy => (vacancy.event.plot != headline, home.steps_to(vacancy.event.plot.spot()))
+      ) else break
       resident.bookings.push(vacancies[nearest].event)
       vacancies[nearest].places -= 1
       if vacancies[nearest].places == 0 { _ = vacancies.remove(nearest) }
@@ -53,7 +55,7 @@ pub fn book_places(edit residents: [Resident], rooms: [Room]) {
 
 type Vacancy { event: Event, places: Int }
 
-fn vacancy_in(room: Room, activity: Activity) -> Vacancy? {
+fn vacancy_in(room: Room, activity: Activity, headline: Plot?) -> Vacancy? {
   event = try room.event()
-  if event.activity == activity { Vacancy { event, places: room.kind.places } } else { none }
+  if event.activity == activity { Vacancy { event, places: room.places(headline) } } else { none }
 }

@@ -44,3 +44,9 @@ test "the nearest canteen fills first, and those who find no seat stay home" {
   expect sectors[20..40].all(booked => booked == [5])
   expect sectors[40..].all(booked => booked.is_empty())
 }
+
+test "people pass a nearer canteen for the headline one, which takes twice as many" {
+  var residents = List.filled(45, at_home())
+  book_places(edit residents, [Room(middle(5), :canteen), Room(middle(11), :canteen)], middle(5))
+  expect residents.count(resident => resident.bookings[0].plot == middle(5)) == 40
+}

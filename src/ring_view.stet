@@ -121,7 +121,7 @@ fn sign_on(station: Station, plot: Plot) -> (Text, Style)? {
   room = try station.room_at(plot)
   inside = station.headcount(plot)
   sign = if inside == 0 {
-    " {room.kind.letter} "
+    if plot == station.headline { "*{room.kind.letter}*" } else { " {room.kind.letter} " }
   } else {
     "{room.kind.letter}{inside}".pad_start(3)
   }

@@ -52,6 +52,11 @@ pub fn Room.new(plot: Plot, kind: Kind) -> Room {
   Room { plot, kind, start: activity_in(kind)?.usual }
 }
 
+// The day's headline event is standing room only, which doubles its places.
+pub fn Room.places(self, headline: Plot?) -> Int {
+  if @plot == headline { 2 * @kind.places } else { @kind.places }
+}
+
 pub fn Room.event(self) -> Event? {
   Event { activity: try activity_in(@kind), plot: @plot, start: try @start }
 }

@@ -68,15 +68,16 @@ pub fn Settlement.tick(edit self) {
 
 pub fn Settlement.is_abandoned(self) -> Bool { @station.residents.is_empty() }
 
-// The rent and the crop come in, and the shuttle calls.
+// The rent and the crop come in, the shuttle calls, and the next day's headline event is drawn.
 fn Settlement.close_day(edit self, day: Int) {
   report = @tally.report(@station, day, @trace.cups_broken())
   @tally = Tally.new()
-  @credits += report.rent()
+  @credits += report.rent() + report.tickets
   @meals += report.crop
 
   @station.see_off(report.leavers())
   growth = @welcome(report.applicants()) - report.leavers()
+  @station.announce(@rng.choice(@station.events()))
   @yesterday = Yesterday { report, growth }
   if @won_on is none and @station.residents.size >= goal_residents { @won_on = day }
 }

@@ -84,10 +84,25 @@ test "a station with no gravity to speak of and no lunch is abandoned, and time 
   expect settlement.is_abandoned() and settlement.station.time.day < 10
 }
 
+test "each midnight announces a headline event, which sells a ticket to everybody who stays" {
+  var settlement = Settlement.new(1)
+  expect settlement.station.headline is none
+  settlement.run_for(18 * hour)
+  headline = settlement.station.headline_event() else panic("there's a headline")
+  credits = settlement.credits
+
+  settlement.run_for(24 * hour)
+  report = settlement.yesterday?.report else panic("a day has gone by")
+  expect report.tickets == 16 and settlement.credits == credits + report.rent() + 16
+  settlement.station.announce(headline)
+  settlement.obey(:take_down(headline.plot))
+  expect settlement.station.headline is none
+}
+
 fn expect_sound(station: Station) {
   expect Set.of(station.tanks.all.map(tank => tank.sector)).size == station.tanks.all.size
   expect Set.of(station.rooms.map(room => room.plot)).size == station.rooms.size
-  expect station.rooms.all(room => station.places_taken(room.plot) <= room.kind.places)
+  expect station.rooms.all(room => station.places_taken(room.plot) <= room.places(station.headline))
   for resident in station.residents {
     expect station.room_at(resident.home)?.kind == Kind.home
     expect resident.bookings.all(event => station.room_at(event.plot)?.event() == event)
@@ -95,7 +110,7 @@ fn expect_sound(station: Station) {
 }
 
 // `take_down_room` picks a room that's there, which a generated order would seldom hit.
-type Move = order(Order) | take_down_room(u8) | welcome(u8) | wait(u8)
+type Move = order(Order) | take_down_room(u8) | welcome(u8) | wait(u8) | announce(u8)
 
 test "whatever the player does, everybody has a bed and no room is overbooked" (moves: List<Move>) {
   var settlement = Settlement { ..Settlement.new(1), credits: 5000 }
@@ -107,6 +122,7 @@ test "whatever the player does, everybody has a bed and no room is overbooked" (
         settlement.obey(:take_down(built[at % built.size].plot)) catch _ {}
       }
       :welcome(count) => _ = settlement.welcome(count)
+      :announce(at) => settlement.station.announce(settlement.station.events().get(at % 8))
       :wait(minutes) => settlement.run_for(minutes)
     }
 

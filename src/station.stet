@@ -9,6 +9,7 @@ import ./spin { Spin }
 import ./tanks {
   Adjustment, Tanks, Transfer, cask_kilograms, is_unbeaten, total_casks, water_x, water_y,
 }
+import ./timetable { Event }
 
 // The bare hull is in perfect balance.
 const hull_kilograms = 12_000
@@ -20,6 +21,8 @@ pub type Station {
   pub readonly residents: List<Resident> = [],
   pub readonly tanks: Tanks = Tanks.new(),
   pub readonly spin: Spin = Spin.new(),
+  // The room whose event everybody wants to be at today.
+  pub readonly headline: Plot? = none,
   // What the pumps did in the last tick.
   pub readonly transfer: Transfer? = none,
 }
@@ -44,6 +47,19 @@ pub fn Station.places_taken(self, plot: Plot) -> Size {
   )
 }
 
+fn Station.rebook(edit self) { book_places(edit @residents, @rooms, @headline) }
+
+pub fn Station.events(self) -> List<Event> { @rooms.filter_map(room => room.event()) }
+
+pub fn Station.announce(edit self, headline: Event?) {
+  @headline = headline?.plot
+  @rebook()
+}
+
+pub fn Station.headline_event(self) -> Event? {
+  @events().first_where(event => event.plot == @headline)
+}
+
 // Returns the home that has the most free beds, if any has one.
 fn Station.emptiest_home(self) -> Plot? {
   homes = @rooms.filter(room => room.kind is :home and @places_taken(room.plot) < room.kind.places)
@@ -54,7 +70,7 @@ fn Station.emptiest_home(self) -> Plot? {
 pub fn Station.admit(edit self, kilograms: Kilograms, lateness: Lateness) -> Bool {
   home = @emptiest_home() else return false
   @residents.push(Resident { kilograms, lateness, home, spot: Spot { ..home.spot(), level: 0 } })
-  book_places(edit @residents, @rooms)
+  @rebook()
   true
 }
 
@@ -133,7 +149,7 @@ pub fn Station.build(edit self, plot: Plot, kind: Kind) {
   if plot.deck is :rim { fail Refusal.room_on_rim }
   if @room_at(plot) is not none { fail Refusal.occupied }
   @rooms.push(Room(plot, kind))
-  book_places(edit @residents, @rooms)
+  @rebook()
 }
 
 // Anybody who lived there walks to another home.
@@ -144,11 +160,12 @@ pub fn Station.take_down(edit self, plot: Plot) {
   }
 
   _ = @rooms.remove(at)
+  if plot == @headline { @headline = none }
   while @residents.find_where(resident => resident.home == plot) is some(homeless) {
     @residents[homeless].home = @emptiest_home() else panic("the other homes have enough beds")
   }
 
-  book_places(edit @residents, @rooms)
+  @rebook()
 }
 
 pub fn Station.reschedule(edit self, plot: Plot, minutes: Int) {
@@ -158,7 +175,7 @@ pub fn Station.reschedule(edit self, plot: Plot, minutes: Int) {
   if start < event.activity.earliest { fail Refusal.too_early }
   if start > event.activity.latest { fail Refusal.too_late }
   @rooms[at].start = start
-  book_places(edit @residents, @rooms)
+  @rebook()
 }
 
 pub fn Station.tick(edit self) {

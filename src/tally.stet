@@ -23,6 +23,8 @@ pub type Tally {
   minutes: Map<(Activity, Size), Int> = Map(),
   // The room's comfort, added up over everybody for whom an activity has counted.
   points: Map<Activity, Int> = Map(),
+  // A credit from everybody who stayed at the headline event.
+  tickets: Size = 0,
 }
 
 pub fn Tally.new() -> Tally { Tally {} }
@@ -41,6 +43,7 @@ pub fn Tally.record(edit self, station: Station, edit meals: Size) {
       meals -= 1
     }
 
+    if event.plot == station.headline { @tickets += 1 }
     @points.get_or_insert(event.activity, 0) += comfort(
       venue_for(event.activity),
       station.gravity_at(event.plot),
@@ -57,6 +60,7 @@ pub data Report {
   concert: Percent,
   cups: Int,
   crop: Size,
+  tickets: Size = 0,
 }
 
 pub fn Tally.report(self, station: Station, day: Int, cups: Int) -> Report {
@@ -72,6 +76,7 @@ pub fn Tally.report(self, station: Station, day: Int, cups: Int) -> Report {
     concert: @points_for(:concert) / residents,
     cups,
     crop: @points_for(:harvest) * meals_per_hand / 100,
+    tickets: @tickets,
   }
 }
 

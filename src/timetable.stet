@@ -13,6 +13,12 @@ pub table Activity | title: Str | minutes: Int | earliest: Minute | usual: Minut
   concert          | "Concert"  | 2 * hour     | 9 * hour         | 18 * hour     | 21 * hour
 }
 
+pub table headline_title(activity: Activity) -> Str {
+  :harvest => "Strawberry picking"
+  :lunch   => "Dumpling day"
+  :concert => "The Coriolis Quartet"
+}
+
 pub data Event { activity: Activity, plot: Plot, start: Minute }
 
 pub fn Event.end(self) -> Int { @start + @activity.minutes }

@@ -89,9 +89,7 @@ fn draw_culprits(edit frame: Frame, peaks: [Reading?], row: Int) {
 // The event under the cursor is drawn last, and solid.
 fn draw_events(edit frame: Frame, state: App, activity: Activity, row: Int) {
   kind = venue_for(activity)
-  events = state.settlement.station.rooms
-    .filter_map(room => room.event())
-    .filter(event => event.activity == activity)
+  events = state.settlement.station.events().filter(event => event.activity == activity)
   frame.put(0, row, "·".repeat(frame.columns), palette.hull)
   for event in events.sorted_by(event => (event.plot == state.cursor, event.start)) {
     start = column_at(frame, event.start)
