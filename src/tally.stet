@@ -5,7 +5,7 @@ import ./station { Station }
 import ./timetable { Activity }
 
 // What a hand picks in a day, on a farm that has the gravity it wants.
-pub const meals_per_hand = 3
+pub const meals_per_hand = 2
 
 pub const mood_to_attract = 60
 pub const mood_to_stay = 45

@@ -28,10 +28,10 @@ fn day_in(take station: Station, edit meals: Size) -> Report {
   tally.report(station, 1, 0)
 }
 
-test "a farm yields three meals a hand in the right gravity, and less in the wrong one" {
+test "a farm yields two meals a hand in the right gravity, and less in the wrong one" {
   var meals: Size = 0
-  expect day_in(village(:farm, :middle), edit meals).crop == 30
-  expect day_in(village(:farm, :outer), edit meals).crop == 10
+  expect day_in(village(:farm, :middle), edit meals).crop == 20
+  expect day_in(village(:farm, :outer), edit meals).crop == 7
 }
 
 test "lunch takes one meal each, and those who find the larder bare go without" {

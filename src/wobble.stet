@@ -5,10 +5,10 @@ import ./clock { dawn, day_minutes }
 import ./station { Station }
 
 // Any wobble above this, in thousandths of a g, rattles the teacups.
-pub const rattle_limit = 20
+pub const rattle_limit = 15
 
-// Each tick adds the wobble above that limit to the strain, and this much of it breaks a cup.
-const strain_per_cup = 100
+// Each tick, the wobble above that limit strains every resident's cup. This much in all breaks one.
+const strain_per_cup = 3000
 
 const reading_minutes = 10
 pub const reading_count = (day_minutes - dawn) / reading_minutes
@@ -41,7 +41,7 @@ pub fn Trace.record(edit self, station: Station) {
     kept is some(earlier) and earlier.day == reading.day and earlier.wobble >= reading.wobble
   if not is_outdone { kept = reading }
   if reading.wobble > rattle_limit {
-    @strain.get_or_insert(@cause, 0) += reading.wobble - rattle_limit
+    @strain.get_or_insert(@cause, 0) += (reading.wobble - rattle_limit) * station.residents.size
   }
 }
 

@@ -28,18 +28,22 @@ test "the trace peaks when the concert draws its crowd, and names it" {
 }
 
 test "steady wobble breaks cups by day only, and the count starts again at dawn" {
-  var trace = Trace.new(), station = Station.new([Room(Plot { sector: 3, deck: :outer }, :farm)])
+  var station = Station.new([Room(Plot { sector: 3, deck: :outer }, :home)])
   for sector in [0, 3, 6, 9] {
     station.adjust_tank(Plot { sector, deck: :rim }, :turn_valve)
   }
 
-  expect station.wobble() == 43
+  for _ in 0..8 { expect station.admit(100, 0) }
+  while station.time.minute < 12 * hour { station.tick() }
+  expect station.wobble() == 77
 
+  var trace = Trace.new()
+  strain_per_tick = (77 - 15) * 8
   record_for(edit trace, edit station, 20)
-  expect trace.cups_broken() == 10 * 23 / 100 and trace.worst_cause() == Cause.layout
-  record_for(edit trace, edit station, 23 * hour)
-  expect trace.cups_broken() == 539 * 23 / 100
+  expect trace.cups_broken() == 10 * strain_per_tick / 3000 and trace.worst_cause() == Cause.layout
+  record_for(edit trace, edit station, 17 * hour)
+  expect trace.cups_broken() == 359 * strain_per_tick / 3000
   record_for(edit trace, edit station, 40)
   expect trace.cups_broken() == 0
-  expect trace.readings[0]?.day == 2 and trace.readings[1]?.day == 1
+  expect trace.readings[0]?.day == 2 and trace.readings[6 * 6]?.day == 1
 }

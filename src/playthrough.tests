@@ -1,0 +1,71 @@
+// Whole games, which keep the numbers honest: care must win, and carelessness mustn't.
+import ./geometry { Deck, Plot, Sector }
+import ./orders { Order }
+import ./rooms { Kind }
+import ./settlement { Settlement }
+
+fn build(kind: Kind, deck: Deck, sectors: [Sector]) -> List<Order> {
+  sectors.map(sector => :build(Plot { sector, deck }, kind))
+}
+
+fn homes(sectors: [Sector]) -> List<Order> { build(:home, :outer, sectors) }
+
+fn tanks(sectors: [Sector]) -> List<Order> {
+  sectors.map(sector => :adjust_tank(Plot { sector, deck: :rim }, :put_up))
+}
+
+// Each morning, gives as many of the plan's orders as it can afford, in turn.
+fn play(seed: Int, plan: [Order], days: Int) -> Settlement {
+  var game = Settlement.new(u64(seed)), done = 0
+  for _ in 0..days {
+    while done < plan.size and plan[done].price(game.station) <= game.credits {
+      game.obey(plan[done])
+      done += 1
+    }
+
+    for _ in 0..720 { game.tick() }
+    if game.won_on is not none or game.is_abandoned() { break }
+  }
+
+  game
+}
+
+fn careful_plan() -> List<Order> {
+  homes([6, 5])
+    + build(:canteen, :middle, [10])
+    + build(:farm, :middle, [2])
+    + [:strengthen_pumps]
+    + homes([3, 9])
+    + build(:hall, :inner, [0])
+    + build(:canteen, :middle, [1, 7])
+    + [:strengthen_pumps]
+    + homes([2, 8])
+    + build(:farm, :middle, [5, 11])
+    + homes([1, 7])
+    + [:strengthen_pumps]
+    + tanks([1, 7, 4, 10])
+}
+
+fn lopsided_plan() -> List<Order> {
+  homes([1, 2])
+    + build(:canteen, :middle, [5])
+    + homes([10, 3])
+    + build(:farm, :middle, [7])
+    + build(:canteen, :middle, [3, 6])
+    + build(:hall, :inner, [5])
+    + homes([9, 4, 8, 5])
+    + build(:farm, :middle, [9])
+}
+
+test "a player who builds in facing pairs and buys pumps wins within two weeks" {
+  expect play(each(1..=5), careful_plan(), 14).won_on is not none
+}
+
+test "without stronger pumps, the same plan breaks too many teacups for that" {
+  plan = careful_plan().filter(order => order is not :strengthen_pumps)
+  expect play(1, plan, 14).won_on is none
+}
+
+test "a player who builds it all on one side gets stuck" {
+  expect play(each(1..=5), lopsided_plan(), 14).station.residents.size < 40
+}
