@@ -1,15 +1,17 @@
 // The text around the picture: the heading, the gauges and what's under the cursor.
 import extra/term_ui as ui
+import ./advice
 import ./app { App }
 import ./clock { hours_and_minutes, tick_minutes }
 import ./geometry { Sector, hour_of }
 import ./orders { adjustment_price, pump_price, room_price }
 import ./palette
-import ./rooms { Kind, Room, wanted_gravity }
+import ./rooms { Kind, Room, venue_for, wanted_gravity }
 import ./settlement { Settlement, goal_residents }
 import ./spin { in_units }
 import ./station { Station }
 import ./tanks { max_lift, tank_casks }
+import ./timetable { headline_title }
 import ./wobble { rattle_limit }
 
 const still_cup = "  c[_]  "
@@ -28,8 +30,35 @@ pub fn heading(state: App) {
   })
 }
 
+// The line below the picture.
 pub fn notice(state: App) {
-  ui.label(state.refusal?.message else "", style: palette.warning)
+  if state.refusal is some(refusal) { return ui.label(refusal.message, style: palette.warning) }
+
+  ui.row(gap: 1, () => {
+    if state.settlement.yesterday is some(yesterday) {
+      mood = yesterday.report.mood()
+      ui.label("Mood {mood}, {shuttle_news(yesterday.growth)}.", style: palette.of_percent(mood))
+    }
+
+    ui.label(advice.for_player(state.settlement))
+  })
+}
+
+pub fn shuttle_news(growth: Int) -> Text {
+  if growth > 0 {
+    "{growth} arrived"
+  } else if growth < 0 {
+    "{-growth} left"
+  } else {
+    "nobody came"
+  }
+}
+
+pub fn headline(station: Station) {
+  event = station.headline_event() else return ui.label("")
+  kind = venue_for(event.activity)
+  place = "{kind.letter}{hour_of(event.plot.sector)} {hours_and_minutes(event.start)}"
+  ui.label("* {headline_title(event.activity)}, {place}", style: palette.of_room(kind))
 }
 
 pub fn gauges(settlement: Settlement) {

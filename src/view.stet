@@ -42,6 +42,7 @@ fn show_game(state: App, side_columns: Size) {
     ui.column(width: :fixed(side_columns), () => {
       panels.gauges(state.settlement)
       ui.canvas((edit frame) => trace_view.draw(edit frame, state))
+      panels.headline(state.settlement.station)
       ui.separator()
       ui.column(height: :fixed(5), () => panels.selection(state))
     })

@@ -134,3 +134,11 @@ test "the screen can be drawn at any size" {
   game.session.resize((columns, rows))
   expect game.wait(2).contains("Wobble") == (columns >= 80 and rows >= 24)
 }
+
+test "the second morning brings news of the shuttle, a headline event and advice" {
+  var game = Game.new()
+  screen = game.wait(570)
+  expect screen.contains("Day 2 06:00") and screen.contains("16/80 people")
+  expect screen.contains(", 4 arrived. Every bed is taken.")
+  expect screen.contains("* Dumpling day, C4 12:00") and screen.contains("*C*")
+}

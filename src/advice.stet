@@ -1,0 +1,41 @@
+// The steward's advice: the one thing that the settlement needs most.
+import ./geometry { hour_of }
+import ./rooms { wanted_gravity }
+import ./settlement { Settlement }
+import ./tally { meals_per_hand }
+
+const poor_comfort = 70
+const too_many_cups = 5
+
+pub fn for_player(settlement: Settlement) -> Text {
+  station = settlement.station
+  people = station.residents.size
+  report = settlement.yesterday?.report
+
+  if station.places_in(:farm) * meals_per_hand < people and settlement.meals < 2 * people {
+    return "Food is running out. Build a farm."
+  }
+
+  if station.places_in(:canteen) < people { return "Some find no seat at lunch. Build a canteen." }
+  if (report?.cups else 0) >= too_many_cups {
+    return "Teacups broke. Balance that crowd, or buy pumps."
+  }
+
+  if station.rooms.first_where(room => station.comfort_in(room) < poor_comfort) is some(room) {
+    feeling = if station.gravity_at(room.plot) < wanted_gravity(room.kind).0 {
+      "light"
+    } else {
+      "heavy"
+    }
+
+    return "{room.kind.title} at {hour_of(room.plot.sector)} o'clock feels too {feeling}."
+  }
+
+  if station.places_in(:home) <= people { return "Every bed is taken. Build a home." }
+  if station.places_in(:hall) < people { return "Some miss the concert. Build a music hall." }
+  if (report?.concert else 100) < poor_comfort {
+    return "Concerts fall flat. Watch the hall's gravity."
+  }
+
+  "Rooms that face each other across the hub balance."
+}
