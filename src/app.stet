@@ -14,22 +14,37 @@ pub table Pace | key: Char | beat: Duration | mark: Str {
   fast         | '3'       | 20ms           | "▸▸▸"
 }
 
+pub type Dialog = help | report | won | abandoned | quitting
+
 pub data App {
+  seed: u64,
   settlement: Settlement,
   cursor: Plot = Plot { sector: 0, deck: :outer },
   pace: Pace = :slow,
   is_paused: Bool = false,
+  dialog: Dialog? = :help,
+  // False until time has moved, so that there's nothing to lose by quitting.
+  has_begun: Bool = false,
   // Why the last order was refused, until that has been on the screen for a while.
   refusal: Refusal? = none,
   // How far the stars have wheeled round the picture, in turns.
   sky_turns: F64 = 0.0,
 }
 
-pub fn App.new(seed: u64) -> App { App { settlement: Settlement.new(seed) } }
+pub fn App.new(seed: u64) -> App { App { seed, settlement: Settlement.new(seed) } }
+
+pub fn App.start_again(edit self) { self = App { ..App.new(@seed +% 1), dialog: none } }
+
+pub fn App.is_running(self) -> Bool { not @is_paused and @dialog is none }
 
 pub fn App.beat(edit self) {
   ticks = if @settlement.station.time.is_night() { night_ticks } else { 1 }
+  had_won = @settlement.won_on is not none
   for _ in 0..ticks { @settlement.tick() }
+  if @settlement.won_on is not none and not had_won { @dialog = :won }
+  if @settlement.is_abandoned() { @dialog = :abandoned }
+
+  @has_begun = true
   @sky_turns += F64(@settlement.station.spin.rate) / 1000.0 * @pace.beat.float_seconds() / 60.0
 }
 

@@ -10,10 +10,12 @@ with Env = FakeEnv.new(),
   Stdout, Console = FakeStdout.new(),
   Terminal = FakeTerminal.new()
 
-test "q quits, and the terminal is put back" {
+test "q twice quits, and the terminal is put back" {
   // If the q were lost, the program would rightly keep running.
   run_as_written()
+  Stdin.after(1s, "\r")
   Stdin.after(2s, "q")
+  Stdin.after(3s, "q")
   expect main() == 0 and Terminal.mode is :normal
   expect Stdout.out.contains("Keep the Ring Turning")
 }

@@ -1,4 +1,5 @@
 // Whole games, which keep the numbers honest: care must win, and carelessness mustn't.
+import ./app { App, Dialog }
 import ./geometry { Deck, Plot, Sector }
 import ./orders { Order }
 import ./rooms { Kind }
@@ -68,4 +69,15 @@ test "without stronger pumps, the same plan breaks too many teacups for that" {
 
 test "a player who builds it all on one side gets stuck" {
   expect play(each(1..=5), lopsided_plan(), 14).station.residents.size < 40
+}
+
+test "the win is announced once, and the game goes on" {
+  won_on = play(1, careful_plan(), 14).won_on else panic("care wins")
+  var state = App { seed: 1, settlement: play(1, careful_plan(), won_on - 1), dialog: none }
+  for _ in 0..540 { state.beat() }
+  expect state.dialog == Dialog.won
+
+  state.dialog = none
+  for _ in 0..600 { state.beat() }
+  expect state.is_running() and state.settlement.won_on == won_on
 }

@@ -1,6 +1,7 @@
 // How the screen is laid out, and what each key does.
 import extra/term_ui as ui
 import ./app { App, Pace }
+import ./dialogs
 import ./palette
 import ./panels
 import ./ring_view
@@ -24,15 +25,15 @@ pub fn show(edit state: App) {
       ui.text(
         "The station needs {min_columns} columns and {min_rows} rows. Enlarge the window, or press q."
       )
+      if ui.is_pressed(:char('q')) { ui.quit() }
     } else {
       show_game(state, if columns >= wide_columns { wide_side } else { narrow_side })
       handle_cursor_keys(edit state)
       handle_order_keys(edit state)
       handle_time(edit state)
+      handle_dialogs(edit state)
     }
   })
-
-  if ui.is_pressed(:char('q')) { ui.quit() }
 }
 
 fn show_game(state: App, side_columns: Size) {
@@ -50,7 +51,7 @@ fn show_game(state: App, side_columns: Size) {
 
   panels.notice(state)
   ui.label(
-    "arrows move  x take down  - + spin  space pause  1 2 3 pace  q quit",
+    "arrows move  - + spin  space pause  1 2 3 pace  r report  ? help  q quit",
     style: palette.muted,
   )
 }
@@ -98,5 +99,12 @@ fn handle_time(edit state: App) {
     if ui.is_pressed(:char(pace.key)) { (state.pace, state.is_paused) = (pace, false) }
   }
 
-  if not state.is_paused and ui.every("beat", state.pace.beat) { state.beat() }
+  if state.is_running() and ui.every("beat", state.pace.beat) { state.beat() }
+}
+
+fn handle_dialogs(edit state: App) {
+  if is_typed("?/") { state.dialog = :help }
+  if is_typed("r") { state.dialog = :report }
+  if is_typed("q") { state.dialog = :quitting }
+  if state.dialog is some(dialog) { dialogs.show(edit state, dialog) }
 }

@@ -7,8 +7,9 @@ const left = "\x1b[D"
 
 type Game { state: App, session: ui.Session }
 
+// A game whose opening help has been closed.
 fn Game.new() -> Game {
-  Game { state: App.new(1), session: ui.Session.new((80, 24)) }
+  Game { state: App { ..App.new(1), dialog: none }, session: ui.Session.new((80, 24)) }
 }
 
 fn Game.screen(edit self) -> Text {
@@ -141,4 +142,42 @@ test "the second morning brings news of the shuttle, a headline event and advice
   expect screen.contains("Day 2 06:00") and screen.contains("16/80 people")
   expect screen.contains(", 4 arrived. Every bed is taken.")
   expect screen.contains("* Dumpling day, C4 12:00") and screen.contains("*C*")
+}
+
+test "the game opens with all of its help, and waits" {
+  var game = Game { ..Game.new(), state: App.new(1) }
+  screen = game.wait(5)
+  expect screen.contains("Grow the settlement") and screen.contains("report, this help, quit")
+  expect screen.contains("06:00") and not screen.contains("…")
+  expect not game.press("\r").contains("Grow the settlement")
+  expect game.press("?").contains("Grow the settlement")
+}
+
+test "no order gets through a dialog" { expect screen_after(right + "rh\r").contains("150 cr") }
+
+test "it takes a second q to give up a game" {
+  var game = Game.new()
+  _ = game.wait(1)
+  expect game.press("q").contains("Leave the station?") and not game.session.has_quit()
+  expect game.press("\rq").contains("Leave the station?") and not game.session.has_quit()
+  _ = game.press("q")
+  expect game.session.has_quit()
+}
+
+test "the report explains yesterday's mood" {
+  var game = Game.new()
+  expect game.press("r").contains("The first report comes at midnight.")
+  _ = game.press("\r")
+  _ = game.wait(540)
+  screen = game.press("r")
+  expect screen.contains("Homes    100%") and screen.contains("Shuttle  4 arrived")
+}
+
+test "an abandoned station offers a new game" {
+  var game = Game.new()
+  _ = game.press("-".repeat(26) + right.repeat(4) + down + "x")
+  for _ in 0..10_000 { game.state.beat() }
+  expect game.press("\r").contains("Everybody has left")
+  screen = game.press("n")
+  expect screen.contains("Day 1 06:00") and screen.contains("12/80 people")
 }

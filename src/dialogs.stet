@@ -1,0 +1,104 @@
+// The boxes that open over the game. Time stands still while one is open.
+import extra/term_ui as ui
+import ./app { App, Dialog }
+import ./palette
+import ./panels { shuttle_news }
+import ./settlement { Settlement, goal_residents }
+import ./tally { mood_per_cup, mood_to_attract, mood_to_stay }
+import ./wobble { rattle_limit }
+
+const key_list = [
+  ("← →", "go round the ring", "h f c m", "home, farm, canteen, music hall"),
+  ("↑ ↓", "go out or in", "t x", "build a tank, take down"),
+  ("- +", "set the spin", "v", "open or shut a tank's valve"),
+  ("[ ]", "move an event", "i o", "carry a cask in or out"),
+  ("space", "pause", "p", "buy stronger pumps"),
+  ("1 2 3", "set the pace", "r ? q", "report, this help, quit"),
+]
+
+table title_of(dialog: Dialog) -> Str {
+  :help      => "Keep the Ring Turning"
+  :report    => "Yesterday"
+  :won       => "A town in the sky"
+  :abandoned => "The last shuttle has gone"
+  :quitting  => "Leave the station?"
+}
+
+pub fn show(edit state: App, dialog: Dialog) {
+  width = if dialog is :help { 74 } else { 54 }
+  ui.dialog(dialog.name, title_of(dialog), width: :fixed(width), gap: 1, () => {
+    match dialog {
+      :help => help()
+      :report => report(state.settlement)
+      :won => ui.text(
+        "{goal_residents} people call the ring home, and there are still teacups to go round. You did it in {state.settlement.station.time.day - 1} days."
+      )
+      :abandoned => ui.text("Everybody has left. The ring turns on, perfectly quiet.")
+      :quitting => ui.text("The game isn't saved.")
+    }
+
+    if dialog is not :abandoned
+        and (ui.is_pressed(:enter, help: "play")
+          or ui.is_pressed(:escape)
+          or ui.is_pressed(:char(' '))) {
+      state.dialog = none
+    }
+
+    if dialog is :won | :abandoned | :quitting and ui.is_pressed(:char('n'), help: "new game") {
+      state.start_again()
+    }
+
+    if ui.is_pressed(:char('q'), help: "quit") {
+      if dialog is :quitting | :abandoned or not state.has_begun {
+        ui.quit()
+      } else {
+        state.dialog = :quitting
+      }
+    }
+
+    ui.key_help()
+  })
+}
+
+fn help() {
+  ui.text(
+    "Grow the settlement to {goal_residents} people. Newcomers land at midnight if there are beds and the mood is good. That takes lunch, music, the right gravity in each room, and teacups in one piece."
+  )
+  ui.text(
+    "Every crowd drags the center of mass ◆ off the hub, and the pumps are slow to follow. Above {rattle_limit} mg the cups rattle. The trace names the culprit: C4 is the canteen at 4 o'clock, and L is the layout. The room marked * draws everybody today."
+  )
+  ui.column(() => {
+    for (keys, action, more_keys, more_action) in key_list {
+      ui.row(() => {
+        ui.label(keys.pad_end(7), style: palette.warning)
+        ui.label(action.pad_end(21))
+        ui.label(more_keys.pad_end(9), style: palette.warning)
+        ui.label(more_action)
+      })
+    }
+  })
+}
+
+fn report(settlement: Settlement) {
+  yesterday = settlement.yesterday else return ui.text("The first report comes at midnight.")
+  day = yesterday.report
+  ui.column(() => {
+    for (title, percent) in [("Homes", day.homes), ("Lunch", day.lunch), ("Concert", day.concert)] {
+      ui.label("{title.pad_end(9)}{percent}%", style: palette.of_percent(percent))
+    }
+
+    ui.label("Teacups  {day.cups} broken, which cost {day.cups * mood_per_cup} in mood")
+    ui.label("Mood     {day.mood()}", style: palette.of_percent(day.mood()))
+  })
+
+  ui.column(() => {
+    ui.label("Shuttle  {shuttle_news(yesterday.growth)}")
+    ui.label("Income   {day.rent()} in rent, {day.tickets} in tickets")
+    ui.label("Harvest  {day.crop} meals, for {day.residents} people")
+  })
+
+  ui.text(
+    "People come at a mood of {mood_to_attract}, and leave below {mood_to_stay}.",
+    style: palette.muted,
+  )
+}
