@@ -56,6 +56,10 @@ pub fn Vector.squared_length(self) -> Int { @x * @x + @y * @y }
 
 pub fn Vector.length(self) -> Int { @squared_length().isqrt() }
 
+pub fn Vector.divided_by(self, divisor: Int) -> Vector {
+  Vector { x: @x / divisor, y: @y / divisor }
+}
+
 pub fn Vector.times(self, factor: Int) -> Vector { Vector { x: @x * factor, y: @y * factor } }
 
 // In centimeters from the hub. A level is 1,000 of them.

@@ -57,7 +57,7 @@ pub fn shuttle_news(growth: Int) -> Text {
 pub fn headline(station: Station) {
   event = station.headline_event() else return ui.label("")
   kind = venue_for(event.activity)
-  place = "{kind.letter}{hour_of(event.plot.sector)} {hours_and_minutes(event.start)}"
+  place = "{kind.letter}@{hour_of(event.plot.sector)} {hours_and_minutes(event.start)}"
   ui.label("* {headline_title(event.activity)}, {place}", style: palette.of_room(kind))
 }
 

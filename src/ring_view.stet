@@ -7,8 +7,15 @@ import ./geometry { Deck, Plot, Vector, sector_count }
 import ./palette
 import ./station { Station }
 import ./tanks { Tank, tank_casks }
+import ./wobble { rattle_limit }
 
 const rim_centimeters = 10_000
+
+// The center of mass is seldom more than a cell from the hub, so its mark is drawn this many times
+// as far out, though never on the decks.
+const mark_magnification = 6
+const mark_max_centimeters = 2800
+
 const star_count = 90
 const water_levels = [" ", "▁", "▂", "▃", "▄", "▅", "▆", "▇", "█"]
 
@@ -60,7 +67,14 @@ pub fn draw(edit frame: Frame, state: App) {
     for sector in 0..sector_count { draw_plot(edit frame, camera, state, Plot { sector, deck }) }
   }
 
-  camera.label(edit frame, state.settlement.station.center_of_mass(), "◆", palette.danger)
+  draw_center_of_mass(edit frame, camera, state.settlement.station)
+}
+
+fn draw_center_of_mass(edit frame: Frame, camera: Camera, station: Station) {
+  magnified = station.center_of_mass().times(mark_magnification)
+  length = max(magnified.length(), mark_max_centimeters)
+  style = if station.wobble() > rattle_limit { palette.danger } else { palette.good }
+  camera.label(edit frame, magnified.times(mark_max_centimeters).divided_by(length), "◆", style)
 }
 
 // The camera turns clockwise, so the stars go the other way. Steps of the golden ratio scatter
@@ -104,11 +118,11 @@ fn draw_plot(edit frame: Frame, camera: Camera, state: App, plot: Plot) {
   position = plot.spot().position()
   is_selected = plot == state.cursor
   if sign_on(state.settlement.station, plot) is some((text, style)) {
-    camera.label(edit frame, position, text, Style { ..style, reverse: is_selected })
+    camera.label(edit frame, position, text, if is_selected { palette.cursor } else { style })
   } else if is_selected {
-    camera.label(edit frame, position, "[ ]", Style { reverse: true })
+    camera.label(edit frame, position, "[ ]", palette.cursor)
   } else if state.settlement.station.headcount(plot) == 0 {
-    camera.label(edit frame, position, "·", palette.muted)
+    camera.label(edit frame, position, "○", palette.muted)
   }
 }
 
@@ -126,11 +140,11 @@ fn sign_on(station: Station, plot: Plot) -> (Text, Style)? {
     "{room.kind.letter}{inside}".pad_start(3)
   }
 
-  (sign, Style { ..palette.of_room(room.kind), bold: inside > 0 })
+  (sign, Style { ..palette.of_sign(room.kind), bold: inside > 0 })
 }
 
 fn tank_sign(tank: Tank) -> (Text, Style) {
   if not tank.is_open { return ("×{tank.casks.zero_pad(2)}", palette.muted) }
   level = water_levels[(tank.casks * 8).ceil_div(tank_casks)]
-  ("{level}{tank.casks.zero_pad(2)}", palette.water)
+  ("{level}{tank.casks.zero_pad(2)}", palette.tank)
 }

@@ -104,10 +104,7 @@ pub fn Station.imbalance(self) -> Vector {
   @load().plus(@tanks.moment())
 }
 
-pub fn Station.center_of_mass(self) -> Vector {
-  (moment, kilograms) = (@imbalance(), @kilograms())
-  Vector { x: moment.x / kilograms, y: moment.y / kilograms }
-}
+pub fn Station.center_of_mass(self) -> Vector { @imbalance().divided_by(@kilograms()) }
 
 // The ring turns about its center of mass, so that's where gravity is measured from.
 pub fn Station.gravity_at(self, plot: Plot) -> Int {

@@ -12,6 +12,7 @@ import ./wobble { Reading, Trace, rattle_limit, reading_count }
 // The culprits, the hours, and a row for each activity.
 const rows_below_bars = 5
 const min_full_scale = 3 * rattle_limit
+const limit_marks = ["⡀", "⠄", "⠂", "⠁"]
 const bars = [" ", "▁", "▂", "▃", "▄", "▅", "▆", "▇", "█"]
 
 pub fn draw(edit frame: Frame, state: App) {
@@ -52,7 +53,13 @@ fn style_of(cause: Cause) -> Style {
 // A dotted line marks where the teacups start to rattle. Yesterday's bars are dim.
 fn draw_bars(edit frame: Frame, peaks: [Reading?], rows: Int, today: Int) {
   full_scale = max(peaks.filter_map(peak => peak?.wobble).max() else 0, min_full_scale)
-  frame.put(0, rows - 1 - rattle_limit * rows / full_scale, "┄".repeat(frame.columns), palette.hull)
+  quarters = rattle_limit * rows * 4 / full_scale
+  frame.put(
+    0,
+    rows - 1 - quarters / 4,
+    limit_marks[quarters % 4].repeat(frame.columns),
+    palette.hull,
+  )
   for column, peak in peaks {
     reading = peak else continue
     color = if reading.wobble > rattle_limit { style_of(reading.cause) } else { palette.muted }
@@ -64,7 +71,7 @@ fn draw_bars(edit frame: Frame, peaks: [Reading?], rows: Int, today: Int) {
   }
 }
 
-// Names the room behind each rattle by its letter and hour, as in C4. The worst get the space
+// Names the room behind each rattle by its letter and hour, as in C@4. The worst get the space
 // first.
 fn draw_culprits(edit frame: Frame, peaks: [Reading?], row: Int) {
   var rattles = List<(Int, Reading)>(), is_taken = List.filled(peaks.size, false)
@@ -74,7 +81,7 @@ fn draw_culprits(edit frame: Frame, peaks: [Reading?], row: Int) {
 
   for (column, reading) in rattles.sorted_by(((_, reading)) => -reading.wobble) {
     tag = match reading.cause {
-      :event(activity, plot) => "{venue_for(activity).letter}{hour_of(plot.sector)}"
+      :event(activity, plot) => "{venue_for(activity).letter}@{hour_of(plot.sector)}"
       :layout => "L"
     }
 

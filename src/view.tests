@@ -126,7 +126,7 @@ test "the trace names the lunch that rattles the teacups, and keeps its mark" {
   var game = Game.new()
   expect game.wait(194).contains("Cause  Lunch at 4 o'clock")
   screen = game.wait(100)
-  expect screen.contains("Worst  Lunch at 4 o'clock") and screen.contains(" C4 ")
+  expect screen.contains("Worst  Lunch at 4 o'clock") and screen.contains(" C@4\n")
 }
 
 test "the screen can be drawn at any size" {
@@ -141,7 +141,7 @@ test "the second morning brings news of the shuttle, a headline event and advice
   screen = game.wait(570)
   expect screen.contains("Day 2 06:00") and screen.contains("16/80 people")
   expect screen.contains(", 4 arrived. Every bed is taken.")
-  expect screen.contains("* Dumpling day, C4 12:00") and screen.contains("*C*")
+  expect screen.contains("* Dumpling day, C@4 12:00") and screen.contains("*C*")
 }
 
 test "the game opens with all of its help, and waits" {
@@ -180,4 +180,11 @@ test "an abandoned station offers a new game" {
   expect game.press("\r").contains("Everybody has left")
   screen = game.press("n")
   expect screen.contains("Day 1 06:00") and screen.contains("12/80 people")
+}
+
+test "the mark for the center of mass leaves the hub when a crowd moves" {
+  var game = Game.new()
+  expect not game.screen().lines()[11].contains("+")
+  screen = game.wait(194)
+  expect screen.lines()[11].contains("+") and screen.lines()[12..15].any(line => line.contains("◆"))
 }
