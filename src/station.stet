@@ -7,7 +7,7 @@ import ./residents { Kilograms, Lateness, Resident, book_places }
 import ./rooms { Kind, Percent, Room, comfort }
 import ./spin { Spin }
 import ./tanks {
-  Adjustment, Tanks, Transfer, cask_kilograms, is_unbeaten, total_casks, water_x, water_y,
+  Adjustment, Tanks, Transfer, cask_kilograms, is_pump_rule_kept, total_casks, water_x, water_y,
 }
 import ./timetable { Event }
 
@@ -177,7 +177,7 @@ pub fn Station.reschedule(edit self, plot: Plot, minutes: Int) {
 
 pub fn Station.tick(edit self) {
   // The pumps answer to where everybody is now, after this tick's step.
-  claim is_unbeaten(old @tanks, @tanks, load_x(self), load_y(self))
+  claim is_pump_rule_kept(old @tanks, @tanks, @transfer, load_x(self), load_y(self))
 
   // Nobody appears, vanishes, changes weight or goes more than a step.
   claim @residents.size == (old @residents).size

@@ -1,5 +1,7 @@
 // The water tanks on the rim, and the pumps that move water between them. Water is counted in
 // casks. A moment is a weight times its position, in kilogram-centimeters.
+part tanks_spec
+
 import ./geometry { Plot, Sector, Vector }
 import ./refusal { Refusal }
 
@@ -108,16 +110,10 @@ fn Tanks.best_transfer(self, imbalance: Vector) -> Transfer? {
 // Makes the transfer that most reduces the imbalance, and returns it, or rests if none helps.
 // `load` is the moment of everything but the water.
 pub fn Tanks.pump(edit self, load: Vector) -> Transfer? {
-  // The transfer was available, and it's all that changed.
-  claim if result is some(made) { can_make(old self, made) and is_moved(old @all, @all, made) }
-  claim is_unbeaten(old self, self, load.x, load.y)
+  claim is_pump_rule_kept(old self, self, result, load.x, load.y)
 
-  // The pumps never make things worse, and never move water for nothing.
-  claim if result is none {
-    self == old self
-  } else {
-    imbalance_with(@all, load.x, load.y) < imbalance_with(old @all, load.x, load.y)
-  }
+  // The pumps never make things worse.
+  claim imbalance_with(@all, load.x, load.y) <= imbalance_with(old @all, load.x, load.y)
 
   transfer = try @best_transfer(load.plus(@moment()))
   @move(transfer)
@@ -167,103 +163,4 @@ fn Tanks.carry(edit self, from: Size, to: Size) {
 
 pub fn Tanks.strengthen_pumps(edit self) {
   @lift = Lift.of(@lift + 1) else fail Refusal.strongest_pumps
-}
-
-// The terms that the claims use.
-
-pub spec fn water_x(all: [Tank]) -> Int { all.sum(tank => tank.casks * cask_moment(tank.sector).x) }
-
-pub spec fn water_y(all: [Tank]) -> Int { all.sum(tank => tank.casks * cask_moment(tank.sector).y) }
-
-spec fn squared(x: Int, y: Int) -> Int { x * x + y * y }
-
-spec fn imbalance_with(all: [Tank], load_x: Int, load_y: Int) -> Int {
-  squared(load_x + water_x(all), load_y + water_y(all))
-}
-
-spec fn can_make(tanks: Tanks, transfer: Transfer) -> Bool {
-  Transfer { from, to, casks } = transfer
-  from < tanks.all.size
-    and to < tanks.all.size
-    and from != to
-    and tanks.all[from].is_open
-    and tanks.all[to].is_open
-    and casks <= tanks.lift
-    and tanks.all[from].casks - casks >= 0
-    and tanks.all[to].casks + casks <= tank_casks
-}
-
-spec fn is_moved(before: [Tank], now: [Tank], transfer: Transfer) -> Bool {
-  now.size == before.size and every at in 0..before.size {
-    gain = if at == transfer.to {
-      transfer.casks
-    } else if at == transfer.from {
-      -transfer.casks
-    } else {
-      0
-    }
-
-    now[at].casks == before[at].casks + gain
-      and now[at].sector == before[at].sector
-      and now[at].is_open == before[at].is_open
-  }
-}
-
-spec fn shift_x(all: [Tank], transfer: Transfer) -> Int {
-  if transfer.from >= all.size or transfer.to >= all.size { return 0 }
-  (cask_moment(all[transfer.to].sector).x - cask_moment(all[transfer.from].sector).x)
-    * transfer.casks
-}
-
-spec fn shift_y(all: [Tank], transfer: Transfer) -> Int {
-  if transfer.from >= all.size or transfer.to >= all.size { return 0 }
-  (cask_moment(all[transfer.to].sector).y - cask_moment(all[transfer.from].sector).y)
-    * transfer.casks
-}
-
-// The square of the imbalance (x, y) after a transfer.
-spec fn after(all: [Tank], transfer: Transfer, x: Int, y: Int) -> Int {
-  squared(x + shift_x(all, transfer), y + shift_y(all, transfer))
-}
-
-spec fn outcome(all: [Tank], choice: Transfer?, imbalance: Vector) -> Int {
-  if choice is some(transfer) {
-    after(all, transfer, imbalance.x, imbalance.y)
-  } else {
-    squared(imbalance.x, imbalance.y)
-  }
-}
-
-// Neither resting nor any transfer that was available would have left less imbalance than `now`
-// has.
-pub spec fn is_unbeaten(before: Tanks, now: Tanks, load_x: Int, load_y: Int) -> Bool {
-  left = imbalance_with(now.all, load_x, load_y)
-  left <= imbalance_with(before.all, load_x, load_y) and every other: Transfer {
-    if can_make(before, other) {
-      left <= after(before.all, other, load_x + water_x(before.all), load_y + water_y(before.all))
-    }
-  }
-}
-
-// `best` is the best of resting and the transfers that are tried before (from, to, casks).
-spec fn is_best_so_far(
-  tanks: Tanks,
-  imbalance: Vector,
-  best: Transfer?,
-  least: Int,
-  from: Int,
-  to: Int,
-  casks: Int,
-) -> Bool {
-  least == outcome(tanks.all, best, imbalance)
-    and (if best is some(chosen) {
-      can_make(tanks, chosen) and least < squared(imbalance.x, imbalance.y)
-    })
-    and every other: Transfer {
-      is_tried = other.from < from
-        or (other.from == from and (other.to < to or (other.to == to and other.casks < casks)))
-      if is_tried and can_make(tanks, other) {
-        least <= after(tanks.all, other, imbalance.x, imbalance.y)
-      }
-    }
 }
