@@ -64,3 +64,19 @@ test "of big crowds that nearly cancel, the bigger is blamed" {
   expect culprit([share(1, 900), share(2, -700), share(3, 10)], Vector { x: 210 })
     is :event(_, Plot { sector: 1, .. })
 }
+
+test "an event is never blamed before it has begun" (events: [(Sector, u8); 3]) {
+  var station = settled([]), blame = Blame.new()
+  for at, (sector, delay) in events {
+    plot = Plot { sector, deck: :middle }
+    station.build(plot, rooms.venue_for(Activity.all[at])) catch :occupied { continue }
+    for _ in 0..delay % 6 { station.reschedule(plot, 30) }
+  }
+
+  for _ in 0..18 * hour / 2 - 1 {
+    station.tick()
+    if blame.follow(station) is :event(_, plot) {
+      expect station.room_at(plot)?.start is some(start) and start <= station.time.minute
+    }
+  }
+}

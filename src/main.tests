@@ -37,3 +37,9 @@ test "it says so if there's no terminal" {
   Terminal.attached = false
   expect main() == 1 and Log.lines.any(line => line.contains("can't use the terminal"))
 }
+
+test "a seed has to be a number" {
+  run_as_written()  // If the word were damaged into a number, the game would rightly start.
+  Env.arguments = ["--seed", "soon"]
+  expect main() == 2 and Terminal.mode is :normal
+}

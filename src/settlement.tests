@@ -129,3 +129,25 @@ test "whatever the player does, everybody has a bed and no room is overbooked" (
     expect_sound(settlement.station)
   }
 }
+
+test "the most crowded station gets through its worst day" {
+  var settlement = Settlement { ..Settlement.new(1), credits: 10_000 }
+  for deck in [Deck.inner, Deck.middle, Deck.outer] {
+    for sector in 0..12 {
+      settlement.obey(:build(plot(sector, deck), :home)) catch :occupied {}
+    }
+  }
+
+  for sector in 0..12 {
+    settlement.obey(:adjust_tank(plot(sector, :rim), :put_up)) catch :occupied {}
+  }
+
+  for _ in 0..3 { settlement.obey(:strengthen_pumps) }
+  for _ in 0..24 { settlement.obey(:spin_faster) }
+  expect settlement.welcome(1000) == 33 * 8 - 12
+  settlement.station.announce(settlement.station.events().last())
+
+  settlement.run_for(24 * hour)
+  expect settlement.yesterday?.report.mood() == 0
+  expect_sound(settlement.station)
+}

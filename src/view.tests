@@ -188,3 +188,18 @@ test "the mark for the center of mass leaves the hub when a crowd moves" {
   screen = game.wait(194)
   expect screen.lines()[11].contains("+") and screen.lines()[12..15].any(line => line.contains("◆"))
 }
+
+test "no run of keys breaks the game or loses water" (choices: List<u8>) {
+  var game = Game.new()
+  _ = game.screen()
+  for choice in choices.first_items(40) {
+    events = game.session.active_events()
+    game.session.send_event(events[choice % events.size])
+    _ = game.screen()
+    if game.state.is_running() {
+      for _ in 0..choice { game.state.beat() }
+    }
+
+    expect game.state.settlement.station.tanks.all.sum(tank => tank.casks) == 120
+  }
+}

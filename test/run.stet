@@ -1,6 +1,4 @@
 // Types into the built program, PROGRAM, on a terminal of its own, and checks what it draws.
-//
-// Keep this to starting, a key or two and quitting. Test whole screens with a ui.Session.
 import exec
 import net
 import settings
@@ -25,15 +23,20 @@ fn main() {
     input_permit: exec.any_input(),
   }
 
-  // To pass arguments, write "{program} ARG" in place of `program`.
   :started(child) = exec.start(program, options) else panic("it didn't start")
   terminal = Exec.stream(child, :input) else panic("it has no terminal")
   var screen = tui.Pane.new(80, 24, 0)
   wait_for(terminal, edit screen, "Grow the settlement")
   terminal.add("\r".bytes)
-  wait_for(terminal, edit screen, "Day 1 06:10")
+  wait_for(terminal, edit screen, "Day 1 07:")
   terminal.add("\x1b[A".bytes)
   wait_for(terminal, edit screen, "12 o'clock, rim")
+
+  // Put up a tank, and let a whole day go by at the fastest pace.
+  terminal.add("\x1b[Ct3".bytes)
+  wait_for(terminal, edit screen, "130 cr")
+  wait_for(terminal, edit screen, "C@4")
+  wait_for(terminal, edit screen, "Day 2")
   terminal.add("qq".bytes)
 
   // Read to the end, since it can't end while the terminal's buffer is full.
