@@ -18,3 +18,30 @@
 5. The wobble trace blames the event that is really rattling the teacups.
 6. An order that is refused changes nothing, and I can't spend credits that I don't have.
 7. Everybody has a bed, and no room takes more people than it has places.
+
+## Other rules that a player would notice
+- The imbalance is the length of the station's total moment about the hub. Of equally good transfers,
+  the pumps take the one between the oldest tanks, and then the smallest.
+- Pumps lift one cask of 25 kg, and can be strengthened to four. The tanks themselves weigh nothing.
+- A cask carried by hand comes from the fullest other tank or goes to the emptiest, whatever the
+  valves say.
+- Wobble is the gravity at the hub, so a slower spin softens it. The motor changes the spin by 0.15
+  rpm an hour.
+- An event stays to blame after it ends, until the water that was pumped for it is back. Crowds that
+  cancel each other aren't blamed for a third. Blame starts afresh at 06:00.
+- The night, from midnight to 06:00, passes six times as fast. It isn't on the trace, and no cup
+  breaks in it. The more residents there are, the more cups a given wobble breaks.
+- Residents take the free place nearest home, longest-settled first. Those with no place stay home.
+  Each is up to 14 minutes late for everything, and leaves an earlier event for a later one.
+- A harvest counts after 90 minutes there, a lunch after 30 and a concert after 60, each once a day,
+  at the room's comfort at that moment. Homes are judged at midnight.
+- A hand picks up to two meals, which reach the larder at midnight. A lunch takes one, and doesn't
+  count without it.
+- Mood is 35% homes, 40% lunch and 25% concert, less 2 for each broken cup. Rent is from 1 to 4
+  credits a resident, by mood. The headline event earns 1 from everybody for whom it counted.
+- The latest to arrive are the first to leave. If everybody leaves, the game is over. After 80
+  residents it goes on.
+- Taking a room down pays back half its price. A home comes down only if the others have beds for
+  its people, who walk there.
+- Time stands still while a dialog is open or the window is too small. Once time has moved, q asks
+  before it quits, except in a window that's too small. Ctrl-C never asks.
