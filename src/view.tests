@@ -129,6 +129,15 @@ test "the trace names the lunch that rattles the teacups, and keeps its mark" {
   expect screen.contains("Worst  Lunch at 4 o'clock") and screen.contains(" C@4\n")
 }
 
+test "Cause, the tags and Worst all name lunch, and not the concert that led into it" {
+  var game = Game { ..Game.new(), state: App { ..App.new(7), dialog: none } }
+  expect game.press(right.repeat(6) + down.repeat(2) + "[".repeat(16)).contains("Concert 10:00")
+  expect game.wait(240).contains("Cause  Lunch at 4 o'clock")
+  screen = game.wait(30)
+  expect screen.contains("15:00") and screen.contains("Worst  Lunch at 4 o'clock")
+  expect screen.contains("F@8") and screen.contains("C@4") and not screen.contains("M@6")
+}
+
 test "the screen can be drawn at any size" {
   var game = Game.new()
   (columns, rows) = (each(0, 1, 80, 81, 120, 400), each(0, 1, 24, 25, 150))
