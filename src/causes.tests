@@ -1,12 +1,14 @@
 // What the trace names over whole days, judged only by what a player could see or try.
+import random { Rng }
 import ./blame { Cause }
-import ./clock { hour, hours_and_minutes, tick_minutes }
-import ./geometry { Plot, Sector }
+import ./clock { Time, hour, hours_and_minutes, tick_minutes }
+import ./geometry { Deck, Plot, Sector }
 import ./orders { Order }
+import ./rooms { Kind, Room, activity_in }
 import ./settlement { Settlement }
 import ./station { Station }
-import ./timetable { slot_minutes }
-import ./wobble { rattle_limit }
+import ./timetable { Event, slot_minutes }
+import ./wobble { Trace, rattle_limit }
 
 const farm = Plot { sector: 8, deck: :middle }
 const canteen = Plot { sector: 4, deck: :middle }
@@ -104,4 +106,105 @@ test "the walk home from lunch is lunch's doing, though the crowd came from the 
     "18:20-18:46 Concert at 6 o'clock",
   ]
   expect day.cups == 2
+}
+
+// The rest draw their stations at random.
+
+fn cause_of(event: Event) -> Cause { :event(event.activity, event.plot) }
+
+fn at_any_time(edit rng: Rng, plot: Plot, kind: Kind) -> Room {
+  activity = activity_in(kind) else return Room(plot, kind)
+  slots = (activity.latest - activity.earliest) / slot_minutes
+  Room { plot, kind, start: activity.earliest + rng.below(slots + 1) * slot_minutes }
+}
+
+// Two to four homes and one to five events, anywhere and at any time.
+fn any_rooms(edit rng: Rng) -> List<Room> {
+  var plots = List.filled_by(36, at => Plot { sector: at % 12, deck: Deck.all[at / 12] })
+  rng.shuffle(edit plots)
+  venues: List<Kind> = [:farm, :canteen, :hall, :farm, :canteen]
+  kinds = List.filled(2 + rng.below(3), Kind.home) + venues[..1 + rng.below(5)]
+  List.filled_by(kinds.size, at => at_any_time(edit rng, plots[at], kinds[at]))
+}
+
+// The first settlers' rooms, at any times that let each event end before the next begins.
+fn any_timetable_in_turn(edit rng: Rng) -> List<Room> {
+  first_rooms = Settlement.new(1).station.rooms
+  loop {
+    rooms = first_rooms.map(room => at_any_time(edit rng, room.plot, room.kind))
+    events = rooms.filter_map(room => room.event())
+    if events.all(event => events.count(other => other.is_on(event.start)) == 1) { return rooms }
+  }
+}
+
+// Fills the homes, and runs the night before the first day. A seed always brings the same people.
+fn before_dawn(rooms: [Room], seed: u64) -> Station {
+  var station = Station.new(copy rooms, Time { minute: 0 }), rng = random.new(seed)
+  while station.admit(50 + rng.below(61), rng.below(15)) {}
+  while station.time.next().is_night() { station.tick() }
+  station
+}
+
+// The same rooms, with the events at these plots called off.
+fn without(rooms: [Room], plots: [Plot]) -> List<Room> {
+  rooms.map(room => if plots.has(room.plot) { Room { ..room, start: none } } else { room })
+}
+
+fn is_much_the_same(station: Station, twin: Station) -> Bool {
+  station.imbalance().minus(twin.imbalance()).length() <= station.imbalance().length() / 10
+}
+
+// About nine times a day, turns a valve, moves an event, or builds or takes down a room.
+fn meddle(edit station: Station, edit rng: Rng) {
+  room = station.rooms[rng.below(station.rooms.size)]
+  orders: List<Order> = [
+    :adjust_tank(Plot { sector: 3 * rng.below(4), deck: :rim }, :turn_valve),
+    :reschedule(room.plot, :earlier),
+    :reschedule(room.plot, :later),
+    :build(room.plot.turned(1), room.kind),
+    :take_down(room.plot),
+  ]
+  if orders.get(rng.below(300)) is some(order) {
+    order.carry_out(edit station) catch _ {}
+  }
+}
+
+test "once its crowd is elsewhere and the ring has been at rest, an event isn't named" (seed: u64) {
+  var rng = random.new(seed), trace = Trace.new()
+  var station = before_dawn(any_rooms(edit rng), seed), suspects = Set<Cause>()
+
+  // For each resident, the events that they've set out for since they last got anywhere.
+  var errands = List.filled(station.residents.size, Set<Cause>())
+  for _ in 0..ticks_by_day {
+    meddle(edit station, edit rng)
+    station.tick()
+    trace.record(station)
+    if station.transfer is none and not is_rattling(station) { suspects.clear() }
+    for at, resident in station.residents {
+      engagement = resident.engagement(station.time.minute)
+      if resident.spot == (engagement?.plot else resident.home).spot() { errands[at].clear() }
+      if engagement is some(event) { errands[at].add(cause_of(event)) }
+      suspects.add_all(errands[at])
+    }
+
+    expect trace.cause is :layout or suspects.has(trace.cause)
+  }
+}
+
+test "of events in turn, the only one whose calling off would help is the one named" (seed: u64) {
+  var rng = random.new(seed), trace = Trace.new()
+  rooms = any_timetable_in_turn(edit rng)
+  var station = before_dawn(rooms, seed)
+  events = station.events()
+  var twins = events.map(event => before_dawn(without(rooms, [event.plot]), seed))
+  for _ in 0..ticks_by_day {
+    station.tick()
+    trace.record(station)
+    for edit twin in twins { twin.tick() }
+    if not is_rattling(station) { continue }
+    if twins.count(twin => not is_much_the_same(station, twin)) > 1 { continue }
+    if twins.find_where(twin => twin.wobble() <= station.wobble() / 2) is some(at) {
+      expect trace.cause == cause_of(events[at])
+    }
+  }
 }
