@@ -16,6 +16,8 @@
 3. Every resident's weight counts where that resident actually is, even halfway to lunch.
 4. Nobody jumps across the station: people walk, a step at a time, and they get there.
 5. The wobble trace blames the event that is really rattling the teacups.
+   - Once an event's crowd has all reached home or another event, and the pumps have then rested
+     with the cups still, that event isn't named again until somebody sets out for it again.
 6. An order that is refused changes nothing, and I can't spend credits that I don't have.
 7. Everybody has a bed, and no room takes more people than it has places.
 
@@ -27,8 +29,9 @@
   valves say.
 - Wobble is the gravity at the hub, so a slower spin softens it. The motor changes the spin by 0.15
   rpm an hour.
-- An event stays to blame after it ends, until the water that was pumped for it is back. Crowds that
-  cancel each other aren't blamed for a third. Blame starts afresh at 06:00.
+- An event stays to blame after it ends, until the water that was pumped for it is back, or is making
+  up for something else. People who go on to another event take their part of that water with them.
+  Crowds that cancel each other aren't blamed for a third. Blame starts afresh at 06:00.
 - The night, from midnight to 06:00, passes six times as fast. It isn't on the trace, and no cup
   breaks in it. The more residents there are, the more cups a given wobble breaks.
 - Residents take the free place nearest home, longest-settled first. Those with no place stay home.

@@ -1,10 +1,13 @@
 // Works out what's behind the wobble, by dividing the imbalance into a share for each cause.
 //
-// An event's share is how far its crowd has moved from home, plus the water that the pumps have
-// moved to make up for it. So an event that has ended is still to blame until that water is back.
-import ./geometry { Plot, Vector, hour_of }
+// An event's share is what its crowd has added by walking there and home again, plus the water that
+// the pumps have moved to make up for it. So an event that has ended is still to blame until that
+// water is back.
+import ./geometry { Plot, Spot, Vector, hour_of }
+import ./residents { Resident }
 import ./station { Station }
-import ./timetable { Activity }
+import ./timetable { Activity, Event }
+import ./wobble { rattle_limit }
 
 // `layout` is the rooms, the people at home, and water that no event accounts for.
 pub type Cause = event(Activity, Plot) | layout
@@ -16,20 +19,114 @@ pub fn Cause.title(self) -> Text {
   }
 }
 
+fn cause_of(event: Event) -> Cause { :event(event.activity, event.plot) }
+
 type Share { cause: Cause, moment: Vector }
 
-// The moment of the water that has been pumped on each event's account.
-pub type Blame { pumped: Map<Cause, Vector> = Map() }
+// One resident's round trip from home, which may take in several events.
+type Trip {
+  spot: Spot,
+  // The event whose share their steps go to.
+  event: Event? = none,
+  // The moment that their steps have added to each event's share.
+  walked: Map<Cause, Vector> = Map(),
+}
+
+pub type Blame {
+  // The moment of the water that has been pumped on each event's account.
+  pumped: Map<Cause, Vector> = Map(),
+  // By position in the list of residents.
+  trips: List<Trip> = [],
+}
 
 pub fn Blame.new() -> Blame { Blame {} }
 
-// Call this after each tick. It returns the cause of the imbalance that the pumps were facing.
+// Call this after each tick. It returns the cause of the imbalance.
 pub fn Blame.follow(edit self, station: Station) -> Cause {
-  shift = if station.transfer is some(made) { station.tanks.shift_of(made) } else { Vector {} }
-  imbalance = station.imbalance().minus(shift)
-  cause = culprit(@shares(station, imbalance), imbalance)
-  if cause is not :layout { add_to(edit @pumped, cause, shift) }
-  cause
+  @trips.truncate(station.residents.size)
+  for at, resident in station.residents {
+    if at == @trips.size { @trips.push(Trip { spot: resident.home.spot() }) }
+    @trips[at].follow(resident)
+    @hand_over(at)
+    if resident.outing is none { @end_trip(at) }
+  }
+
+  imbalance = station.imbalance()
+  is_still = station.wobble() <= rattle_limit
+  if station.transfer is some(made) { @share_out(station.tanks.shift_of(made), imbalance) }
+  @clear_finished(station, imbalance, is_still)
+  culprit(@shares(imbalance), imbalance)
+}
+
+fn Trip.follow(edit self, resident: Resident) {
+  @event = resident.outing else @event
+  if @event is some(event) {
+    step = resident.spot.position().minus(@spot.position())
+    add_to(edit @walked, cause_of(event), step.times(resident.kilograms))
+  }
+
+  @spot = resident.spot
+}
+
+// Their steps have led back home and so add up to nothing, which leaves only the water.
+fn Blame.end_trip(edit self, at: Size) { @trips[at] = Trip { spot: @trips[at].spot } }
+
+// Moves one resident's steps for earlier events, and their part of the water that was pumped for
+// those, to the share of their latest event.
+fn Blame.hand_over(edit self, at: Size) {
+  latest = cause_of(@trips[at].event else return)
+  for earlier, steps in copy @trips[at].walked {
+    if earlier == latest { continue }
+    crowd = @trips.count(trip => trip.walked.has(earlier))
+    equal_part = @pumped.get_or_insert(earlier, Vector {}).divided_by(crowd)
+
+    // Any more than makes up for their own steps was pumped for people who have gone home.
+    water = no_longer_than(equal_part, steps.length())
+    add_to(edit @pumped, earlier, water.times(-1))
+    add_to(edit @pumped, latest, water)
+    @trips[at].walked.swap_remove(earlier)
+    add_to(edit @trips[at].walked, latest, steps)
+  }
+}
+
+// An event that its crowd has left answers only for its water, and only until the pumps have had
+// their chance to bring that back.
+fn Blame.clear_finished(edit self, station: Station, imbalance: Vector, is_still: Bool) {
+  is_resting = station.transfer is none
+  are_valves_open = station.tanks.all.all(tank => tank.is_open)
+  var spare = Vector {}
+  for cause, water in copy @pumped {
+    if @trips.any(trip => trip.walked.has(cause)) { continue }
+
+    // Water that's free to come back, but does good where it is, now makes up for somebody else.
+    does_good = (is_resting and is_still) or water.dot(imbalance) < 0
+    if does_good and are_valves_open {
+      spare = spare.plus(water)
+      @pumped.swap_remove(cause)
+    } else if is_resting and (is_still or are_valves_open) {
+      @pumped.swap_remove(cause)
+    }
+  }
+
+  if spare != Vector {} { @share_out(spare, imbalance) }
+}
+
+// Divides a shift of water, which has left `imbalance`, among the shares that pulled against it.
+fn Blame.share_out(edit self, shift: Vector, imbalance: Vector) {
+  shares = @shares(imbalance.minus(shift))
+
+  // If none of them pulled against it, they get equal parts.
+  length = shift.length()
+  weights = shares.map(share => max(-share.moment.dot(shift) / length, 1))
+  total = weights.sum()
+  for at, share in shares {
+    if share.cause is :layout { continue }
+    add_to(edit @pumped, share.cause, shift.times(weights[at]).divided_by(total))
+  }
+}
+
+fn no_longer_than(moment: Vector, limit: Int) -> Vector {
+  if moment.length() <= limit { moment } else { moment.times(limit).divided_by(moment.length()) }
 }
 
 fn add_to(edit moments: Map<Cause, Vector>, cause: Cause, moment: Vector) {
@@ -37,12 +134,10 @@ fn add_to(edit moments: Map<Cause, Vector>, cause: Cause, moment: Vector) {
   total = total.plus(moment)
 }
 
-fn Blame.shares(self, station: Station, imbalance: Vector) -> List<Share> {
+fn Blame.shares(self, imbalance: Vector) -> List<Share> {
   var moments = copy @pumped
-  for resident in station.residents {
-    event = resident.outing else continue
-    moved = resident.spot.position().minus(resident.home.spot().position())
-    add_to(edit moments, :event(event.activity, event.plot), moved.times(resident.kilograms))
+  for trip in @trips {
+    for cause, steps in trip.walked { add_to(edit moments, cause, steps) }
   }
 
   var rest = imbalance

@@ -51,6 +51,26 @@ test "but each is blamed in its turn if they're hours apart" {
   expect blamed(station, 15 * hour, 23 * hour) == ["Lunch at 8 o'clock"]
 }
 
+test "the few who go on to another event don't take the whole crowd's water with them" {
+  homes = [0, 6].map(sector => Room(Plot { sector, deck: :middle }, :home))
+  var station = settled(homes + [venue(3, :hall, 9 * hour), venue(9, :farm, 11 * hour)])
+  while station.admit(100, 0) {}
+
+  var blame = Blame.new(), cause = Cause.layout
+  while station.time.minute < 16 * hour {
+    if station.time.minute == 10 * hour + 50 {
+      for sector in [3, 9] {
+        station.adjust_tank(Plot { sector, deck: :rim }, :turn_valve)
+      }
+    }
+
+    station.tick()
+    cause = blame.follow(station)
+  }
+
+  expect station.wobble() > rattle_limit and cause.title() == "Concert at 3 o'clock"
+}
+
 fn share(sector: Sector, x: Int) -> Share {
   Share { cause: :event(:lunch, outer(sector)), moment: Vector { x } }
 }
