@@ -108,6 +108,23 @@ test "the walk home from lunch is lunch's doing, though the crowd came from the 
   expect day.cups == 2
 }
 
+test "a concert's rattle stays the concert's when the hands leave it for the harvest" {
+  day = first_day(move_to(hall, 17, 30) + move_to(farm, 18))
+  expect day.rattles[2..] == ["17:50-18:16 Concert at 6 o'clock"]
+  expect day.cups == 3
+}
+
+test "with the valves shut, it stays the concert's until they'd have left the concert anyway" {
+  day = first_day(shut_valves() + move_to(hall, 17, 30) + move_to(farm, 18))
+  expect day.rattles[1..]
+    == ["17:42-19:42 Concert at 6 o'clock", "19:44-21:22 Harvest at 8 o'clock"]
+}
+
+test "with the valves shut, a crowd that has come from a concert and sits at lunch is lunch's" {
+  day = first_day(shut_valves() + move_to(hall, 10))
+  expect day.rattles[1..] == ["10:18-12:20 Concert at 6 o'clock", "12:22-14:02 Lunch at 4 o'clock"]
+}
+
 // The rest draw their stations at random.
 
 fn cause_of(event: Event) -> Cause { :event(event.activity, event.plot) }
