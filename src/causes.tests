@@ -225,3 +225,34 @@ test "of events in turn, the only one whose calling off would help is the one na
     }
   }
 }
+
+test "a crowd that sets out in a rattle isn't named unless its steps could matter" (seed: u64) {
+  var rng = random.new(seed), trace = Trace.new()
+  var rooms = any_rooms(edit rng)
+  for edit room in rooms {
+    if room.start is not none { room.start = 12 * hour + rng.below(4) * slot_minutes }
+  }
+
+  var station = before_dawn(rooms, seed), begun = Set<Cause>()
+
+  // For each crowd that's still on its way, the most that its steps could have added to the rattle.
+  var moved = Map<Cause, Int>()
+  for _ in 0..ticks_by_day {
+    meddle(edit station, edit rng)
+    spots = station.residents.map(resident => resident.spot)
+    station.tick()
+    trace.record(station)
+    for at, resident in station.residents {
+      event = resident.outing else continue
+      if begun.add(cause_of(event)) { moved[cause_of(event)] = 0 }
+      edit total = moved.get(cause_of(event)) else continue
+      total += resident.spot.position().minus(spots[at].position()).length() * resident.kilograms
+      if resident.engagement(station.time.minute) != event or resident.spot == event.plot.spot() {
+        moved.swap_remove(cause_of(event))
+      }
+    }
+
+    if not is_rattling(station) { moved.clear() }
+    if moved.get(trace.cause) is some(total) { expect total >= station.imbalance().length() / 4 }
+  }
+}
