@@ -18,6 +18,7 @@
 5. The wobble trace blames the event that is really rattling the teacups.
    - Once an event's crowd has all reached home or another event, and the pumps have then rested
      with the cups still, that event isn't named again until somebody sets out for it again.
+   - An event isn't blamed for imbalance that was already there when its crowd set out.
 6. An order that is refused changes nothing, and I can't spend credits that I don't have.
 7. Everybody has a bed, and no room takes more people than it has places.
 
@@ -30,8 +31,11 @@
 - Wobble is the gravity at the hub, so a slower spin softens it. The motor changes the spin by 0.15
   rpm an hour.
 - An event stays to blame after it ends, until the water that was pumped for it is back, or is making
-  up for something else. People who go on to another event take their part of that water with them.
-  Crowds that cancel each other aren't blamed for a third. Blame starts afresh at 06:00.
+  up for something else. Crowds that cancel each other aren't blamed for a third. Blame starts
+  afresh at 06:00.
+- When people go from one event to another, the imbalance that they've made so far stays with the
+  first. It passes to the second when the pumps rest, if the cups are still, or if they've arrived
+  and the first is over.
 - The night, from midnight to 06:00, passes six times as fast. It isn't on the trace, and no cup
   breaks in it. The more residents there are, the more cups a given wobble breaks.
 - Residents take the free place nearest home, longest-settled first. Those with no place stay home.

@@ -3,6 +3,7 @@
 // An event's share is what its crowd has added by walking there and home again, plus the water that
 // the pumps have moved to make up for it. So an event that has ended is still to blame until that
 // water is back.
+import ./clock { Minute }
 import ./geometry { Plot, Spot, Vector, hour_of }
 import ./residents { Resident }
 import ./station { Station }
@@ -47,13 +48,20 @@ pub fn Blame.follow(edit self, station: Station) -> Cause {
   for at, resident in station.residents {
     if at == @trips.size { @trips.push(Trip { spot: resident.home.spot() }) }
     @trips[at].follow(resident)
-    @hand_over(at)
     if resident.outing is none { @end_trip(at) }
   }
 
   imbalance = station.imbalance()
   is_still = station.wobble() <= rattle_limit
-  if station.transfer is some(made) { @share_out(station.tanks.shift_of(made), imbalance) }
+  if station.transfer is some(made) {
+    @share_out(station.tanks.shift_of(made), imbalance)
+  } else {
+    // Only at a rest, so that no event takes on a rattle that the pumps are still working off.
+    for at, resident in station.residents {
+      if is_still or has_moved_on(resident, station.time.minute) { @hand_over(at) }
+    }
+  }
+
   @clear_finished(station, imbalance, is_still)
   culprit(@shares(imbalance), imbalance)
 }
@@ -69,7 +77,10 @@ fn Trip.follow(edit self, resident: Resident) {
 }
 
 // Their steps have led back home and so add up to nothing, which leaves only the water.
-fn Blame.end_trip(edit self, at: Size) { @trips[at] = Trip { spot: @trips[at].spot } }
+fn Blame.end_trip(edit self, at: Size) {
+  @hand_over(at)
+  @trips[at] = Trip { spot: @trips[at].spot }
+}
 
 // Moves one resident's steps for earlier events, and their part of the water that was pumped for
 // those, to the share of their latest event.
@@ -77,16 +88,27 @@ fn Blame.hand_over(edit self, at: Size) {
   latest = cause_of(@trips[at].event else return)
   for earlier, steps in copy @trips[at].walked {
     if earlier == latest { continue }
-    crowd = @trips.count(trip => trip.walked.has(earlier))
-    equal_part = @pumped.get_or_insert(earlier, Vector {}).divided_by(crowd)
-
-    // Any more than makes up for their own steps was pumped for people who have gone home.
-    water = no_longer_than(equal_part, steps.length())
+    water = @water_for(earlier, steps)
     add_to(edit @pumped, earlier, water.times(-1))
     add_to(edit @pumped, latest, water)
     @trips[at].walked.swap_remove(earlier)
     add_to(edit @trips[at].walked, latest, steps)
   }
+}
+
+// Returns the water that makes up for one resident's steps, as far as the pumps have made up for
+// the whole crowd's. Any more than that was pumped for people who have gone home.
+fn Blame.water_for(self, cause: Cause, steps: Vector) -> Vector {
+  water = @pumped.get(cause) else return Vector {}
+  var crowd = Vector {}
+  for trip in @trips {
+    if trip.walked.get(cause) is some(walked) { crowd = crowd.plus(walked) }
+  }
+
+  needed = crowd.length()
+  if needed == 0 { return Vector {} }
+  made_up = (-water.dot(crowd) / needed).clamp(0, needed)
+  steps.times(-made_up).divided_by(needed)
 }
 
 // An event that its crowd has left answers only for its water, and only until the pumps have had
@@ -111,6 +133,12 @@ fn Blame.clear_finished(edit self, station: Station, imbalance: Vector, is_still
   if spare != Vector {} { @share_out(spare, imbalance) }
 }
 
+// Whether they've arrived at an event, and have no other that they'd be at without it.
+fn has_moved_on(resident: Resident, minute: Minute) -> Bool {
+  engagements = resident.engagements(minute)
+  engagements is [only] and resident.spot == only.plot.spot()
+}
+
 // Divides a shift of water, which has left `imbalance`, among the shares that pulled against it.
 fn Blame.share_out(edit self, shift: Vector, imbalance: Vector) {
   shares = @shares(imbalance.minus(shift))
@@ -123,10 +151,6 @@ fn Blame.share_out(edit self, shift: Vector, imbalance: Vector) {
     if share.cause is :layout { continue }
     add_to(edit @pumped, share.cause, shift.times(weights[at]).divided_by(total))
   }
-}
-
-fn no_longer_than(moment: Vector, limit: Int) -> Vector {
-  if moment.length() <= limit { moment } else { moment.times(limit).divided_by(moment.length()) }
 }
 
 fn add_to(edit moments: Map<Cause, Vector>, cause: Cause, moment: Vector) {

@@ -20,9 +20,14 @@ pub data Resident {
   outing: Event? = none,
 }
 
+// Returns the events where they have a place, and that are on by their own late clock.
+pub fn Resident.engagements(self, minute: Minute) -> List<Event> {
+  @bookings.filter(event => event.is_on(minute - @lateness))
+}
+
 // Returns the event that they want to be at. If two clash, they leave the earlier for the later.
 pub fn Resident.engagement(self, minute: Minute) -> Event? {
-  @bookings.filter(event => event.is_on(minute - @lateness)).max_by(event => event.start)
+  @engagements(minute).max_by(event => event.start)
 }
 
 // Takes one step toward their engagement, or else toward home.
