@@ -35,7 +35,8 @@
   afresh at 06:00.
 - When people go from one event to another, the imbalance that they've made so far stays with the
   first. It passes to the second when the pumps rest, if the cups are still, or if they've arrived
-  and the first is over.
+  and the first is over. The walk back to an event that was interrupted counts for the one that
+  interrupted it.
 - The night, from midnight to 06:00, passes six times as fast. It isn't on the trace, and no cup
   breaks in it. The more residents there are, the more cups a given wobble breaks.
 - Residents take the free place nearest home, longest-settled first. Those with no place stay home.

@@ -67,7 +67,13 @@ pub fn Blame.follow(edit self, station: Station) -> Cause {
 }
 
 fn Trip.follow(edit self, resident: Resident) {
-  @event = resident.outing else @event
+  if resident.outing is some(next) {
+    // The way back to an event that was interrupted is the doing of the one that interrupted it.
+    is_going_back =
+      @event is some(last) and next.start < last.start and resident.spot != next.plot.spot()
+    if not is_going_back { @event = next }
+  }
+
   if @event is some(event) {
     step = resident.spot.position().minus(@spot.position())
     add_to(edit @walked, cause_of(event), step.times(resident.kilograms))

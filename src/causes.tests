@@ -125,6 +125,10 @@ test "with the valves shut, a crowd that has come from a concert and sits at lun
   expect day.rattles[1..] == ["10:18-12:20 Concert at 6 o'clock", "12:22-14:02 Lunch at 4 o'clock"]
 }
 
+test "the walk back to a harvest is the doing of the lunch that interrupted it" {
+  expect first_day(move_to(farm, 11)).rattles[2] == "13:58-14:12 Lunch at 4 o'clock"
+}
+
 // The rest draw their stations at random.
 
 fn cause_of(event: Event) -> Cause { :event(event.activity, event.plot) }
