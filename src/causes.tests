@@ -129,6 +129,18 @@ test "the walk back to a harvest is the doing of the lunch that interrupted it" 
   expect first_day(move_to(farm, 11)).rattles[2] == "13:58-14:12 Lunch at 4 o'clock"
 }
 
+test "a rattle that the pumps can't mend is still the layout's after crowds have hidden it" {
+  expect first_day(build_homes([1, 9, 10])).rattles == [
+    "06:02-07:18 The layout",
+    "07:20-07:32 Harvest at 8 o'clock",
+    "10:22-12:04 The layout",
+    "12:22-12:44 Lunch at 4 o'clock",
+    "13:52-18:06 The layout",
+    "18:24-18:42 Concert at 6 o'clock",
+    "20:46-23:58 The layout",
+  ]
+}
+
 // The rest draw their stations at random.
 
 fn cause_of(event: Event) -> Cause { :event(event.activity, event.plot) }
