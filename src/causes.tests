@@ -160,6 +160,15 @@ fn any_rooms(edit rng: Rng) -> List<Room> {
   List.filled_by(kinds.size, at => at_any_time(edit rng, plots[at], kinds[at]))
 }
 
+// Two or three homes side by side, which is about where the tanks give out, and one or two events.
+fn any_lopsided_rooms(edit rng: Rng) -> List<Room> {
+  first = Plot { sector: rng.below(12), deck: :outer }
+  homes = List.filled_by(2 + rng.below(2), at => Room(first.turned(at), :home))
+  venues =
+    any_rooms(edit rng).filter(room => room.kind is not :home and room.plot.deck is not :outer)
+  homes + venues.first_items(1 + rng.below(2))
+}
+
 // The first settlers' rooms, at any times that let each event end before the next begins.
 fn any_timetable_in_turn(edit rng: Rng) -> List<Room> {
   first_rooms = Settlement.new(1).station.rooms
@@ -270,5 +279,31 @@ test "a crowd that sets out in a rattle isn't named unless its steps could matte
 
     if not is_rattling(station) { moved.clear() }
     if moved.get(trace.cause) is some(total) { expect total >= station.imbalance().length() / 4 }
+  }
+}
+
+test "a rattle that's mostly there with every event called off is the layout's" (seed: u64) {
+  var rng = random.new(seed), trace = Trace.new()
+  rooms = any_lopsided_rooms(edit rng)
+  var station = before_dawn(rooms, seed)
+  var twin = before_dawn(without(rooms, rooms.map(room => room.plot)), seed)
+  for order in shut_valves() {
+    if rng.below(3) > 0 { continue }
+    order.carry_out(edit station)
+    order.carry_out(edit twin)
+  }
+
+  for _ in 0..ticks_by_day {
+    station.tick()
+    twin.tick()
+    trace.record(station)
+
+    // If one crowd hides that rattle and another brings it back, no one answer is right.
+    is_all_over = station.transfer is none and station.residents.all(one => one.outing is none)
+    if station.events().size > 1 and not is_all_over { continue }
+    difference = station.imbalance().minus(twin.imbalance())
+    if is_rattling(twin) and difference.length() <= twin.imbalance().length() * 3 / 4 {
+      expect trace.cause is :layout
+    }
   }
 }
