@@ -4,7 +4,7 @@
 // the pumps have moved to make up for it. So an event that has ended is still to blame until that
 // water is back.
 import ./clock { Minute }
-import ./geometry { Plot, Spot, Vector, hour_of }
+import ./geometry { Plot, Sector, Spot, Vector, hour_of }
 import ./residents { Resident }
 import ./station { Station }
 import ./timetable { Activity, Event }
@@ -33,11 +33,23 @@ type Trip {
   walked: Map<Cause, Vector> = Map(),
 }
 
+// What decides how near the pumps can get to balancing the station.
+type Layout { rooms: List<Plot>, open_tanks: List<Sector> }
+
+fn layout_of(station: Station) -> Layout {
+  Layout {
+    rooms: station.rooms.map(room => room.plot),
+    open_tanks: station.tanks.all.filter(tank => tank.is_open).map(tank => tank.sector),
+  }
+}
+
 pub type Blame {
   // The moment of the water that has been pumped on each event's account.
   pumped: Map<Cause, Vector> = Map(),
   // By position in the list of residents.
   trips: List<Trip> = [],
+  // Set from when the pumps rest while the layout rattles the cups, until the player changes it.
+  stuck_layout: Layout? = none,
 }
 
 pub fn Blame.new() -> Blame { Blame {} }
@@ -51,6 +63,8 @@ pub fn Blame.follow(edit self, station: Station) -> Cause {
     if resident.outing is none { @end_trip(at) }
   }
 
+  if @stuck_layout is some(stuck) and stuck != layout_of(station) { @stuck_layout = none }
+
   imbalance = station.imbalance()
   is_still = station.wobble() <= rattle_limit
   if station.transfer is some(made) {
@@ -63,7 +77,12 @@ pub fn Blame.follow(edit self, station: Station) -> Cause {
   }
 
   @clear_finished(station, imbalance, is_still)
-  culprit(@shares(imbalance), imbalance)
+  cause = culprit(@shares(imbalance), imbalance)
+  if cause is :layout and station.transfer is none and not is_still {
+    @stuck_layout = layout_of(station)
+  }
+
+  cause
 }
 
 fn Trip.follow(edit self, resident: Resident) {
@@ -122,16 +141,17 @@ fn Blame.water_for(self, cause: Cause, steps: Vector) -> Vector {
 fn Blame.clear_finished(edit self, station: Station, imbalance: Vector, is_still: Bool) {
   is_resting = station.transfer is none
   are_valves_open = station.tanks.all.all(tank => tank.is_open)
+  is_stuck = @stuck_layout is not none
   var spare = Vector {}
   for cause, water in copy @pumped {
     if @trips.any(trip => trip.walked.has(cause)) { continue }
 
     // Water that's free to come back, but does good where it is, now makes up for somebody else.
     does_good = (is_resting and is_still) or water.dot(imbalance) < 0
-    if does_good and are_valves_open {
+    if does_good and are_valves_open and not is_stuck {
       spare = spare.plus(water)
       @pumped.swap_remove(cause)
-    } else if is_resting and (is_still or are_valves_open) {
+    } else if is_resting and (is_still or are_valves_open or is_stuck) {
       @pumped.swap_remove(cause)
     }
   }
@@ -147,7 +167,10 @@ fn has_moved_on(resident: Resident, minute: Minute) -> Bool {
 
 // Divides a shift of water, which has left `imbalance`, among the shares that pulled against it.
 fn Blame.share_out(edit self, shift: Vector, imbalance: Vector) {
-  shares = @shares(imbalance.minus(shift))
+  var shares = @shares(imbalance.minus(shift))
+
+  // The pumps can't mend a stuck layout. If its share wore down, an event would be left holding it.
+  if @stuck_layout is not none { shares.retain(share => share.cause is not :layout) }
 
   // If none of them pulled against it, they get equal parts.
   length = shift.length()
