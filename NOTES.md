@@ -1,13 +1,11 @@
 # Notes
 
 ## Open questions about the spec
-- **What is an "available transfer"?** Taken as: from one tank to any other, both with their valves
-  open, of one cask up to as many as the pumps can lift, that the first has and the second has room
-  for. The pumps make one transfer every two minutes.
-- **What does it mean to "set the tanks"?** Taken as: choose where on the rim they stand, open or
-  shut each one's valve, and have casks carried between them by hand. A new tank comes empty, and
-  only an empty one can be taken down, so that the total of water holds for the whole game.
-- **Should a game be saved?** The spec doesn't ask for it, so the program touches no file.
+- **Whose is a rattle that the pumps can't mend, once its crowd sits at the next event?** With the
+  valves shut, a crowd that goes from a concert to lunch rattles the cups all the way through. Read
+  strictly, rule 5 leaves that with the concert, since it was there when they set out for lunch. But
+  moving the concert wouldn't help. Taken as: it's the concert's until they've arrived and the
+  concert is over, and then it's lunch's.
 
 ## Rules that must always hold
 1. Water moves in whole casks, and none is ever made or lost. No tank overflows or goes below empty.
@@ -23,6 +21,12 @@
 7. Everybody has a bed, and no room takes more people than it has places.
 
 ## Other rules that a player would notice
+- An available transfer goes from one tank to any other, both with their valves open. It's of one
+  cask up to as many as the pumps can lift, that the first has and the second has room for. The
+  pumps make one every two minutes.
+- Setting the tanks means choosing where on the rim they stand, opening or shutting their valves,
+  and having casks carried between them. A new tank comes empty, and only an empty one can be taken
+  down.
 - The imbalance is the length of the station's total moment about the hub. Of equally good transfers,
   the pumps take the one between the oldest tanks, and then the smallest.
 - Pumps lift one cask of 25 kg, and can be strengthened to four. The tanks themselves weigh nothing.
@@ -30,9 +34,9 @@
   valves say.
 - Wobble is the gravity at the hub, so a slower spin softens it. The motor changes the spin by 0.15
   rpm an hour.
-- An event stays to blame after it ends, until the water that was pumped for it is back, or is making
-  up for something else. Crowds that cancel each other aren't blamed for a third. Blame starts
-  afresh at 06:00.
+- An event stays to blame after it ends, until the water that was pumped for it is back, or is
+  making up for something else. Crowds that cancel each other aren't blamed for a third. Blame
+  starts afresh at 06:00.
 - When people go from one event to another, the imbalance that they've made so far stays with the
   first. It passes to the second when the pumps rest, if the cups are still, or if they've arrived
   and the first is over. The walk back to an event that was interrupted counts for the one that

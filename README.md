@@ -29,6 +29,11 @@ isn't saved.
   at the same time, cancel out.
 - **The trace** shows the day's wobble above the timetable, and names the culprit: `C@4` is the
   canteen at 4 o'clock, and `L` is the layout. Above the dotted line, teacups rattle and break.
+- **Who gets the blame.** An event's share of the wobble is what its crowd has added since setting
+  out, less what the pumps have made up for. Where several share a rattle, the trace names the one
+  that pulls hardest the way the ring is off, passing over crowds that cancel each other. The limit
+  is that it names only one, and doesn't try the day without it. So moving that event may leave some
+  of the rattle, or all of it if the same people would have walked that way for another event.
 - **Each midnight** the shuttle brings newcomers if there are beds and the mood is good, or takes
   people away if it's bad. Then one room, marked `*`, gets the next day's headline event, and draws
   up to twice its usual crowd.
@@ -47,5 +52,8 @@ isn't saved.
 
 ## What's checked as it runs, or only tested
 That a tank holds from 0 to 50 casks is checked whenever it changes. Everything else is only tested:
-gravity, spin and wobble, which event gets the blame, beds and seats, the daily tally, the screen and
-the keys. Tests also play whole games, to see that care wins and a lopsided station doesn't.
+gravity, spin and wobble, which event gets the blame, beds and seats, the daily tally, the screen
+and the keys. Tests also play whole games, to see that care wins and a lopsided station doesn't.
+Blame is tested on random stations too: an event isn't named after its crowd has gone and the ring
+has been at rest, or while its crowd is on the way and has barely added to a rattle. The name is
+also compared with what happens when events are called off.
