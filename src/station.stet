@@ -1,5 +1,7 @@
 // The station as a physical thing: what's on it, where its weight is, and how that changes from
 // one tick to the next.
+part station_spec
+
 import ./clock { Time }
 import ./geometry { Plot, Spot, Vector }
 import ./refusal { Refusal }
@@ -26,6 +28,8 @@ pub type Station {
   // What the pumps did in the last tick.
   pub readonly transfer: Transfer? = none,
 }
+  // The tanks that the last transfer names are still there.
+  claim if @transfer is some(made) { made.from < @tanks.all.size and made.to < @tanks.all.size }
 
 pub fn Station.new(take rooms: List<Room>, time: Time = Time {}) -> Station {
   Station { time, rooms }
@@ -188,21 +192,4 @@ pub fn Station.tick(edit self) {
   for edit resident in @residents { resident.walk(@time.minute) }
   @spin.tick(inertia_before, @inertia())
   @transfer = @tanks.pump(@load())
-}
-
-// The terms that the claims use.
-
-// Every room counts where it's built, and every resident where they're standing.
-spec fn load_x(station: Station) -> Int {
-  station.rooms.sum(room => room.kind.kilograms * room.plot.spot().position().x)
-    + station.residents.sum(resident => resident.kilograms * resident.spot.position().x)
-}
-
-spec fn load_y(station: Station) -> Int {
-  station.rooms.sum(room => room.kind.kilograms * room.plot.spot().position().y)
-    + station.residents.sum(resident => resident.kilograms * resident.spot.position().y)
-}
-
-spec fn is_same_walker(before: Resident, now: Resident) -> Bool {
-  now.kilograms == before.kilograms and now.spot.steps_to(before.spot) <= 1
 }

@@ -122,6 +122,14 @@ test "a tank is built and taken down on the rim only" {
   expect screen_after(up + "p").contains("p Pumps that lift 3, 200 credits")
 }
 
+test "a tank can be taken down just after the pumps have emptied it" {
+  var game = Game.new()
+  _ = game.press(up + right + "t" + "i")
+  expect game.wait(1).contains("Pumps  1 cask, 1 → ")
+  screen = game.press("x")
+  expect screen.contains("t Empty tank") and screen.contains("Pumps  resting")
+}
+
 test "the trace names the lunch that rattles the teacups, and keeps its mark" {
   var game = Game.new()
   expect game.wait(194).contains("Cause  Lunch at 4 o'clock")

@@ -1,0 +1,17 @@
+// The terms that the claims about the station use. None of this runs.
+part of station
+
+// Every room counts where it's built, and every resident where they're standing.
+spec fn load_x(station: Station) -> Int {
+  station.rooms.sum(room => room.kind.kilograms * room.plot.spot().position().x)
+    + station.residents.sum(resident => resident.kilograms * resident.spot.position().x)
+}
+
+spec fn load_y(station: Station) -> Int {
+  station.rooms.sum(room => room.kind.kilograms * room.plot.spot().position().y)
+    + station.residents.sum(resident => resident.kilograms * resident.spot.position().y)
+}
+
+spec fn is_same_walker(before: Resident, now: Resident) -> Bool {
+  now.kilograms == before.kilograms and now.spot.steps_to(before.spot) <= 1
+}
