@@ -33,6 +33,7 @@ pub fn Resident.engagement(self, minute: Minute) -> Event? {
 // Takes one step toward their engagement, or else toward home.
 pub fn Resident.walk(edit self, minute: Minute) {
   claim @kilograms == old @kilograms and @spot.steps_to(old @spot) <= 1
+  claim @home == old @home and @bookings == old @bookings
 
   engagement = @engagement(minute)
   goal = engagement?.plot else @home
@@ -43,6 +44,8 @@ pub fn Resident.walk(edit self, minute: Minute) {
 // Gives each resident in turn the free place that's nearest home, for each activity that has one.
 // The `headline` room comes before a nearer one, and squeezes in more people than usual.
 pub fn book_places(edit residents: [Resident], rooms: [Room], headline: Plot? = none) {
+  claim differ_only_in_bookings(old residents, residents)
+
   for edit resident in residents { resident.bookings.clear() }
   for activity in Activity.all {
     var vacancies = rooms.filter_map(room => vacancy_in(room, activity, headline))
@@ -63,4 +66,10 @@ type Vacancy { event: Event, places: Int }
 fn vacancy_in(room: Room, activity: Activity, headline: Plot?) -> Vacancy? {
   event = try room.event()
   if event.activity == activity { Vacancy { event, places: room.places(headline) } } else { none }
+}
+
+pub spec fn differ_only_in_bookings(before: [Resident], now: [Resident]) -> Bool {
+  now.size == before.size and every at in 0..now.size {
+    now[at] == Resident { ..before[at], bookings: now[at].bookings }
+  }
 }

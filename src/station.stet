@@ -28,10 +28,17 @@ pub type Station {
   // What the pumps did in the last tick.
   pub readonly transfer: Transfer? = none,
 }
+  // No two rooms share a plot.
+  claim @rooms.all_distinct(room => room.plot)
+  // Everybody has a bed: their home is standing, and has no more people than beds.
+  claim every resident in @residents { has_home(@rooms, resident.home) }
+  claim every plot: Plot { living_at(@residents, plot) <= Kind.home.places }
   // The tanks that the last transfer names are still there.
   claim if @transfer is some(made) { made.from < @tanks.all.size and made.to < @tanks.all.size }
 
 pub fn Station.new(take rooms: List<Room>, time: Time = Time {}) -> Station {
+  proved require rooms.all_distinct(room => room.plot)
+
   Station { time, rooms }
 }
 
@@ -51,13 +58,11 @@ pub fn Station.places_taken(self, plot: Plot) -> Size {
   )
 }
 
-fn Station.rebook(edit self) { book_places(edit @residents, @rooms, @headline) }
-
 pub fn Station.events(self) -> List<Event> { @rooms.filter_map(room => room.event()) }
 
 pub fn Station.announce(edit self, headline: Event?) {
   @headline = headline?.plot
-  @rebook()
+  book_places(edit @residents, @rooms, @headline)
 }
 
 pub fn Station.headline_event(self) -> Event? {
@@ -65,16 +70,29 @@ pub fn Station.headline_event(self) -> Event? {
 }
 
 // Returns the home that has the most free beds, if any has one.
-fn Station.emptiest_home(self) -> Plot? {
-  homes = @rooms.filter(room => room.kind is :home and @places_taken(room.plot) < room.kind.places)
-  homes.min_by(room => @places_taken(room.plot))?.plot
+fn emptiest_home(rooms: [Room], residents: [Resident]) -> Plot? {
+  claim if result is some(home) {
+    has_home(rooms, home) and living_at(residents, home) < Kind.home.places
+  }
+
+  claim if result is none { are_homes_full(rooms, residents) }
+
+  homes =
+    rooms.filter(room => room.kind is :home and beds_taken(residents, room.plot) < room.kind.places)
+  homes.min_by(room => beds_taken(residents, room.plot))?.plot
+}
+
+fn beds_taken(residents: [Resident], home: Plot) -> Size {
+  residents.count(resident => resident.home == home)
 }
 
 // A newcomer steps off the shuttle at the hub. Returns false if there's no bed for them.
 pub fn Station.admit(edit self, kilograms: Kilograms, lateness: Lateness) -> Bool {
-  home = @emptiest_home() else return false
+  claim result == not are_homes_full(old @rooms, old @residents)
+
+  home = emptiest_home(@rooms, @residents) else return false
   @residents.push(Resident { kilograms, lateness, home, spot: Spot { ..home.spot(), level: 0 } })
-  @rebook()
+  book_places(edit @residents, @rooms, @headline)
   true
 }
 
@@ -150,7 +168,7 @@ pub fn Station.build(edit self, plot: Plot, kind: Kind) {
   if plot.deck is :rim { fail Refusal.room_on_rim }
   if @room_at(plot) is not none { fail Refusal.occupied }
   @rooms.push(Room(plot, kind))
-  @rebook()
+  book_places(edit @residents, @rooms, @headline)
 }
 
 // Anybody who lived there walks to another home.
@@ -163,10 +181,17 @@ pub fn Station.take_down(edit self, plot: Plot) {
   _ = @rooms.remove(at)
   if plot == @headline { @headline = none }
   while @residents.find_where(resident => resident.home == plot) is some(homeless) {
-    @residents[homeless].home = @emptiest_home() else panic("the other homes have enough beds")
+    invariant every resident in @residents {
+      resident.home == plot or has_home(@rooms, resident.home)
+    }
+
+    invariant every other: Plot { living_at(@residents, other) <= Kind.home.places }
+
+    @residents[homeless].home =
+      emptiest_home(@rooms, @residents) else panic("the other homes have enough beds")
   }
 
-  @rebook()
+  book_places(edit @residents, @rooms, @headline)
 }
 
 pub fn Station.reschedule(edit self, plot: Plot, minutes: Int) {
@@ -176,7 +201,7 @@ pub fn Station.reschedule(edit self, plot: Plot, minutes: Int) {
   if start < event.activity.earliest { fail Refusal.too_early }
   if start > event.activity.latest { fail Refusal.too_late }
   @rooms[at].start = start
-  @rebook()
+  book_places(edit @residents, @rooms, @headline)
 }
 
 pub fn Station.tick(edit self) {

@@ -15,3 +15,17 @@ spec fn load_y(station: Station) -> Int {
 spec fn is_same_walker(before: Resident, now: Resident) -> Bool {
   now.kilograms == before.kilograms and now.spot.steps_to(before.spot) <= 1
 }
+
+spec fn has_home(rooms: [Room], plot: Plot) -> Bool {
+  any room in rooms { room.plot == plot and room.kind is :home }
+}
+
+spec fn living_at(residents: [Resident], plot: Plot) -> Int {
+  residents.count(resident => resident.home == plot)
+}
+
+spec fn are_homes_full(rooms: [Room], residents: [Resident]) -> Bool {
+  every room in rooms {
+    if room.kind is :home { living_at(residents, room.plot) >= room.kind.places }
+  }
+}
