@@ -1,5 +1,7 @@
+import random
 import ./clock { hour }
-import ./geometry { Sector }
+import ./geometry { Deck, Sector }
+import ./rooms { Kind }
 
 const home = Plot { sector: 0, deck: :outer }
 
@@ -49,4 +51,42 @@ test "people pass a nearer canteen for the headline one, which takes twice as ma
   var residents = List.filled(45, at_home())
   book_places(edit residents, [Room(middle(5), :canteen), Room(middle(11), :canteen)], middle(5))
   expect residents.count(resident => resident.bookings[0].plot == middle(5)) == 40
+}
+
+// Finds one resident's place by counting the seats that those before them have taken.
+fn plain_place(resident: Resident, before: [Resident], venues: [Room], headline: Plot?) -> Event? {
+  var best: Room? = none
+  for room in venues {
+    taken = before.count(other => other.bookings.any(event => event.plot == room.plot))
+    if taken >= room.kind.places * if room.plot == headline { 2 } else { 1 } { continue }
+    if room.plot == headline { return room.event() }
+
+    steps = resident.home.spot().steps_to(room.plot.spot())
+    if best is some(near) and resident.home.spot().steps_to(near.plot.spot()) <= steps { continue }
+    best = room
+  }
+
+  best?.event()
+}
+
+test "everybody gets the nearest place that was free at their turn, of each kind" (seed: u64) {
+  var rng = random.new(seed)
+  var plots = List.filled_by(36, at => Plot { sector: at % 12, deck: Deck.all[at / 12] })
+  rng.shuffle(edit plots)
+  built = plots[..rng.below(9)].map(plot => Room(plot, Kind.all[rng.below(4)]))
+  headline = plots.get(rng.below(12))
+  var residents =
+    List.filled_by(rng.below(100), _ => Resident { ..at_home(), home: plots[rng.below(36)] })
+
+  book_places(edit residents, built, headline)
+  for at, resident in residents {
+    expect resident.bookings == [Kind.farm, :canteen, :hall].filter_map(
+      kind => plain_place(
+        resident,
+        residents[..at],
+        built.filter(room => room.kind == kind),
+        headline,
+      )
+    )
+  }
 }

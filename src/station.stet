@@ -5,7 +5,7 @@ part station_spec
 import ./clock { Time }
 import ./geometry { Plot, Spot, Vector }
 import ./refusal { Refusal }
-import ./residents { Kilograms, Lateness, Resident, book_places }
+import ./residents { Kilograms, Lateness, Resident, book_places, booked_at, is_held }
 import ./rooms { Kind, Percent, Room, comfort }
 import ./spin { Spin }
 import ./tanks {
@@ -33,6 +33,11 @@ pub type Station {
   // Everybody has a bed: their home is standing, and has no more people than beds.
   claim every resident in @residents { has_home(@rooms, resident.home) }
   claim every plot: Plot { living_at(@residents, plot) <= Kind.home.places }
+  // Every booking is for an event that's on the timetable, and no room is overbooked.
+  claim every resident in @residents {
+    every event in resident.bookings { is_held(@rooms, event) }
+  }
+  claim every room in @rooms { booked_at(@residents, room.plot) <= room.places(@headline) }
   // The tanks that the last transfer names are still there.
   claim if @transfer is some(made) { made.from < @tanks.all.size and made.to < @tanks.all.size }
 
