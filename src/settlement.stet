@@ -5,7 +5,7 @@ import ./geometry { Plot }
 import ./orders { Order }
 import ./refusal { Refusal }
 import ./rooms { Room }
-import ./station { Station }
+import ./station { Station, have_moved_at_most, stand_still }
 import ./tally { Report, Tally }
 import ./wobble { Trace }
 
@@ -30,6 +30,10 @@ pub type Settlement {
 }
   // The player is never in debt.
   claim @credits >= 0
+  // Nobody jumps. People move only in a tick, and the shuttle leaves those who stay where they are.
+  claim every method except [tick] {
+    have_moved_at_most(0, old @station.residents, @station.residents)
+  }
 
 // The first settlers built where they docked, with no thought for balance.
 pub fn Settlement.new(seed: u64) -> Settlement {
@@ -49,6 +53,8 @@ pub fn Settlement.new(seed: u64) -> Settlement {
 
 // Returns how many of them found a bed.
 fn Settlement.welcome(edit self, newcomers: Int) -> Int {
+  claim @station.residents.size >= (old @station.residents).size
+
   for count in 0..newcomers {
     if not @station.admit(kilograms: 50 + @rng.below(61), lateness: @rng.below(15)) { return count }
   }
@@ -57,6 +63,8 @@ fn Settlement.welcome(edit self, newcomers: Int) -> Int {
 }
 
 pub fn Settlement.tick(edit self) {
+  claim have_moved_at_most(1, old @station.residents, @station.residents)
+
   if @is_abandoned() { return }
 
   today = @station.time.day
@@ -84,6 +92,7 @@ fn Settlement.close_day(edit self, day: Int) {
 
 pub fn Settlement.obey(edit self, order: Order) {
   claim if fails { identical(self, old self) }
+  claim stand_still(old @station.residents, @station.residents)
   claim if succeeds { @credits == old @credits - order.price(old @station) }
 
   price = order.price(@station)

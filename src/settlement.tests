@@ -41,6 +41,27 @@ test "a home comes down only when its people can move" {
   expect settlement.station.places_taken(plot(5, :outer)) == 6
 }
 
+test "the people of a home that has come down walk to their new one" {
+  var settlement = Settlement.new(1)
+  settlement.obey(:build(plot(5, :outer), :home))
+  settlement.obey(:take_down(plot(0, :outer)))
+  expect settlement.station.headcount(plot(0, :outer)) == 6
+  settlement.run_for(28)
+  expect settlement.station.headcount(plot(5, :outer)) == 0
+  settlement.run_for(2)
+  expect settlement.station.headcount(plot(5, :outer)) == 6
+}
+
+test "the latest to arrive are the first to leave" {
+  var settlement = Settlement.new(1)
+  weights = settlement.station.residents.map(resident => resident.kilograms)
+  settlement.obey(:take_down(canteen))
+  for _ in 0..26 { settlement.obey(:spin_slower) }
+  settlement.run_for(18 * hour)
+  expect settlement.yesterday?.growth == -4
+  expect settlement.station.residents.map(resident => resident.kilograms) == weights[..8]
+}
+
 test "lunch can be moved between 11:00 and 15:00, and people come at the new time" {
   var settlement = Settlement.new(1)
   for _ in 0..2 { settlement.obey(:reschedule(canteen, :earlier)) }

@@ -40,6 +40,8 @@ pub type Station {
   claim every room in @rooms { booked_at(@residents, room.plot) <= room.places(@headline) }
   // The tanks that the last transfer names are still there.
   claim if @transfer is some(made) { made.from < @tanks.all.size and made.to < @tanks.all.size }
+  // Nobody jumps. People move only in a tick, and come and go only by the shuttle.
+  claim every method except [tick, admit, see_off] { stand_still(old @residents, @residents) }
 
 pub fn Station.new(take rooms: List<Room>, time: Time = Time {}) -> Station {
   proved require rooms.all_distinct(room => room.plot)
@@ -94,6 +96,9 @@ fn beds_taken(residents: [Resident], home: Plot) -> Size {
 // A newcomer steps off the shuttle at the hub. Returns false if there's no bed for them.
 pub fn Station.admit(edit self, kilograms: Kilograms, lateness: Lateness) -> Bool {
   claim result == not are_homes_full(old @rooms, old @residents)
+  claim @residents.size == (old @residents).size + Int(result)
+  claim have_moved_at_most(0, old @residents, @residents)
+  claim if result { @residents[@residents.size - 1].spot.level == 0 }
 
   home = emptiest_home(@rooms, @residents) else return false
   @residents.push(Resident { kilograms, lateness, home, spot: Spot { ..home.spot(), level: 0 } })
@@ -102,7 +107,12 @@ pub fn Station.admit(edit self, kilograms: Kilograms, lateness: Lateness) -> Boo
 }
 
 // The latest to arrive are the first to go.
-pub fn Station.see_off(edit self, leavers: Size) { @residents.truncate(@residents.size - leavers) }
+pub fn Station.see_off(edit self, leavers: Size) {
+  require leavers <= @residents.size
+  claim @residents == (old @residents)[..(old @residents).size - leavers]
+
+  @residents.truncate(@residents.size - leavers)
+}
 
 fn Station.kilograms(self) -> Int {
   hull_kilograms
@@ -215,7 +225,7 @@ pub fn Station.tick(edit self) {
 
   // Nobody appears, vanishes, changes weight or goes more than a step.
   claim @residents.size == (old @residents).size
-    and every at in 0..@residents.size { is_same_walker((old @residents)[at], @residents[at]) }
+  claim have_moved_at_most(1, old @residents, @residents)
 
   @time = @time.next()
   inertia_before = @inertia()

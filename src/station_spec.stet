@@ -12,10 +12,6 @@ spec fn load_y(station: Station) -> Int {
     + station.residents.sum(resident => resident.kilograms * resident.spot.position().y)
 }
 
-spec fn is_same_walker(before: Resident, now: Resident) -> Bool {
-  now.kilograms == before.kilograms and now.spot.steps_to(before.spot) <= 1
-}
-
 spec fn has_home(rooms: [Room], plot: Plot) -> Bool {
   any room in rooms { room.plot == plot and room.kind is :home }
 }
@@ -27,5 +23,19 @@ spec fn living_at(residents: [Resident], plot: Plot) -> Int {
 spec fn are_homes_full(rooms: [Room], residents: [Resident]) -> Bool {
   every room in rooms {
     if room.kind is :home { living_at(residents, room.plot) >= room.kind.places }
+  }
+}
+
+// Everybody who is in both lists has the same weight, and has gone no more than this many steps.
+pub spec fn have_moved_at_most(steps: Int, before: [Resident], now: [Resident]) -> Bool {
+  every at in 0..min(before.size, now.size) {
+    now[at].kilograms == before[at].kilograms and now[at].spot.steps_to(before[at].spot) <= steps
+  }
+}
+
+// They're the same people, on the same spots.
+pub spec fn stand_still(before: [Resident], now: [Resident]) -> Bool {
+  now.size == before.size and every at in 0..now.size {
+    now[at].kilograms == before[at].kilograms and now[at].spot == before[at].spot
   }
 }
