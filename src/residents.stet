@@ -36,6 +36,7 @@ pub fn Resident.engagement(self, minute: Minute) -> Event? {
 pub fn Resident.walk(edit self, minute: Minute) {
   claim @kilograms == old @kilograms and @spot.steps_to(old @spot) <= 1
   claim @home == old @home and @bookings == old @bookings
+  claim has_made_headway(old self, @spot, minute)
 
   engagement = @engagement(minute)
   goal = engagement?.plot else @home

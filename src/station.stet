@@ -5,7 +5,9 @@ part station_spec
 import ./clock { Time }
 import ./geometry { Plot, Spot, Vector }
 import ./refusal { Refusal }
-import ./residents { Kilograms, Lateness, Resident, book_places, booked_at, is_held }
+import ./residents {
+  Kilograms, Lateness, Resident, book_places, booked_at, has_made_headway, is_held,
+}
 import ./rooms { Kind, Percent, Room, comfort }
 import ./spin { Spin }
 import ./tanks {
@@ -226,6 +228,11 @@ pub fn Station.tick(edit self) {
   // Nobody appears, vanishes, changes weight or goes more than a step.
   claim @residents.size == (old @residents).size
   claim have_moved_at_most(1, old @residents, @residents)
+
+  // Nobody dawdles or goes astray, so they get there.
+  claim every at, resident in @residents {
+    has_made_headway((old @residents)[at], resident.spot, @time.minute)
+  }
 
   @time = @time.next()
   inertia_before = @inertia()
