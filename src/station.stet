@@ -190,6 +190,14 @@ pub fn Station.build(edit self, plot: Plot, kind: Kind) {
 
 // Anybody who lived there walks to another home.
 pub fn Station.take_down(edit self, plot: Plot) {
+  // A room that's there comes down, unless it's a home and too few beds would be left.
+  claim every room in old @rooms {
+    if room.plot == plot {
+      fails
+        == (room.kind is :home and beds_in(old @rooms) - room.kind.places < (old @residents).size)
+    }
+  }
+
   at = @rooms.find_where(room => room.plot == plot) else fail Refusal.nothing_here
   if @rooms[at].kind is :home and @places_in(:home) - Kind.home.places < @residents.size {
     fail Refusal.no_other_beds
@@ -197,18 +205,38 @@ pub fn Station.take_down(edit self, plot: Plot) {
 
   _ = @rooms.remove(at)
   if plot == @headline { @headline = none }
-  while @residents.find_where(resident => resident.home == plot) is some(homeless) {
-    invariant every resident in @residents {
-      resident.home == plot or has_home(@rooms, resident.home)
-    }
+  rehouse(edit @residents, plot, @rooms)
+  book_places(edit @residents, @rooms, @headline)
+}
 
-    invariant every other: Plot { living_at(@residents, other) <= Kind.home.places }
-
-    @residents[homeless].home =
-      emptiest_home(@rooms, @residents) else panic("the other homes have enough beds")
+// Gives everybody who lived at `plot` a bed in one of the rooms that are left.
+fn rehouse(edit residents: [Resident], plot: Plot, rooms: [Room]) {
+  proved require rooms.all_distinct(room => room.plot) and not has_home(rooms, plot)
+  proved require living_at(residents, plot) == 0 or beds_in(rooms) >= residents.size
+  proved require every resident in residents {
+    resident.home == plot or has_home(rooms, resident.home)
   }
 
-  book_places(edit @residents, @rooms, @headline)
+  proved require every other: Plot { living_at(residents, other) <= Kind.home.places }
+  claim never panics
+  claim terminates
+  claim stand_still(old residents, residents)
+  claim every resident in residents { has_home(rooms, resident.home) }
+  claim every other: Plot { living_at(residents, other) <= Kind.home.places }
+
+  while residents.find_where(resident => resident.home == plot) is some(homeless) {
+    decreases living_at(residents, plot)
+    invariant every resident in residents {
+      resident.home == plot or has_home(rooms, resident.home)
+    }
+
+    invariant every other: Plot { living_at(residents, other) <= Kind.home.places }
+    invariant living_at(residents, plot) == 0 or beds_in(rooms) >= residents.size
+
+    proof full_homes_hold_their_beds(rooms, residents)
+    residents[homeless].home =
+      emptiest_home(rooms, residents) else panic("the other homes have enough beds")
+  }
 }
 
 pub fn Station.reschedule(edit self, plot: Plot, minutes: Int) {

@@ -39,3 +39,32 @@ pub spec fn stand_still(before: [Resident], now: [Resident]) -> Bool {
     now[at].kilograms == before[at].kilograms and now[at].spot == before[at].spot
   }
 }
+
+spec fn beds_in(rooms: [Room]) -> Int { rooms.count(room => room.kind is :home) * Kind.home.places }
+
+spec fn housed_in(rooms: [Room], residents: [Resident]) -> Int {
+  residents.count(resident => has_home(rooms, resident.home))
+}
+
+proof fn full_homes_hold_their_beds(rooms: [Room], residents: [Resident]) {
+  require rooms.all_distinct(room => room.plot)
+  claim if are_homes_full(rooms, residents) { housed_in(rooms, residents) >= beds_in(rooms) }
+
+  if rooms.size > 0 {
+    full_homes_hold_their_beds(rooms[..rooms.size - 1], residents)
+    housed_by_last(rooms, residents)
+  }
+}
+
+proof fn housed_by_last(rooms: [Room], residents: [Resident]) {
+  require rooms.size > 0, rooms.all_distinct(room => room.plot)
+  claim housed_in(rooms, residents)
+    == housed_in(rooms[..rooms.size - 1], residents)
+      + if rooms[rooms.size - 1].kind is :home {
+        living_at(residents, rooms[rooms.size - 1].plot)
+      } else {
+        0
+      }
+
+  if residents.size > 0 { housed_by_last(rooms, residents[..residents.size - 1]) }
+}
