@@ -42,6 +42,8 @@ pub type Station {
   claim every room in @rooms { booked_at(@residents, room.plot) <= room.places(@headline) }
   // The tanks that the last transfer names are still there.
   claim if @transfer is some(made) { made.from < @tanks.all.size and made.to < @tanks.all.size }
+  // Only the pumps and the player's work on the tanks move water.
+  claim every method except [tick, adjust_tank] { @tanks.all == old @tanks.all }
   // Nobody jumps. People move only in a tick, and come and go only by the shuttle.
   claim every method except [tick, admit, see_off] { stand_still(old @residents, @residents) }
 
@@ -230,7 +232,6 @@ fn rehouse(edit residents: [Resident], plot: Plot, rooms: [Room]) {
       resident.home == plot or has_home(rooms, resident.home)
     }
 
-    invariant every other: Plot { living_at(residents, other) <= Kind.home.places }
     invariant living_at(residents, plot) == 0 or beds_in(rooms) >= residents.size
 
     proof full_homes_hold_their_beds(rooms, residents)

@@ -26,6 +26,8 @@ pub type Adjustment = put_up | take_down | turn_valve | carry_in | carry_out
 pub type Tanks { pub readonly all: List<Tank>, pub readonly lift: Lift = 1 }
   // No water is ever made or lost.
   claim @all.sum(tank => tank.casks) == total_casks
+  // No two tanks share a place on the rim.
+  claim @all.all_distinct(tank => tank.sector)
 
 pub fn Tanks.new() -> Tanks {
   casks = total_casks / 4
@@ -121,7 +123,10 @@ pub fn Tanks.pump(edit self, load: Vector) -> Transfer? {
 }
 
 fn Tanks.move(edit self, transfer: Transfer) {
-  require transfer.from != transfer.to
+  // No tank overflows or goes below empty.
+  proved require fits(@all, transfer)
+  claim never panics
+  claim is_moved(old @all, @all, transfer)
   claim water_x(@all) == water_x(old @all) + shift_x(old @all, transfer)
   claim water_y(@all) == water_y(old @all) + shift_y(old @all, transfer)
 
@@ -132,6 +137,7 @@ fn Tanks.move(edit self, transfer: Transfer) {
 // A cask that's carried by hand comes from the fullest other tank, or goes to the emptiest,
 // whatever the valves say.
 pub fn Tanks.adjust(edit self, sector: Sector, adjustment: Adjustment) {
+  claim never panics
   claim if fails { identical(self, old self) }
 
   found = @find(sector)
@@ -151,11 +157,14 @@ pub fn Tanks.adjust(edit self, sector: Sector, adjustment: Adjustment) {
 
 // Returns the tank with the lowest rank, leaving one out.
 fn Tanks.other_than(self, one: Size, rank: fn(Tank) -> Int) -> Size {
+  prove @all.size >= 2
   sector = @all[one].sector
   @all.find_min_by(tank => (tank.sector == sector, rank(tank))) else panic("there are tanks")
 }
 
 fn Tanks.carry(edit self, from: Size, to: Size) {
+  proved require from != to and from < @all.size and to < @all.size
+
   if @all[from].casks == 0 { fail Refusal.no_water }
   if @all[to].casks == tank_casks { fail Refusal.no_room_for_water }
   @move(Transfer { from, to, casks: 1 })

@@ -12,15 +12,19 @@ spec fn imbalance_with(all: [Tank], load_x: Int, load_y: Int) -> Int {
 }
 
 spec fn can_make(tanks: Tanks, transfer: Transfer) -> Bool {
+  fits(tanks.all, transfer)
+    and tanks.all[transfer.from].is_open
+    and tanks.all[transfer.to].is_open
+    and transfer.casks <= tanks.lift
+}
+
+spec fn fits(all: [Tank], transfer: Transfer) -> Bool {
   Transfer { from, to, casks } = transfer
-  from < tanks.all.size
-    and to < tanks.all.size
+  from < all.size
+    and to < all.size
     and from != to
-    and tanks.all[from].is_open
-    and tanks.all[to].is_open
-    and casks <= tanks.lift
-    and tanks.all[from].casks - casks >= 0
-    and tanks.all[to].casks + casks <= tank_casks
+    and all[from].casks - casks >= 0
+    and all[to].casks + casks <= tank_casks
 }
 
 spec fn is_moved(before: [Tank], now: [Tank], transfer: Transfer) -> Bool {
