@@ -48,6 +48,45 @@ test "moving lunch later doesn't serve it twice" {
   expect meals == 40
 }
 
+test "a harvest counts after 90 minutes there, a lunch after 30 and a concert after 60" {
+  (kind, deck, needed) =
+    each((Kind.farm, Deck.middle, 90), (Kind.canteen, Deck.middle, 30), (Kind.hall, Deck.inner, 60))
+  var tally = Tally.new(), station = village(kind, deck), meals: Size = 50, minutes_there = 0
+  while station.time.day == 1 {
+    spend(edit tally, edit station, edit meals, 2)
+    if station.headcount(Plot { sector: 1, deck }) > 0 { minutes_there += 2 }
+    report = tally.report(station, 1, 0)
+    expect (report.crop + report.lunch + report.concert > 0) == (minutes_there >= needed)
+  }
+
+  expect minutes_there > needed
+}
+
+test "homes are judged by the gravity in each resident's own" {
+  plots = [Plot { sector: 0, deck: :outer }, Plot { sector: 0, deck: :inner }]
+  homes = plots.map(plot => Room(plot, :home)) + plots.map(plot => Room(plot.turned(6), :home))
+  var station = Station.new(homes), meals: Size = 0
+  for _ in 0..4 { expect station.admit(70, 0) }
+  expect day_in(station, edit meals).homes == 50
+}
+
+fn mood_for(homes: Percent, lunch: Percent, concert: Percent, cups: Int) -> Int {
+  Report { day: 1, residents: 20, homes, lunch, concert, cups, crop: 0 }.mood()
+}
+
+test mood_for {
+  100, 0, 0, 0     => 35
+  0, 100, 0, 0     => 40
+  0, 0, 100, 0     => 25
+  80, 50, 20, 3    => 47
+  100, 100, 100, 1 => 98
+}
+
+test "nobody leaves at a mood of 45" {
+  report = Report { day: 1, residents: 20, homes: 0, lunch: 50, concert: 100, cups: 0, crop: 0 }
+  expect report.mood() == 45 and report.leavers() == 0
+}
+
 fn perfect_but(cups: Int) -> Report {
   Report { day: 1, residents: 20, homes: 100, lunch: 100, concert: 100, cups, crop: 0 }
 }
