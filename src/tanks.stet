@@ -157,7 +157,6 @@ pub fn Tanks.adjust(edit self, sector: Sector, adjustment: Adjustment) {
 
 // Returns the tank with the lowest rank, leaving one out.
 fn Tanks.other_than(self, one: Size, rank: fn(Tank) -> Int) -> Size {
-  prove @all.size >= 2
   sector = @all[one].sector
   @all.find_min_by(tank => (tank.sector == sector, rank(tank))) else panic("there are tanks")
 }

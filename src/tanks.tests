@@ -20,6 +20,15 @@ test "strong pumps lift less than they could if that's better" {
   expect tanks.pump(Vector { y: 2 * across }) == Transfer { from: 0, to: 2, casks: 2 }
 }
 
+test "of equally good transfers, they take the one between the oldest tanks, then the smallest" {
+  var tanks = Tanks.new()
+  expect tanks.pump(Vector { x: across / 2, y: across / 2 })
+    == Transfer { from: 0, to: 3, casks: 1 }
+
+  tanks = Tanks { ..Tanks.new(), lift: 4 }
+  expect tanks.pump(Vector { y: 5 * across / 2 }) == Transfer { from: 0, to: 2, casks: 2 }
+}
+
 test "they go round a shut valve" {
   var tanks = Tanks.new()
   tanks.all[3].is_open = false
@@ -87,7 +96,7 @@ test "each transfer is as good as the best that trial and error finds" (
   for (x, y) in loads {
     load = Vector { x: Int(x) * 20_000, y: Int(y) * 20_000 }
     for _ in 0..20 {
-      var least = plain_imbalance(sectors, levels(tanks), load)
+      var least = plain_imbalance(sectors, levels(tanks), load), best = levels(tanks)
       for from, source in tanks.all {
         for to, target in tanks.all {
           for casks in 1..=lift {
@@ -95,7 +104,8 @@ test "each transfer is as good as the best that trial and error finds" (
             tried[from] -= casks
             tried[to] += casks
             if source.is_open and target.is_open and tried.all(level => 0 <= level <= 50) {
-              least = min(least, plain_imbalance(sectors, tried, load))
+              left = plain_imbalance(sectors, tried, load)
+              if left < least { (least, best) = (left, tried) }
             }
           }
         }
@@ -103,7 +113,7 @@ test "each transfer is as good as the best that trial and error finds" (
 
       _ = tanks.pump(load)
       expect plain_imbalance(sectors, levels(tanks), load) == least
-      expect levels(tanks).sum() == 120
+      expect levels(tanks) == best and levels(tanks).sum() == 120
     }
   }
 }
