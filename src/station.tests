@@ -34,6 +34,36 @@ test "a resident's weight counts at home, halfway to lunch, and at the table" {
   expect station.load() == Vector { y: -100 * 8000 } and station.headcount(outer(6)) == 1
 }
 
+test "all day, the center of mass and the spin answer to where each resident is standing" {
+  hall = Room(Plot { sector: 4, deck: :inner }, :hall)
+  var station = Station.new([Room(outer(1), :home), Room(outer(9), :canteen), hall])
+  for at in 0..8 { expect station.admit(50 + 8 * at, 2 * at) }
+  while station.time.day == 1 {
+    station.tick()
+    var (mass, x, y, inertia) = (12_000.0, 0.0, 0.0, 12_000.0 * 70.0 * 70.0)
+    for (kilograms, spot) in weights_on(station) {
+      (meters, angle) = (F64(spot.level * 10), F64(spot.bearing * 10).to_radians())
+      mass += F64(kilograms)
+      x += F64(kilograms) * meters * angle.sin()
+      y += F64(kilograms) * meters * angle.cos()
+      inertia += F64(kilograms) * meters * meters
+    }
+
+    // The game drops fractions of a centimeter, and its sines have three digits.
+    center = station.center_of_mass()
+    expect (F64(center.x) - 100.0 * x / mass).abs() < 1.5
+    expect (F64(center.y) - 100.0 * y / mass).abs() < 1.5
+    expect F64(station.kilograms()) == mass and F64(station.inertia()) == inertia
+  }
+}
+
+// Everything but the hull.
+fn weights_on(station: Station) -> List<(Int, Spot)> {
+  station.rooms.map(room => (room.kind.kilograms, room.plot.spot()))
+    + station.residents.map(resident => (Int(resident.kilograms), resident.spot))
+    + station.tanks.all.map(tank => (25 * tank.casks, Spot { bearing: 3 * tank.sector, level: 10 }))
+}
+
 test "newcomers spread over the homes, until every bed is taken" {
   var station = Station.new([Room(outer(0), :home), Room(outer(6), :home)])
   expect station.admit(70, 0) and station.admit(70, 0)
