@@ -30,6 +30,15 @@ pub fn Trace.new() -> Trace { Trace {} }
 
 // Call this after each tick.
 pub fn Trace.record(edit self, station: Station) {
+  // A reading keeps the worst of its ten minutes, and what was to blame at that moment.
+  claim every at, earlier in old @readings {
+    if 6 * 60 + 10 * at <= station.time.minute < 6 * 60 + 10 * (at + 1) {
+      is_worst_of(@readings[at], earlier, station.time.day, station.wobble(), @cause)
+    } else {
+      @readings[at] == earlier
+    }
+  }
+
   // Everybody has been home for hours, so whatever is left isn't an event's doing.
   if station.time.minute == dawn { (@blame, @strain) = (Blame.new(), Map()) }
   @cause = @blame.follow(station)
@@ -49,3 +58,23 @@ pub fn Trace.cups_broken(self) -> Int { @strain.values().sum() / strain_per_cup 
 
 // Returns what has rattled the teacups most since dawn, if anything has.
 pub fn Trace.worst_cause(self) -> Cause? { @strain.entry_list().max_by(entry => entry.value)?.key }
+
+// `kept` is the worse of this moment and the earlier reading, if that's from the same day.
+spec fn is_worst_of(
+  kept: Reading?,
+  earlier: Reading?,
+  day: Int,
+  wobble: Int,
+  cause: Cause,
+) -> Bool {
+  now = kept else return false
+  worst_before = if earlier is some(reading) and reading.day == day {
+    reading.wobble
+  } else {
+    wobble
+  }
+
+  now.day == day
+    and now.wobble == max(wobble, worst_before)
+    and (kept == earlier or (now.wobble == wobble and now.cause == cause))
+}
