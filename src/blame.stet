@@ -54,6 +54,11 @@ pub type Blame {
 
 pub fn Blame.new() -> Blame { Blame {} }
 
+// Forgets all but where everybody is, since somebody who is moving house doesn't set out from home.
+pub fn Blame.start_afresh(edit self) {
+  self = Blame { trips: @trips.map(trip => Trip { spot: trip.spot }) }
+}
+
 // Call this after each tick. It returns the cause of the imbalance.
 pub fn Blame.follow(edit self, station: Station) -> Cause {
   @trips.truncate(station.residents.size)

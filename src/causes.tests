@@ -38,11 +38,23 @@ fn shut_valves() -> List<Order> {
 type Rattle { from: Int, to: Int, cause: Cause }
 type Day { rattles: List<Text>, cups: Int }
 
-// Plays day 1 of seed 7. `orders` are given at 06:00, and `noon_orders` at 12:00.
-fn first_day(orders: [Order], noon_orders: [Order] = []) -> Day {
-  var game = Settlement.new(7), rattles = List<Rattle>()
+// Orders that are given at a time of day.
+type Later { minute: Int, orders: List<Order> }
+
+fn at_time(hours: Int, minutes: Int, take orders: List<Order>) -> Later {
+  Later { minute: hours * hour + minutes, orders }
+}
+
+// Plays day 1 of seed 7. `orders` are given at 06:00.
+fn first_day(orders: [Order], later: [Later] = []) -> Day {
+  var game = Settlement.new(7)
   for order in orders { game.obey(order) }
-  for _ in 0..ticks_by_day {
+  watch(edit game, ticks_by_day, later)
+}
+
+fn watch(edit game: Settlement, ticks: Int, later: [Later] = []) -> Day {
+  var rattles = List<Rattle>()
+  for _ in 0..ticks {
     game.tick()
     (now, cause) = (game.station.time.minute, game.trace.cause)
     if is_rattling(game.station) {
@@ -52,8 +64,8 @@ fn first_day(orders: [Order], noon_orders: [Order] = []) -> Day {
       rattles[rattles.size - 1].to = now
     }
 
-    if now == 12 * hour {
-      for order in noon_orders { game.obey(order) }
+    for due in later.filter(due => due.minute == now) {
+      for order in due.orders { game.obey(order) }
     }
   }
 
@@ -87,7 +99,7 @@ test "with the valves shut, a crowd is named for as long as it sits there" {
 }
 
 test "an event is named after its crowd is home, while its water is behind a shut valve" {
-  day = first_day(move_to(canteen, 11), noon_orders: shut_valves())
+  day = first_day(move_to(canteen, 11), [at_time(12, 0, shut_valves())])
   expect day.rattles[2] == "12:44-18:26 Lunch at 4 o'clock"
 }
 
@@ -139,6 +151,35 @@ test "a rattle that the pumps can't mend is still the layout's after crowds have
     "18:24-18:42 Concert at 6 o'clock",
     "20:46-23:58 The layout",
   ]
+}
+
+test "water that was stranded yesterday is the layout's from 06:00" {
+  var game = Settlement.new(7)
+  for order in move_to(canteen, 11) { game.obey(order) }
+  day = watch(edit game, ticks_by_day, [at_time(12, 0, shut_valves())])
+  expect day.rattles.last() == "20:10-23:58 Lunch at 4 o'clock"
+  expect watch(edit game, 7 * hour / tick_minutes).rattles
+    == ["00:00-05:58 Lunch at 4 o'clock", "06:00-06:58 The layout"]
+}
+
+test "people who are moving house at dawn don't bring that rattle to the harvest" {
+  (old_home, new_home) = (Plot { sector: 0, deck: :outer }, Plot { sector: 6, deck: :outer })
+  harvest = Room { plot: Plot { sector: 0, deck: :middle }, kind: :farm, start: 6 * hour }
+  var station = Station.new([Room(old_home, :home), harvest], Time { minute: 0 })
+  var trace = Trace.new()
+  for _ in 0..8 { expect station.admit(100, 0) }
+  for order in shut_valves() { order.carry_out(edit station) }
+  while station.time.minute < 6 * hour {
+    if station.time.minute == 5 * hour + 56 {
+      station.build(new_home, :home)
+      station.take_down(old_home)
+    }
+
+    station.tick()
+    trace.record(station)
+  }
+
+  expect is_rattling(station) and trace.cause is :layout
 }
 
 // The rest draw their stations at random.

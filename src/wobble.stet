@@ -40,7 +40,11 @@ pub fn Trace.record(edit self, station: Station) {
   }
 
   // Everybody has been home for hours, so whatever is left isn't an event's doing.
-  if station.time.minute == dawn { (@blame, @strain) = (Blame.new(), Map()) }
+  if station.time.minute == dawn {
+    @blame.start_afresh()
+    @strain = Map()
+  }
+
   @cause = @blame.follow(station)
   if station.time.is_night() { return }
 
