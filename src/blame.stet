@@ -6,7 +6,9 @@
 import ./clock { Minute }
 import ./geometry { Plot, Sector, Spot, Vector, hour_of }
 import ./residents { Resident }
+import ./rooms { Kind }
 import ./station { Station }
+import ./tanks { Tank }
 import ./timetable { Activity, Event }
 import ./wobble { rattle_limit }
 
@@ -34,12 +36,13 @@ type Trip {
 }
 
 // What decides how near the pumps can get to balancing the station.
-type Layout { rooms: List<Plot>, open_tanks: List<Sector> }
+type Layout { rooms: List<(Plot, Kind)>, open_tanks: List<Sector>, shut_tanks: List<Tank> }
 
 fn layout_of(station: Station) -> Layout {
   Layout {
-    rooms: station.rooms.map(room => room.plot),
+    rooms: station.rooms.map(room => (room.plot, room.kind)),
     open_tanks: station.tanks.all.filter(tank => tank.is_open).map(tank => tank.sector),
+    shut_tanks: station.tanks.all.filter(tank => not tank.is_open),
   }
 }
 
@@ -48,7 +51,7 @@ pub type Blame {
   pumped: Map<Cause, Vector> = Map(),
   // By position in the list of residents.
   trips: List<Trip> = [],
-  // Set from when the pumps rest while the layout rattles the cups, until the player changes it.
+  // Set from when the pumps rest while the layout rattles the cups, until the player mends it.
   stuck_layout: Layout? = none,
 }
 
@@ -68,7 +71,10 @@ pub fn Blame.follow(edit self, station: Station) -> Cause {
     if resident.outing is none { @end_trip(at) }
   }
 
-  if @stuck_layout is some(stuck) and stuck != layout_of(station) { @stuck_layout = none }
+  // A crowd may be hiding the layout's rattle, so the wobble doesn't say if a change has mended it.
+  if @stuck_layout is some(stuck) and stuck != layout_of(station) {
+    @stuck_layout = if station.wobble_at_rest() > rattle_limit { layout_of(station) } else { none }
+  }
 
   imbalance = station.imbalance()
   is_still = station.wobble() <= rattle_limit

@@ -1,5 +1,6 @@
 import ./clock { Minute, hour }
 import ./geometry { Sector }
+import ./orders { Order }
 import ./rooms { Room }
 
 fn outer(sector: Sector) -> Plot { Plot { sector, deck: :outer } }
@@ -69,6 +70,37 @@ test "the few who go on to another event don't take the whole crowd's water with
   }
 
   expect station.wobble() > rattle_limit and cause.title() == "Concert at 3 o'clock"
+}
+
+fn rim(sector: Sector) -> Plot { Plot { sector, deck: :rim } }
+
+// Returns whether the layout is taken as stuck after these orders and an hour's pumping.
+fn is_stuck_after(edit blame: Blame, edit station: Station, orders: [Order]) -> Bool {
+  for order in orders { order.carry_out(edit station) }
+  for _ in 0..30 {
+    station.tick()
+    _ = blame.follow(station)
+  }
+
+  blame.stuck_layout is not none
+}
+
+test "a layout is taken as stuck until a change to the rooms or the tanks mends it" {
+  // The farm outweighs the home that faces it, by enough to rattle the cups at a fast spin.
+  var station = Station.new([Room(outer(9), :home), Room(outer(3), :farm)]), blame = Blame.new()
+  for sector in [0, 3, 6, 9] { station.adjust_tank(rim(sector), :turn_valve) }
+  station.turn_dial(20)
+  for _ in 0..200 { station.tick() }
+  expect is_stuck_after(edit blame, edit station, [])
+  expect is_stuck_after(edit blame, edit station, [:adjust_tank(rim(0), :turn_valve)])
+
+  mends: List<List<Order>> = [
+    [:build(Plot { sector: 9, deck: :inner }, :home)],
+    [:take_down(outer(3)), :build(outer(3), :canteen)],
+    [:adjust_tank(rim(3), :turn_valve), :adjust_tank(rim(9), :turn_valve)],
+    List.filled(5, Order.adjust_tank(rim(9), :carry_in)),
+  ]
+  expect not is_stuck_after(edit blame, edit station, each(mends))
 }
 
 fn share(sector: Sector, x: Int) -> Share {

@@ -7,6 +7,7 @@ import ./orders { Order }
 import ./rooms { Kind, Room, activity_in }
 import ./settlement { Settlement }
 import ./station { Station }
+import ./tanks { Adjustment }
 import ./timetable { Event, slot_minutes }
 import ./wobble { Trace, rattle_limit }
 
@@ -153,6 +154,40 @@ test "a rattle that the pumps can't mend is still the layout's after crowds have
   ]
 }
 
+test "once the player has mended a stuck layout, stranded water is an event's again" {
+  homes = [1, 9, 10].map(sector => Order.take_down(Plot { sector, deck: :outer }))
+  day = first_day(build_homes([1, 9, 10]), [at_time(11, 0, homes), at_time(12, 50, shut_valves())])
+  expect day.rattles[2..4] == ["10:22-11:10 The layout", "12:16-18:22 Lunch at 4 o'clock"]
+}
+
+test "and so it is if they mended it by opening the valves" {
+  turns = [at_time(10, 50, shut_valves()), at_time(12, 50, shut_valves())]
+  day = first_day(shut_valves() + build_homes([1]), turns)
+  expect day.rattles[2..4] == ["10:28-10:56 The layout", "12:18-18:22 Lunch at 4 o'clock"]
+}
+
+fn at_tank(sector: Sector, adjustment: Adjustment) -> Order {
+  :adjust_tank(Plot { sector, deck: :rim }, adjustment)
+}
+
+test "a change that doesn't mend a stuck layout doesn't hand its rattle to the crowd that hid it" {
+  useless_tank = at_time(9, 30, [at_tank(10, :put_up)])
+  day = first_day(build_homes([9]) + [at_tank(6, :turn_valve)], [useless_tank])
+  for stretch in ["10:40-12:00", "14:18-18:00", "21:06-23:58"] {
+    expect day.rattles.has("{stretch} The layout")
+  }
+}
+
+test "once water has been carried to mend a stuck layout, the walk home from lunch is lunch's" {
+  carried = at_time(13, 30, List.filled(16, at_tank(3, :carry_out)))
+  day = first_day(build_homes([2]) + [at_tank(3, :turn_valve)], [carried])
+  expect day.rattles[2..5] == [
+    "10:34-12:12 The layout",
+    "12:14-13:30 Lunch at 4 o'clock",
+    "13:56-14:22 Lunch at 4 o'clock",
+  ]
+}
+
 test "water that was stranded yesterday is the layout's from 06:00" {
   var game = Settlement.new(7)
   for order in move_to(canteen, 11) { game.obey(order) }
@@ -221,8 +256,9 @@ fn any_timetable_in_turn(edit rng: Rng) -> List<Room> {
 }
 
 // Fills the homes, and runs the night before the first day. A seed always brings the same people.
-fn before_dawn(rooms: [Room], seed: u64) -> Station {
+fn before_dawn(rooms: [Room], seed: u64, orders: [Order] = []) -> Station {
   var station = Station.new(copy rooms, Time { minute: 0 }), rng = random.new(seed)
+  for order in orders { order.carry_out(edit station) }
   while station.admit(50 + rng.below(61), rng.below(15)) {}
   while station.time.next().is_night() { station.tick() }
   station
@@ -344,6 +380,46 @@ test "a rattle that's mostly there with every event called off is the layout's" 
     if station.events().size > 1 and not is_all_over { continue }
     difference = station.imbalance().minus(twin.imbalance())
     if is_rattling(twin) and difference.length() <= twin.imbalance().length() * 3 / 4 {
+      expect trace.cause is :layout
+    }
+  }
+}
+
+test "a stuck layout keeps its rattle through a change that doesn't mend it" (seed: u64) {
+  expect_layout_keeps_its_rattle(seed)
+}
+
+test "and it does if a crowd has slowed the ring just enough to still it at that moment" {
+  expect_layout_keeps_its_rattle(23_675)
+}
+
+fn expect_layout_keeps_its_rattle(seed: u64) {
+  var rng = random.new(seed), trace = Trace.new()
+  rooms = any_lopsided_rooms(edit rng)
+  shut = at_tank(3 * rng.below(4), :turn_valve)
+  var station = before_dawn(rooms, seed, [shut])
+  var twin = before_dawn(without(rooms, rooms.map(room => room.plot)), seed, [shut])
+  sector = 3 * rng.below(4)
+  changes: List<Order> = [
+    at_tank(sector, :turn_valve),
+    at_tank(sector, :carry_out),
+    at_tank(sector + 1, :put_up),
+    :build(Plot { sector, deck: :inner }, :home),
+  ]
+  change = changes[rng.below(changes.size)]
+  mid_event = station.events().first().map(event => event.start + 80)
+  was_stuck = twin.transfer is none and twin.wobble() > rattle_limit + 1
+  for _ in 0..ticks_by_day {
+    if station.time.minute == mid_event {
+      change.carry_out(edit station) catch _ {}
+      change.carry_out(edit twin) catch _ {}
+    }
+
+    station.tick()
+    twin.tick()
+    trace.record(station)
+    is_all_over = station.transfer is none and station.residents.all(one => one.outing is none)
+    if was_stuck and is_all_over and is_rattling(twin) and is_much_the_same(station, twin) {
       expect trace.cause is :layout
     }
   }
