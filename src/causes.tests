@@ -138,6 +138,28 @@ test "with the valves shut, a crowd that has come from a concert and sits at lun
   expect day.rattles[1..] == ["10:18-12:20 Concert at 6 o'clock", "12:22-14:02 Lunch at 4 o'clock"]
 }
 
+test "the walk home from a harvest is its own, though a concert interrupted it" {
+  day = first_day(move_to(canteen, 13) + move_to(farm, 14) + move_to(hall, 14, 30))
+  expect day.rattles == ["13:16-13:54 Lunch at 4 o'clock", "17:28-17:34 Harvest at 8 o'clock"]
+}
+
+test "an event doesn't keep the water that has gone on with its crowd" {
+  day = first_day(move_to(hall, 12, 30) + move_to(canteen, 13) + move_to(farm, 14, 30))
+  expect day.rattles == ["12:50-13:26 Concert at 6 o'clock", "14:58-15:06 Harvest at 8 o'clock"]
+}
+
+test "water that has gone on with a crowd, and is then stranded, isn't the layout's" {
+  orders = move_to(hall, 9) + move_to(canteen, 11, 30) + move_to(farm, 12, 30)
+  expect first_day(orders, [at_time(13, 30, shut_valves())]).rattles
+    == ["09:20-09:46 Concert at 6 o'clock", "15:44-23:58 Harvest at 8 o'clock"]
+}
+
+test "nor is water that one crowd left behind, and that made up for the next" {
+  orders = move_to(farm, 6, 30) + move_to(hall, 9, 30)
+  expect first_day(orders, [at_time(13, 30, shut_valves())]).rattles
+    == ["06:48-07:02 Harvest at 8 o'clock", "13:42-23:58 Lunch at 4 o'clock"]
+}
+
 test "the walk back to a harvest is the doing of the lunch that interrupted it" {
   expect first_day(move_to(farm, 11)).rattles[2] == "13:58-14:12 Lunch at 4 o'clock"
 }
