@@ -94,6 +94,7 @@ pub fn Settlement.obey(edit self, order: Order) {
   claim if fails { identical(self, old self) }
   claim stand_still(old @station.residents, @station.residents)
   claim if succeeds { @credits == old @credits - order.price(old @station) }
+  claim (fails :too_costly) == (order.price(old @station) > old @credits)
 
   price = order.price(@station)
   if price > @credits { fail Refusal.too_costly }

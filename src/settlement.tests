@@ -18,6 +18,29 @@ test "a room costs its price, and half comes back when it's taken down" {
   expect settlement.credits == 130 and settlement.station.room_at(plot(5, :outer)) is none
 }
 
+test "each order has its price" {
+  (empty, rim) = (plot(5, :outer), plot(0, :rim))
+  prices: List<(Order, Int)> = [
+    (:build(empty, :home), 40),
+    (:build(empty, :farm), 50),
+    (:build(empty, :canteen), 50),
+    (:build(empty, :hall), 80),
+    (:take_down(canteen), -25),
+    (:take_down(plot(6, :inner)), -40),
+    (:adjust_tank(plot(1, :rim), :put_up), 20),
+    (:adjust_tank(rim, :carry_in), 1),
+    (:adjust_tank(rim, :carry_out), 1),
+    (:adjust_tank(rim, :turn_valve), 0),
+    (:strengthen_pumps, 100),
+    (:reschedule(canteen, :later), 0),
+    (:spin_faster, 0),
+  ]
+  (order, price) = each(prices)
+  var settlement = Settlement.new(1)
+  settlement.obey(order)
+  expect settlement.credits == 150 - price
+}
+
 test "the last credit can be spent, and no more" {
   var settlement = Settlement { ..Settlement.new(1), credits: 40 }
   expect settlement.obey(:build(plot(5, :middle), :farm)) fails :too_costly
@@ -31,6 +54,8 @@ test "an order that makes no sense says why" {
   expect settlement.obey(:build(plot(1, :rim), :farm)) fails :room_on_rim
   expect settlement.obey(:take_down(plot(1, :inner))) fails :nothing_here
   expect settlement.obey(:reschedule(plot(0, :outer), :later)) fails :no_event
+  for _ in 0..24 { settlement.obey(:spin_faster) }
+  expect settlement.obey(:spin_faster) fails :dial_at_end
 }
 
 test "a home comes down only when its people can move" {

@@ -107,6 +107,10 @@ test "a refusal is shown for a while" {
   expect not game.wait(41).contains("nowhere to sleep")
 }
 
+test "and goes at once when the next order is carried out" {
+  expect not screen_after("x+").contains("nowhere to sleep")
+}
+
 test "the pumps leave a shut tank alone, but water can be carried to it" {
   var game = Game.new()
   expect game.screen().contains("▁03")
@@ -179,6 +183,15 @@ test "it takes a second q to give up a game" {
   expect game.press("\rq").contains("Leave the station?") and not game.session.has_quit()
   _ = game.press("q")
   expect game.session.has_quit()
+}
+
+test "q in the help quits at once before time has moved, and asks first afterward" {
+  var game = Game.new()
+  beats = each(0, 1)
+  _ = game.wait(beats)
+  _ = game.press("?")
+  _ = game.press("q")
+  expect game.session.has_quit() == (beats == 0)
 }
 
 test "the report explains yesterday's mood" {
