@@ -92,15 +92,24 @@ test "a layout is taken as stuck until a change to the rooms or the tanks mends 
   station.turn_dial(20)
   for _ in 0..200 { station.tick() }
   expect is_stuck_after(edit blame, edit station, [])
-  expect is_stuck_after(edit blame, edit station, [:adjust_tank(rim(0), :turn_valve)])
+  expect is_stuck_after(edit blame, edit station, [:adjust_tank(rim(3), :turn_valve)])
 
   mends: List<List<Order>> = [
     [:build(Plot { sector: 9, deck: :inner }, :home)],
     [:take_down(outer(3)), :build(outer(3), :canteen)],
-    [:adjust_tank(rim(3), :turn_valve), :adjust_tank(rim(9), :turn_valve)],
+    [:adjust_tank(rim(9), :turn_valve)],
+    [:adjust_tank(rim(8), :put_up)],
     List.filled(5, Order.adjust_tank(rim(9), :carry_in)),
   ]
   expect not is_stuck_after(edit blame, edit station, each(mends))
+}
+
+test "a fresh start forgets that the layout was stuck" {
+  var station = Station.new([Room(outer(3), :home)]), blame = Blame.new()
+  shut = [0, 3, 6, 9].map(sector => Order.adjust_tank(rim(sector), :turn_valve))
+  expect is_stuck_after(edit blame, edit station, shut)
+  blame.start_afresh()
+  expect blame.stuck_layout is none
 }
 
 fn share(sector: Sector, x: Int) -> Share {

@@ -54,6 +54,8 @@ pub fn shuttle_news(growth: Int) -> Text {
   }
 }
 
+expect [2, 0, -3].map(growth => shuttle_news(growth)) == ["2 arrived", "nobody came", "3 left"]
+
 pub fn headline(station: Station) {
   event = station.headline_event() else return ui.label("")
   kind = venue_for(event.activity)

@@ -141,6 +141,18 @@ test "the trace names the lunch that rattles the teacups, and keeps its mark" {
   expect screen.contains("Worst  Lunch at 4 o'clock") and screen.contains(" C@4\n")
 }
 
+test "the gauge names a cause just when the wobble is over 15 mg" {
+  var game = Game.new(), seen = Set<Int>()
+  for _ in 0..260 {
+    screen = game.wait(1)
+    wobble = game.state.settlement.station.wobble()
+    expect screen.contains("Cause  ") == (wobble > 15)
+    seen.add(wobble)
+  }
+
+  expect seen.has(15) and seen.has(16)
+}
+
 test "Cause, the tags and Worst all name lunch, and not the concert that led into it" {
   var game = Game { ..Game.new(), state: App { ..App.new(7), dialog: none } }
   expect game.press(right.repeat(6) + down.repeat(2) + "[".repeat(16)).contains("Concert 10:00")
