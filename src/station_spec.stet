@@ -46,6 +46,7 @@ spec fn housed_in(rooms: [Room], residents: [Resident]) -> Int {
   residents.count(resident => has_home(rooms, resident.home))
 }
 
+// So while there are as many beds as people, and somebody is homeless, some home has a free one.
 proof fn full_homes_hold_their_beds(rooms: [Room], residents: [Resident]) {
   require rooms.all_distinct(room => room.plot)
   claim if are_homes_full(rooms, residents) { housed_in(rooms, residents) >= beds_in(rooms) }
@@ -56,15 +57,13 @@ proof fn full_homes_hold_their_beds(rooms: [Room], residents: [Resident]) {
   }
 }
 
+// Nobody lives in two rooms, so the last room's people can be counted apart from the rest.
 proof fn housed_by_last(rooms: [Room], residents: [Resident]) {
   require rooms.size > 0, rooms.all_distinct(room => room.plot)
-  claim housed_in(rooms, residents)
-    == housed_in(rooms[..rooms.size - 1], residents)
-      + if rooms[rooms.size - 1].kind is :home {
-        living_at(residents, rooms[rooms.size - 1].plot)
-      } else {
-        0
-      }
+
+  spec last = rooms[rooms.size - 1]
+  spec in_last = if last.kind is :home { living_at(residents, last.plot) } else { 0 }
+  claim housed_in(rooms, residents) == housed_in(rooms[..rooms.size - 1], residents) + in_last
 
   if residents.size > 0 { housed_by_last(rooms, residents[..residents.size - 1]) }
 }
