@@ -46,13 +46,20 @@ fn layout_of(station: Station) -> Layout {
   }
 }
 
+// Whether the pumps could still the cups with everybody at home, and if not, why.
+type Outlook =
+  | mendable
+  | stranded  // A change to the tanks has cut off water, which may be an event's.
+  | stuck     // The layout itself is too much for them.
+
 pub type Blame {
   // The moment of the water that has been pumped on each event's account.
   pumped: Map<Cause, Vector> = Map(),
   // By position in the list of residents.
   trips: List<Trip> = [],
-  // Set from when the pumps rest while the layout rattles the cups, until the player mends it.
-  stuck_layout: Layout? = none,
+  // As it was in the last tick.
+  layout: Layout? = none,
+  outlook: Outlook = :mendable,
 }
 
 pub fn Blame.new() -> Blame { Blame {} }
@@ -71,10 +78,7 @@ pub fn Blame.follow(edit self, station: Station) -> Cause {
     if resident.outing is none { @end_trip(at) }
   }
 
-  // A crowd may be hiding the layout's rattle, so the wobble doesn't say if a change has mended it.
-  if @stuck_layout is some(stuck) and stuck != layout_of(station) {
-    @stuck_layout = if station.wobble_at_rest() > rattle_limit { layout_of(station) } else { none }
-  }
+  @notice_changes(station)
 
   imbalance = station.imbalance()
   is_still = station.wobble() <= rattle_limit
@@ -89,11 +93,22 @@ pub fn Blame.follow(edit self, station: Station) -> Cause {
 
   @clear_finished(station, imbalance, is_still)
   cause = culprit(@shares(imbalance), imbalance)
-  if cause is :layout and station.transfer is none and not is_still {
-    @stuck_layout = layout_of(station)
+  if cause is :layout and station.transfer is none and not is_still { @outlook = :stuck }
+  cause
+}
+
+// A crowd may be hiding the layout's rattle, so the wobble doesn't show what a change has done.
+fn Blame.notice_changes(edit self, station: Station) {
+  now = layout_of(station)
+  if @layout is some(before) and before != now {
+    if station.wobble_at_rest() <= rattle_limit {
+      @outlook = :mendable
+    } else if @outlook is :mendable {
+      @outlook = if before.rooms == now.rooms { :stranded } else { :stuck }
+    }
   }
 
-  cause
+  @layout = now
 }
 
 fn Trip.follow(edit self, resident: Resident) {
@@ -152,7 +167,7 @@ fn Blame.water_for(self, cause: Cause, steps: Vector) -> Vector {
 fn Blame.clear_finished(edit self, station: Station, imbalance: Vector, is_still: Bool) {
   is_resting = station.transfer is none
   are_valves_open = station.tanks.all.all(tank => tank.is_open)
-  is_stuck = @stuck_layout is not none
+  is_stuck = @outlook is :stuck
   var spare = Vector {}
   for cause, water in copy @pumped {
     if @trips.any(trip => trip.walked.has(cause)) { continue }
@@ -181,7 +196,7 @@ fn Blame.share_out(edit self, shift: Vector, imbalance: Vector) {
   var shares = @shares(imbalance.minus(shift))
 
   // The pumps can't mend a stuck layout. If its share wore down, an event would be left holding it.
-  if @stuck_layout is not none { shares.retain(share => share.cause is not :layout) }
+  if @outlook is :stuck { shares.retain(share => share.cause is not :layout) }
 
   // If none of them pulled against it, they get equal parts.
   length = shift.length()

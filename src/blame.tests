@@ -82,7 +82,7 @@ fn is_stuck_after(edit blame: Blame, edit station: Station, orders: [Order]) -> 
     _ = blame.follow(station)
   }
 
-  blame.stuck_layout is not none
+  blame.outlook is :stuck
 }
 
 test "a layout is taken as stuck until a change to the rooms or the tanks mends it" {
@@ -109,7 +109,7 @@ test "a fresh start forgets that the layout was stuck" {
   shut = [0, 3, 6, 9].map(sector => Order.adjust_tank(rim(sector), :turn_valve))
   expect is_stuck_after(edit blame, edit station, shut)
   blame.start_afresh()
-  expect blame.stuck_layout is none
+  expect blame.outlook is :mendable
 }
 
 fn share(sector: Sector, x: Int) -> Share {

@@ -200,6 +200,17 @@ test "a change that doesn't mend a stuck layout doesn't hand its rattle to the c
   }
 }
 
+test "homes that are built while a crowd hides them are the layout's once it has gone" {
+  day = first_day([at_tank(9, :turn_valve)], [at_time(13, 0, build_homes([9, 8]))])
+  expect day.rattles[3..] == ["13:02-13:24 The layout", "13:50-23:58 The layout"]
+}
+
+test "building a room doesn't make stranded water the layout's" {
+  home: List<Order> = [:build(Plot { sector: 10, deck: :inner }, :home)]
+  day = first_day(move_to(canteen, 11), [at_time(12, 0, shut_valves()), at_time(15, 0, home)])
+  expect day.rattles[2] == "12:44-18:18 Lunch at 4 o'clock"
+}
+
 test "once water has been carried to mend a stuck layout, the walk home from lunch is lunch's" {
   carried = at_time(13, 30, List.filled(16, at_tank(3, :carry_out)))
   day = first_day(build_homes([2]) + [at_tank(3, :turn_valve)], [carried])
