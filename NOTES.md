@@ -1,6 +1,13 @@
 # Notes
 
 ## Open questions about the spec
+- **Whose is a rattle that's part stranded water and part layout?** A valve that's shut while a
+  crowd is out can leave more than the pumps can mend, and a room that's built after that adds to
+  it. Taken as: the event keeps its water, and the trace names whichever pulls harder. So until
+  06:00 an event can be named for a rattle that would have been there without it.
+- **Does somebody who walks through a room take a place in it?** The way round a deck leads through
+  its rooms, so a sign can briefly count more people than the room has places. Taken as: rule 7 is
+  about beds and bookings.
 - **Whose is a rattle that the pumps can't mend, once its crowd sits at the next event?** With the
   valves shut, a crowd that goes from a concert to lunch rattles the cups all the way through. Read
   strictly, rule 5 leaves that with the concert, since it was there when they set out for lunch. But
@@ -42,7 +49,8 @@
   and the first is over. The walk back to an event that was interrupted counts for the one that
   interrupted it.
 - A rattle of the layout's that the pumps can't mend is still the layout's after a crowd has hidden
-  it for a while.
+  it for a while, even if it was built while they were out. That lasts until a change to the rooms
+  or the tanks lets the pumps still the cups with everybody at home.
 - The night, from midnight to 06:00, passes six times as fast. It isn't on the trace, and no cup
   breaks in it. The more residents there are, the more cups a given wobble breaks.
 - Residents take the free place nearest home, longest-settled first. Those with no place stay home.

@@ -39,21 +39,39 @@ isn't saved.
   up to twice its usual crowd.
 
 ## What's proved
-- The tanks always hold 120 whole casks between them.
-- In every tick, the pumps make an available transfer that reduces the imbalance, and no other would
-  have reduced it more. They rest only if none helps.
-- The imbalance that they answer to counts every room, all of the water, and every resident on the
-  spot where that resident is standing after the tick's step. The table that turns a spot into
-  centimeters is only tested, against trigonometry.
-- In a tick, nobody moves more than one step. A step toward a goal always gets one step closer.
-  Choosing the goal is only tested.
-- An order that's refused changes nothing in the settlement. One that's carried out costs its price,
-  and the credits never go below zero. What an order does, and the prices, are only tested.
+- **Water.** The tanks always hold 120 whole casks between them, and none overflows or goes below
+  empty. Only the pumps and your work on the tanks move it.
+- **The pumps.** In every tick, they make an available transfer that reduces the imbalance, and no
+  other would have reduced it more. They rest only if none helps. The tanks of the transfer that's
+  shown are still there. Which of two equally good transfers they take is only tested.
+- **Weight.** The imbalance that the pumps answer to counts every room, all of the water, and every
+  resident on the spot where that resident is standing after the tick's step. The table that turns a
+  spot into centimeters is only tested, against trigonometry.
+- **Walking.** In a tick, nobody moves more than one step, and no order moves anybody. Each tick
+  takes everybody a step nearer the latest event that they're due at, or else nearer home, until
+  they're there. That they arrive in time, and are home by midnight, is only tested.
+- **The shuttle.** Newcomers step off at the hub, the latest to arrive are the first to leave, and
+  those who stay aren't moved. How many come or go is only tested.
+- **Beds.** Everybody's home is standing, and no home has more people than beds. A newcomer is
+  turned away only if every home is full. A home can be taken down just when the others have enough
+  beds, and then its people all get one. Which home they get is only tested.
+- **Places.** No room is booked for more people than it has places, and every booking is for an
+  event that's on the timetable. That a free place is given out, and to whom, is only tested,
+  against a plain count of the seats. So is the number of places in each room. People who are
+  passing through a room, or leaving it, take no place.
+- **Orders.** One that's refused changes nothing in the settlement. One that's carried out costs its
+  price, and the credits never go below zero. It's refused as too costly just when its price is more
+  than you have. The prices, and the rest of what an order does, are only tested.
+- **The trace.** A reading keeps the worst wobble of its ten minutes, with the cause that was named
+  at that moment. Whether that cause is right, and how the trace is drawn, are only tested.
 
-## What's checked as it runs, or only tested
-That a tank holds from 0 to 50 casks is checked whenever it changes. Everything else is only tested:
-gravity, spin and wobble, which event gets the blame, beds and seats, the daily tally, the screen
-and the keys. Tests also play whole games, to see that care wins and a lopsided station doesn't.
+## What's only tested
+Everything else: gravity, spin and wobble, broken cups, which event gets the blame, the daily tally
+and the mood, the picture, the rest of the screen and the keys. Tests also play whole games, to see
+that care wins and a lopsided station doesn't. Colors, the stars and most of the steward's
+thresholds have no test. Arithmetic that overflows is caught as the game runs.
+
 Blame is tested on random stations too: an event isn't named after its crowd has gone and the ring
-has been at rest, or while its crowd is on the way and has barely added to a rattle. The name is
-also compared with what happens when events are called off.
+has been at rest, or while its crowd is on the way and has barely added to a rattle, or for a layout
+that the pumps couldn't mend before or after a change. The name is also compared with what happens
+when events are called off. NOTES.md begins with the cases where the name is in doubt.
