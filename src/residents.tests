@@ -90,3 +90,10 @@ test "everybody gets the nearest place that was free at their turn, of each kind
     )
   }
 }
+
+test "a farm has 10 places, a canteen 20 and a music hall 40" {
+  (kind, places) = each((Kind.farm, 10), (Kind.canteen, 20), (Kind.hall, 40))
+  var residents = List.filled(45, at_home())
+  book_places(edit residents, [Room(middle(5), kind)])
+  expect residents.count(resident => not resident.bookings.is_empty()) == places
+}
