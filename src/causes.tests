@@ -221,6 +221,24 @@ test "once water has been carried to mend a stuck layout, the walk home from lun
   ]
 }
 
+test "a valve that's been shut all day doesn't make a crowd's rattle the layout's" {
+  day = first_day(move_to(hall, 11) + move_to(farm, 14) + [at_tank(6, :turn_valve)])
+  expect day.rattles[2..]
+    == ["14:22-14:32 Harvest at 8 o'clock", "17:20-17:48 Harvest at 8 o'clock"]
+}
+
+test "a harvest that keeps the pumps from making up for new homes answers for what's left" {
+  // Without the harvest, the wobble is 1 mg by nine o'clock.
+  day = first_day(build_homes([8, 9]) + move_to(farm, 6))
+  expect day.rattles[2] == "09:04-09:14 Harvest at 8 o'clock"
+}
+
+test "water that's carried to a shut tank during lunch isn't lunch's doing" {
+  // With every event called off, the same ten casks rattle the cups just as much.
+  carried = at_time(13, 0, List.filled(10, at_tank(9, :carry_in)))
+  expect first_day([at_tank(9, :turn_valve)], [carried]).rattles.has("14:18-18:00 The layout")
+}
+
 test "water that was stranded yesterday is the layout's from 06:00" {
   var game = Settlement.new(7)
   for order in move_to(canteen, 11) { game.obey(order) }
