@@ -475,3 +475,67 @@ fn expect_layout_keeps_its_rattle(seed: u64) {
     }
   }
 }
+
+// Homes in facing pairs, which the pumps can nearly always make up for, and a busy timetable.
+fn any_paired_rooms(edit rng: Rng) -> List<Room> {
+  first = Plot { sector: rng.below(6), deck: :outer }
+  homes = [0, 1, 6, 7].map(sectors => Room(first.turned(sectors), :home))
+  homes
+    + any_rooms(edit rng).filter(room => room.kind is not :home and room.plot.deck is not :outer)
+}
+
+test "the layout isn't named for a rattle that's hardly there without the events" (seed: u64) {
+  var rng = random.new(seed), trace = Trace.new()
+  rooms = if rng.below(2) == 0 { any_rooms(edit rng) } else { any_paired_rooms(edit rng) }
+  var station = before_dawn(rooms, seed)
+  var twin = before_dawn(without(rooms, rooms.map(room => room.plot)), seed)
+  home = Order.build(Plot { sector: rng.below(12), deck: :outer }, :home)
+  for order in shut_valves() + [home] {
+    if rng.below(4) > 0 { continue }
+    order.carry_out(edit station) catch :occupied {}
+    order.carry_out(edit twin) catch :occupied {}
+  }
+
+  // Even where they all share a rattle, the one that's named has at least its equal part.
+  causes = max(station.events().size + 1, 4)
+  for _ in 0..ticks_by_day {
+    station.tick()
+    twin.tick()
+    trace.record(station)
+    if is_rattling(station) and trace.cause is :layout {
+      expect twin.wobble() >= station.wobble() / causes
+    }
+  }
+}
+
+test "no event is left with a rattle that the player made while its crowd was out" (seed: u64) {
+  var rng = random.new(seed), trace = Trace.new()
+  rooms = any_timetable_in_turn(edit rng)
+  sector = 3 * rng.below(4)
+  var station = before_dawn(rooms, seed, [at_tank(sector, :turn_valve)])
+  var twin =
+    before_dawn(without(rooms, rooms.map(room => room.plot)), seed, [at_tank(sector, :turn_valve)])
+  changes: List<List<Order>> = [
+    List.filled(rng.below(25), at_tank(sector, :carry_in)),
+    List.filled(rng.below(25), at_tank(sector, :carry_out)),
+    [at_tank((sector + 3) % 12, :turn_valve)] + build_homes([(sector + 1) % 12]),
+    build_homes([sector, (sector + 1) % 12]),
+  ]
+  change = changes[rng.below(changes.size)]
+  mid_event = station.events()[rng.below(3)].start + tick_minutes * rng.below(45)
+  for _ in 0..ticks_by_day {
+    for order in change {
+      if station.time.minute != mid_event { break }
+      order.carry_out(edit station) catch _ {}
+      order.carry_out(edit twin) catch _ {}
+    }
+
+    station.tick()
+    twin.tick()
+    trace.record(station)
+    is_all_over = station.transfer is none and station.residents.all(one => one.outing is none)
+    if is_all_over and is_rattling(twin) and is_much_the_same(station, twin) {
+      expect trace.cause is :layout
+    }
+  }
+}
