@@ -48,9 +48,9 @@
   first. It passes to the second when the pumps rest, if the cups are still, or if they've arrived
   and the first is over. The walk back to an event that was interrupted counts for the one that
   interrupted it.
-- A rattle of the layout's that the pumps can't mend is still the layout's after a crowd has hidden
-  it for a while, even if it was built while they were out. That lasts until a change to the rooms
-  or the tanks lets the pumps still the cups with everybody at home.
+- The layout answers for the imbalance that there would be if nobody had gone out, even while a
+  crowd hides it. That takes in rooms built and casks carried during an event. If a crowd keeps the
+  pumps from making up for the layout, the difference is the crowd's.
 - The night, from midnight to 06:00, passes six times as fast. It isn't on the trace, and no cup
   breaks in it. The more residents there are, the more cups a given wobble breaks.
 - Residents take the free place nearest home, longest-settled first. Those with no place stay home.

@@ -30,10 +30,11 @@ isn't saved.
 - **The trace** shows the day's wobble above the timetable, and names the culprit: `C@4` is the
   canteen at 4 o'clock, and `L` is the layout. Above the dotted line, teacups rattle and break.
 - **Who gets the blame.** An event's share of the wobble is what its crowd has added since setting
-  out, less what the pumps have made up for. Where several share a rattle, the trace names the one
-  that pulls hardest the way the ring is off, passing over crowds that cancel each other. The limit
-  is that it names only one, and doesn't try the day without it. So moving that event may leave some
-  of the rattle, or all of it if the same people would have walked that way for another event.
+  out, less what the pumps have made up for. The layout's is what there would be if nobody had gone
+  out. Where several share a rattle, the trace names the one that pulls hardest the way the ring is
+  off, passing over crowds that cancel each other. The limit is that it names only one, and doesn't
+  try the day without it. So moving that event may leave some of the rattle, or all of it if the
+  same people would have walked that way for another event.
 - **Each midnight** the shuttle brings newcomers if there are beds and the mood is good, or takes
   people away if it's bad. Then one room, marked `*`, gets the next day's headline event, and draws
   up to twice its usual crowd.
@@ -73,5 +74,6 @@ thresholds have no test. Arithmetic that overflows is caught as the game runs.
 
 Blame is tested on random stations too: an event isn't named after its crowd has gone and the ring
 has been at rest, or while its crowd is on the way and has barely added to a rattle, or for a layout
-that the pumps couldn't mend before or after a change. The name is also compared with what happens
+that the pumps couldn't mend before or after a change. Unless a valve is shut on a crowd's water,
+the layout isn't named for a rattle that the events made. The name is also compared with what happens
 when events are called off. NOTES.md begins with the cases where the name is in doubt.

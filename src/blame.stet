@@ -1,14 +1,12 @@
 // Works out what's behind the wobble, by dividing the imbalance into a share for each cause.
 //
-// An event's share is what its crowd has added by walking there and home again, plus the water that
-// the pumps have moved to make up for it. So an event that has ended is still to blame until that
-// water is back.
+// The layout's share is the imbalance that there would be if nobody had gone out. An event's share
+// is what its crowd has added by walking there and home again, plus the water that the pumps have
+// moved to make up for it. So an event that has ended is still to blame until that water is back.
 import ./clock { Minute }
-import ./geometry { Plot, Sector, Spot, Vector, hour_of }
+import ./geometry { Plot, Spot, Vector, hour_of, sector_count }
 import ./residents { Resident }
-import ./rooms { Kind }
 import ./station { Station }
-import ./tanks { Tank }
 import ./timetable { Activity, Event }
 import ./wobble { rattle_limit }
 
@@ -35,31 +33,13 @@ type Trip {
   walked: Map<Cause, Vector> = Map(),
 }
 
-// What decides how near the pumps can get to balancing the station.
-type Layout { rooms: List<(Plot, Kind)>, open_tanks: List<Sector>, shut_tanks: List<Tank> }
-
-fn layout_of(station: Station) -> Layout {
-  Layout {
-    rooms: station.rooms.map(room => (room.plot, room.kind)),
-    open_tanks: station.tanks.all.filter(tank => tank.is_open).map(tank => tank.sector),
-    shut_tanks: station.tanks.all.filter(tank => not tank.is_open),
-  }
-}
-
-// Whether the pumps could still the cups with everybody at home, and if not, why.
-type Outlook =
-  | mendable
-  | stranded  // A change to the tanks has cut off water, which may be an event's.
-  | stuck     // The layout itself is too much for them.
-
 pub type Blame {
-  // The moment of the water that has been pumped on each event's account.
+  // By sector, how many more casks a tank holds than it would if nobody had gone out.
+  displaced: [Int; sector_count] = [0; sector_count],
+  // The moment of those casks, divided among the causes that answer for them.
   pumped: Map<Cause, Vector> = Map(),
   // By position in the list of residents.
   trips: List<Trip> = [],
-  // As it was in the last tick.
-  layout: Layout? = none,
-  outlook: Outlook = :mendable,
 }
 
 pub fn Blame.new() -> Blame { Blame {} }
@@ -78,37 +58,53 @@ pub fn Blame.follow(edit self, station: Station) -> Cause {
     if resident.outing is none { @end_trip(at) }
   }
 
-  @notice_changes(station)
+  water = @follow_water(station)
+  @share_out(water, station)
 
-  imbalance = station.imbalance()
   is_still = station.wobble() <= rattle_limit
-  if station.transfer is some(made) {
-    @share_out(station.tanks.shift_of(made), imbalance)
-  } else {
+  if station.transfer is none {
     // Only at a rest, so that no event takes on a rattle that the pumps are still working off.
     for at, resident in station.residents {
       if is_still or has_moved_on(resident, station.time.minute) { @hand_over(at) }
     }
   }
 
+  imbalance = station.imbalance()
   @clear_finished(station, imbalance, is_still)
-  cause = culprit(@shares(imbalance), imbalance)
-  if cause is :layout and station.transfer is none and not is_still { @outlook = :stuck }
-  cause
+  @share_out(water, station)  // This passes on what the finished events have let go of.
+
+  // Once no event answers for any of it, the water as it stands is part of the layout.
+  if @moments().all((cause, _) => cause is :layout) { @start_afresh() }
+  culprit(@shares(imbalance), imbalance)
 }
 
-// A crowd may be hiding the layout's rattle, so the wobble doesn't show what a change has done.
-fn Blame.notice_changes(edit self, station: Station) {
-  now = layout_of(station)
-  if @layout is some(before) and before != now {
-    if station.wobble_at_rest() <= rattle_limit {
-      @outlook = :mendable
-    } else if @outlook is :mendable {
-      @outlook = if before.rooms == now.rooms { :stranded } else { :stuck }
-    }
+// Runs the pumps for a tick as if nobody had gone out, to see which casks the crowds have
+// displaced. Returns the moment of those.
+fn Blame.follow_water(edit self, station: Station) -> Vector {
+  tanks = station.tanks
+  if station.transfer is some(made) {
+    @displaced[tanks.all[made.from].sector] -= made.casks
+    @displaced[tanks.all[made.to].sector] += made.casks
   }
 
-  @layout = now
+  var load_at_home = station.imbalance().minus(tanks.moment())
+  for trip in @trips {
+    for _, steps in trip.walked { load_at_home = load_at_home.minus(steps) }
+  }
+
+  var quiet_tanks = tanks.without(@displaced)
+  _ = quiet_tanks.pump(load_at_home)
+  @displaced = [0; sector_count]
+  for at, tank in tanks.all {
+    @displaced[tank.sector] = tank.casks - quiet_tanks.all[at].casks
+  }
+
+  tanks.moment().minus(quiet_tanks.moment())
+}
+
+// Whether a shut valve keeps any of the displaced water from going back.
+fn Blame.is_water_stranded(self, station: Station) -> Bool {
+  station.tanks.all.any(tank => not tank.is_open and @displaced[tank.sector] != 0)
 }
 
 fn Trip.follow(edit self, resident: Resident) {
@@ -166,23 +162,19 @@ fn Blame.water_for(self, cause: Cause, steps: Vector) -> Vector {
 // their chance to bring that back.
 fn Blame.clear_finished(edit self, station: Station, imbalance: Vector, is_still: Bool) {
   is_resting = station.transfer is none
-  are_valves_open = station.tanks.all.all(tank => tank.is_open)
-  is_stuck = @outlook is :stuck
-  var spare = Vector {}
+  is_stranded = @is_water_stranded(station)
   for cause, water in copy @pumped {
     if @trips.any(trip => trip.walked.has(cause)) { continue }
 
-    // Water that's free to come back, but does good where it is, now makes up for somebody else.
-    does_good = (is_resting and is_still) or water.dot(imbalance) < 0
-    if does_good and are_valves_open and not is_stuck {
-      spare = spare.plus(water)
+    if not is_stranded and (is_resting or water.dot(imbalance) < 0) {
+      // Water that's free to come back, but does good where it is, now makes up for somebody else.
       @pumped.swap_remove(cause)
-    } else if is_resting and (is_still or are_valves_open or is_stuck) {
+    } else if is_resting and is_still and cause is not :layout {
+      // The event can't be named again, and a crowd that's hiding its water didn't strand it.
       @pumped.swap_remove(cause)
+      add_to(edit @pumped, :layout, water)
     }
   }
-
-  if spare != Vector {} { @share_out(spare, imbalance) }
 }
 
 // Whether they've arrived at an event, and have no other that they'd be at without it.
@@ -191,19 +183,22 @@ fn has_moved_on(resident: Resident, minute: Minute) -> Bool {
   engagements is [only] and resident.spot == only.plot.spot()
 }
 
-// Divides a shift of water, which has left `imbalance`, among the shares that pulled against it.
-fn Blame.share_out(edit self, shift: Vector, imbalance: Vector) {
-  var shares = @shares(imbalance.minus(shift))
+// Of the displaced `water`, divides what nobody answers for among the shares that pull against it.
+fn Blame.share_out(edit self, water: Vector, station: Station) {
+  var shift = water
+  for _, moment in @pumped { shift = shift.minus(moment) }
+  if shift == Vector {} { return }
 
-  // The pumps can't mend a stuck layout. If its share wore down, an event would be left holding it.
-  if @outlook is :stuck { shares.retain(share => share.cause is not :layout) }
+  // The layout's stranded water can't come back. If its share wore down, an event would inherit it.
+  var shares = @moments().map((cause, moment) => Share { cause, moment })
+  if @is_water_stranded(station) { shares.retain(share => share.cause is not :layout) }
 
-  // If none of them pulled against it, they get equal parts.
+  // If none of them pulls against it, it goes by size, which spares a crowd that has just set out.
   length = shift.length()
-  weights = shares.map(share => max(-share.moment.dot(shift) / length, 1))
+  pulls = shares.map(share => max(-share.moment.dot(shift) / length, 0))
+  weights = if pulls.sum() > 0 { pulls } else { shares.map(share => share.moment.length() + 1) }
   total = weights.sum()
   for at, share in shares {
-    if share.cause is :layout { continue }
     add_to(edit @pumped, share.cause, shift.times(weights[at]).divided_by(total))
   }
 }
@@ -213,15 +208,21 @@ fn add_to(edit moments: Map<Cause, Vector>, cause: Cause, moment: Vector) {
   total = total.plus(moment)
 }
 
-fn Blame.shares(self, imbalance: Vector) -> List<Share> {
+// The steps and the water that each cause answers for.
+fn Blame.moments(self) -> Map<Cause, Vector> {
   var moments = copy @pumped
   for trip in @trips {
     for cause, steps in trip.walked { add_to(edit moments, cause, steps) }
   }
 
-  var rest = imbalance
-  for _, moment in moments { rest = rest.minus(moment) }
-  [Share { cause: :layout, moment: rest }] + moments.map((cause, moment) => Share { cause, moment })
+  moments
+}
+
+fn Blame.shares(self, imbalance: Vector) -> List<Share> {
+  var events = @moments(), rest = imbalance
+  events.retain((cause, _) => cause is not :layout)
+  for _, moment in events { rest = rest.minus(moment) }
+  [Share { cause: :layout, moment: rest }] + events.map((cause, moment) => Share { cause, moment })
 }
 
 // Two big crowds that cancel each other aren't to blame for a third. So this looks first for a

@@ -74,42 +74,53 @@ test "the few who go on to another event don't take the whole crowd's water with
 
 fn rim(sector: Sector) -> Plot { Plot { sector, deck: :rim } }
 
-// Returns whether the layout is taken as stuck after these orders and an hour's pumping.
-fn is_stuck_after(edit blame: Blame, edit station: Station, orders: [Order]) -> Bool {
-  for order in orders { order.carry_out(edit station) }
-  for _ in 0..30 {
+// It's all on one side, and with the valves shut the pumps can do nothing about that.
+fn stuck_station(lunch: Minute?) -> Station {
+  canteen = Room { plot: Plot { sector: 0, deck: :inner }, kind: :canteen, start: lunch }
+  var station =
+    Station.new([Room(outer(9), :home), Room { ..Room(outer(6), :farm), start: none }, canteen])
+  for sector in [0, 3, 6, 9] { station.adjust_tank(rim(sector), :turn_valve) }
+  for _ in 0..8 { expect station.admit(100, 0) }
+  station
+}
+
+test "the layout's share is the imbalance with nobody out, whatever is changed during lunch" {
+  changes: List<List<Order>> = [
+    [],
+    [:adjust_tank(rim(3), :turn_valve)],
+    [:adjust_tank(rim(3), :turn_valve), :adjust_tank(rim(9), :turn_valve)],
+    [:adjust_tank(rim(9), :turn_valve), :adjust_tank(rim(2), :put_up), :strengthen_pumps],
+    [:build(outer(3), :home)],
+    [:take_down(outer(6)), :build(outer(6), :home)],
+    List.filled(5, Order.adjust_tank(rim(3), :carry_in)),
+  ]
+  change = each(changes)
+  var station = stuck_station(12 * hour), twin = stuck_station(none), blame = Blame.new()
+  while station.time.minute < 14 * hour {
+    for order in change {
+      if station.time.minute != 12 * hour + 10 { break }
+      order.carry_out(edit station)
+      order.carry_out(edit twin)
+    }
+
+    station.tick()
+    twin.tick()
+    _ = blame.follow(station)
+    expect blame.shares(station.imbalance())[0]
+      == Share { cause: :layout, moment: twin.imbalance() }
+  }
+}
+
+test "a fresh start forgets what the crowds have displaced" {
+  var station = settled([venue(3, :canteen, 12 * hour)]), blame = Blame.new()
+  while station.time.minute < 13 * hour {
     station.tick()
     _ = blame.follow(station)
   }
 
-  blame.outlook is :stuck
-}
-
-test "a layout is taken as stuck until a change to the rooms or the tanks mends it" {
-  // The farm outweighs the home that faces it, by enough to rattle the cups at a fast spin.
-  var station = Station.new([Room(outer(9), :home), Room(outer(3), :farm)]), blame = Blame.new()
-  for sector in [0, 3, 6, 9] { station.adjust_tank(rim(sector), :turn_valve) }
-  station.turn_dial(20)
-  for _ in 0..200 { station.tick() }
-  expect is_stuck_after(edit blame, edit station, [])
-  expect is_stuck_after(edit blame, edit station, [:adjust_tank(rim(3), :turn_valve)])
-
-  mends: List<List<Order>> = [
-    [:build(Plot { sector: 9, deck: :inner }, :home)],
-    [:take_down(outer(3)), :build(outer(3), :canteen)],
-    [:adjust_tank(rim(9), :turn_valve)],
-    [:adjust_tank(rim(8), :put_up)],
-    List.filled(5, Order.adjust_tank(rim(9), :carry_in)),
-  ]
-  expect not is_stuck_after(edit blame, edit station, each(mends))
-}
-
-test "a fresh start forgets that the layout was stuck" {
-  var station = Station.new([Room(outer(3), :home)]), blame = Blame.new()
-  shut = [0, 3, 6, 9].map(sector => Order.adjust_tank(rim(sector), :turn_valve))
-  expect is_stuck_after(edit blame, edit station, shut)
+  expect blame.displaced.any(casks => casks != 0) and not blame.pumped.is_empty()
   blame.start_afresh()
-  expect blame.outlook is :mendable
+  expect blame.displaced.all(casks => casks == 0) and blame.moments().is_empty()
 }
 
 fn share(sector: Sector, x: Int) -> Share {

@@ -161,7 +161,7 @@ test "nor is water that one crowd left behind, and that made up for the next" {
 }
 
 test "the walk back to a harvest is the doing of the lunch that interrupted it" {
-  expect first_day(move_to(farm, 11)).rattles[2] == "13:58-14:12 Lunch at 4 o'clock"
+  expect first_day(move_to(farm, 11)).rattles[2] == "13:58-14:14 Lunch at 4 o'clock"
 }
 
 test "a rattle that the pumps can't mend is still the layout's after crowds have hidden it" {
@@ -208,7 +208,7 @@ test "homes that are built while a crowd hides them are the layout's once it has
 test "building a room doesn't make stranded water the layout's" {
   home: List<Order> = [:build(Plot { sector: 10, deck: :inner }, :home)]
   day = first_day(move_to(canteen, 11), [at_time(12, 0, shut_valves()), at_time(15, 0, home)])
-  expect day.rattles[2] == "12:44-18:18 Lunch at 4 o'clock"
+  expect day.rattles[2] == "12:44-18:22 Lunch at 4 o'clock"
 }
 
 test "once water has been carried to mend a stuck layout, the walk home from lunch is lunch's" {
@@ -380,6 +380,14 @@ test "of events in turn, the only one whose calling off would help is the one na
 }
 
 test "a crowd that sets out in a rattle isn't named unless its steps could matter" (seed: u64) {
+  expect_crowd_is_named_for_its_steps(seed)
+}
+
+test "nor if its room is built while another crowd has the tanks full" {
+  expect_crowd_is_named_for_its_steps(14_243)
+}
+
+fn expect_crowd_is_named_for_its_steps(seed: u64) {
   var rng = random.new(seed), trace = Trace.new()
   var rooms = any_rooms(edit rng)
   for edit room in rooms {

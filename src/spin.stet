@@ -30,9 +30,6 @@ pub fn Spin.tick(edit self, inertia_before: Int, inertia_after: Int) {
   @rate += (@setting - @rate).clamp(-motor_step, motor_step)
 }
 
-// Returns the spin as it will be once the motor has caught up.
-pub fn Spin.settled(self) -> Spin { Spin { ..self, rate: @setting } }
-
 // Returns the gravity at this distance from the center of mass.
 pub fn Spin.gravity_at(self, centimeters: Int) -> Int {
   @rate * @rate * centimeters / gravity_divisor

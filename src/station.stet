@@ -159,15 +159,6 @@ pub fn Station.comfort_in(self, room: Room) -> Percent {
 // The gravity at the hub, which would be none if the ring ran true.
 pub fn Station.wobble(self) -> Int { @spin.gravity_at(@center_of_mass().length()) }
 
-// The wobble that would be left once everybody was home, and the pumps and the motor had caught up.
-pub fn Station.wobble_at_rest(self) -> Int {
-  var trial = Station { ..self, spin: @spin.settled() }
-  for edit resident in trial.residents { resident.spot = resident.home.spot() }
-  load = trial.load()
-  while trial.tanks.pump(load) is not none {}
-  trial.wobble()
-}
-
 // In kilograms times square meters, about the hub.
 fn Station.inertia(self) -> Int {
   water =

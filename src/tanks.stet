@@ -2,7 +2,7 @@
 // casks. A moment is a weight times its position, in kilogram-centimeters.
 part tanks_spec
 
-import ./geometry { Plot, Sector, Vector }
+import ./geometry { Plot, Sector, Vector, sector_count }
 import ./refusal { Refusal }
 
 pub const total_casks = 120
@@ -132,6 +132,20 @@ fn Tanks.move(edit self, transfer: Transfer) {
 
   @all[transfer.from].casks -= transfer.casks
   @all[transfer.to].casks += transfer.casks
+}
+
+// Returns the tanks as they would be without these extra casks, which are listed by sector. They go
+// to the tanks whose number is negative, as far as there's water to give and room to take it.
+pub fn Tanks.without(self, extra: [Int; sector_count]) -> Tanks {
+  var tanks = copy self, left = extra
+  loop {
+    from = tanks.all.find_where(tank => left[tank.sector] > 0 and tank.casks > 0) else return tanks
+    to = tanks.all.find_where(tank => left[tank.sector] < 0 and tank.casks < tank_casks)
+      else return tanks
+    tanks.move(Transfer { from, to, casks: 1 })
+    left[tanks.all[from].sector] -= 1
+    left[tanks.all[to].sector] += 1
+  }
 }
 
 // A cask that's carried by hand comes from the fullest other tank, or goes to the emptiest,

@@ -73,6 +73,17 @@ test "three tanks are the fewest that hold all of the water" {
   expect levels(tanks) == [20, 50, 50]
 }
 
+test "extra casks go back where they're missing, as far as there's water and room" {
+  var tanks = Tanks.new(), extra = [0; sector_count]
+  tanks.all[0].is_open = false
+  (extra[0], extra[3], extra[6]) = (7, -5, -2)
+  expect levels(tanks.without(extra)) == [23, 35, 32, 30]
+  (extra[0], extra[3], extra[6]) = (40, -15, -25)
+  expect levels(tanks.without(extra)) == [0, 45, 45, 30]
+  (extra[0], extra[3], extra[6]) = (25, -25, 0)
+  expect levels(tanks.without(extra)) == [10, 50, 30, 30]
+}
+
 // Weighs the water from scratch, with a table of its own.
 fn plain_imbalance(sectors: [Int], casks: [Int], load: Vector) -> Int {
   clock = [0, 500, 866, 1000, 866, 500, 0, -500, -866, -1000, -866, -500]
