@@ -107,7 +107,15 @@ test "a refusal is shown for a while" {
   expect not game.wait(41).contains("nowhere to sleep")
 }
 
-test "and goes at once when the next order is carried out" {
+test "an order that's refused again says why again" {
+  var game = Game.new()
+  _ = game.press("x")
+  _ = game.wait(39)
+  _ = game.press("x")
+  expect game.wait(10).contains("nowhere to sleep")
+}
+
+test "a refusal goes at once when the next order is carried out" {
   expect not screen_after("x+").contains("nowhere to sleep")
 }
 
