@@ -115,6 +115,18 @@ test "an order that's refused again says why again" {
   expect game.wait(10).contains("nowhere to sleep")
 }
 
+// Each step is one of three orders that a home refuses, and then up to five seconds of waiting.
+test "any refusal is on the screen for four seconds, whatever came before" (steps: [(u8, u8); 4]) {
+  var game = Game.new()
+  _ = game.press(" ")
+  for (choice, beats) in steps {
+    (key, reason) =
+      [("x", "nowhere to sleep"), ("h", "already built"), ("t", "on the rim")][choice % 3]
+    _ = game.press(key)
+    expect game.wait(beats % 50).contains(reason) == (beats % 50 < 40)
+  }
+}
+
 test "a refusal goes at once when the next order is carried out" {
   expect not screen_after("x+").contains("nowhere to sleep")
 }
