@@ -25,6 +25,7 @@ pub data App {
   dialog: Dialog? = :help,
   // False until time has moved, so that there's nothing to lose by quitting.
   has_begun: Bool = false,
+  orders_given: Int = 0,
   // Why the last order was refused, until that has been on the screen for a while.
   refusal: Refusal? = none,
   // How far the stars have wheeled round the picture, in turns.
@@ -49,6 +50,7 @@ pub fn App.beat(edit self) {
 }
 
 pub fn App.give(edit self, order: Order) {
+  @orders_given += 1
   @refusal = none
   @settlement.obey(order) catch refusal { @refusal = refusal }
 }

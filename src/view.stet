@@ -78,8 +78,8 @@ fn handle_order_keys(edit state: App) {
     if ui.is_pressed(:char(kind.letter.lower_ascii())) { state.give(:build(state.cursor, kind)) }
   }
 
-  // The timer is named after the refusal, so a new one gets its full time.
-  if state.refusal is some(refusal) and ui.after(refusal.name, refusal_time) {
+  // The timer is named after the order, so each refusal gets its full time.
+  if state.refusal is not none and ui.after("order {state.orders_given}", refusal_time) {
     state.refusal = none
   }
 }
