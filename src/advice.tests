@@ -23,3 +23,9 @@ test "a room on the wrong deck is pointed out" {
   settlement.obey(:build(Plot { sector: 2, deck: :inner }, :home))
   expect after_hours(settlement, 0) == "Home at 2 o'clock feels too light."
 }
+
+test "and so is its deck, if there's another like it at that hour" {
+  var settlement = Settlement.new(1)
+  settlement.obey(:build(Plot { sector: 0, deck: :inner }, :home))
+  expect after_hours(settlement, 0) == "Home at 12 o'clock, inner deck, feels too light."
+}

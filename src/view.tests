@@ -182,6 +182,14 @@ test "Cause, the tags and Worst all name lunch, and not the concert that led int
   expect screen.contains("F@8") and screen.contains("C@4") and not screen.contains("M@6")
 }
 
+test "of two canteens at the same hour, Cause and Worst say which one it is" {
+  // The new one is nearer the homes, so everybody has lunch there.
+  var game = Game.new()
+  _ = game.press(right.repeat(4) + "c")
+  expect game.wait(194).contains("Cause  Lunch at 4 o'clock, outer")
+  expect game.wait(100).contains("Worst  Lunch at 4 o'clock, outer")
+}
+
 test "the screen can be drawn at any size" {
   var game = Game.new()
   (columns, rows) = (each(0, 1, 80, 81, 120, 400), each(0, 1, 24, 25, 150))
