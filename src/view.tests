@@ -1,4 +1,5 @@
 // A Session runs the view with no terminal.
+import ./geometry { Deck, Plot, hour_of }
 
 const up = "\x1b[A"
 const down = "\x1b[B"
@@ -188,6 +189,32 @@ test "of two canteens at the same hour, Cause and Worst say which one it is" {
   _ = game.press(right.repeat(4) + "c")
   expect game.wait(194).contains("Cause  Lunch at 4 o'clock, outer")
   expect game.wait(100).contains("Worst  Lunch at 4 o'clock, outer")
+}
+
+test "whatever is built beside it, the Cause line fits just one room, and isn't cut short" {
+  var game = Game.new(), rattles = 0
+  (kind, sector) = (each(Kind.farm, Kind.canteen, Kind.hall), each(4, 8, 10))
+
+  // Selling the first hall leaves enough for two new ones.
+  game.state.give(:take_down(Plot { sector: 6, deck: :inner }))
+  for deck in [Deck.middle, Deck.outer] { game.state.give(:build(Plot { sector, deck }, kind)) }
+
+  for _ in 0..53 {
+    for _ in 0..10 { game.state.beat() }
+    screen = game.screen()
+    (_, some(rest)) = screen.cut_text("Cause  ") else continue
+    line = rest.lines()[0]
+    :event(_, plot) = game.state.settlement.trace.cause else continue
+    fitting = game.state.settlement.station.events().filter(event => {
+      title = "{event.activity.title} at {hour_of(event.plot.sector)} o'clock"
+      line == title or line == "{title}, {event.plot.deck.name}"
+    })
+
+    expect fitting.map(event => event.plot) == [plot]
+    rattles += 1
+  }
+
+  expect rattles > 0
 }
 
 test "the screen can be drawn at any size" {
