@@ -28,7 +28,8 @@ isn't saved.
   center of mass ◆ off the hub, and the pumps follow slowly. Rooms that face each other, with events
   at the same time, cancel out.
 - **The trace** shows the day's wobble above the timetable, and names the culprit: `C@4` is the
-  canteen at 4 o'clock, and `L` is the layout. Above the dotted line, teacups rattle and break.
+  canteen at 4 o'clock, and `L` is the layout. Above the dotted line, teacups rattle and break. If
+  two canteens share an hour, the Cause and Worst lines give the deck too.
 - **Who gets the blame.** An event's share of the wobble is what its crowd has added since setting
   out, less what the pumps have made up for. The layout's is what there would be if nobody had gone
   out. Where several share a rattle, the trace names the one that pulls hardest the way the ring is

@@ -28,7 +28,8 @@ pub fn for_player(settlement: Settlement) -> Text {
       "heavy"
     }
 
-    return "{room.kind.title} at {hour_of(room.plot.sector)} o'clock feels too {feeling}."
+    deck = if station.has_namesake(room.plot, room.kind) { ", {room.plot.deck.title}," } else { "" }
+    return "{room.kind.title} at {hour_of(room.plot.sector)} o'clock{deck} feels too {feeling}."
   }
 
   if station.places_in(:home) <= people { return "Every bed is taken. Build a home." }

@@ -2,6 +2,7 @@
 import extra/term_ui as ui
 import ./advice
 import ./app { App }
+import ./blame { Cause }
 import ./clock { hours_and_minutes, tick_minutes }
 import ./geometry { Sector, hour_of }
 import ./orders { adjustment_price, pump_price, room_price }
@@ -77,12 +78,20 @@ pub fn gauges(settlement: Settlement) {
     style: style,
   )
   if is_rattling {
-    ui.label("Cause  {settlement.trace.cause.title()}", style: style)
+    ui.label("Cause  {cause_text(station, settlement.trace.cause)}", style: style)
   } else if settlement.trace.worst_cause() is some(cause) {
-    ui.label("Worst  {cause.title()}", style: palette.muted)
+    ui.label("Worst  {cause_text(station, cause)}", style: palette.muted)
   } else {
     ui.label("       The teacups are still", style: palette.muted)
   }
+}
+
+fn cause_text(station: Station, cause: Cause) -> Text {
+  if cause is :event(activity, plot) and station.has_namesake(plot, venue_for(activity)) {
+    return "{cause.title()}, {plot.deck.name}"
+  }
+
+  cause.title()
 }
 
 fn pump_text(station: Station) -> Text {

@@ -55,6 +55,12 @@ pub fn Station.new(take rooms: List<Room>, time: Time = Time {}) -> Station {
 
 pub fn Station.room_at(self, plot: Plot) -> Room? { @rooms.first_where(room => room.plot == plot) }
 
+// Whether a room of this kind stands at the same hour on another deck, so that the hour isn't
+// enough to name this one.
+pub fn Station.has_namesake(self, plot: Plot, kind: Kind) -> Bool {
+  @rooms.any(room => room.kind == kind and room.plot.sector == plot.sector and room.plot != plot)
+}
+
 pub fn Station.headcount(self, plot: Plot) -> Size {
   @residents.count(resident => resident.spot == plot.spot())
 }

@@ -199,8 +199,9 @@ test "whatever is built beside it, the Cause line fits just one room, and isn't 
   game.state.give(:take_down(Plot { sector: 6, deck: :inner }))
   for deck in [Deck.middle, Deck.outer] { game.state.give(:build(Plot { sector, deck }, kind)) }
 
-  for _ in 0..53 {
-    for _ in 0..10 { game.state.beat() }
+  for _ in 0..530 {
+    game.state.beat()
+    if game.state.settlement.station.wobble() <= 15 { continue }
     screen = game.screen()
     (_, some(rest)) = screen.cut_text("Cause  ") else continue
     line = rest.lines()[0]
