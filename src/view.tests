@@ -242,6 +242,10 @@ test "the game opens with all of its help, and waits" {
   expect game.press("?").contains("Grow the settlement")
 }
 
+test "the help says how many the headline event draws" {
+  expect screen_after("?").contains("room marked * draws up to twice its usual crowd today.")
+}
+
 test "no order gets through a dialog" { expect screen_after(right + "rh\r").contains("150 cr") }
 
 test "it takes a second q to give up a game" {
