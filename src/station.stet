@@ -25,7 +25,7 @@ pub type Station {
   pub readonly residents: List<Resident> = [],
   pub readonly tanks: Tanks = Tanks.new(),
   pub readonly spin: Spin = Spin.new(),
-  // The room whose event everybody wants to be at today.
+  // The room whose event is today's headline, and is filled before any other of its kind.
   pub readonly headline: Plot? = none,
   // What the pumps did in the last tick.
   pub readonly transfer: Transfer? = none,
