@@ -42,13 +42,13 @@ isn't saved.
 
 ## What's proved
 - **Water.** The tanks always hold 120 whole casks between them, and none overflows or goes below
-  empty. Only the pumps and your work on the tanks move it.
+  empty. Only the pumps and your orders about a tank move it, and the shuttle doesn't.
 - **The pumps.** In every tick, they make an available transfer that reduces the imbalance, and no
-  other would have reduced it more. They rest only if none helps. The tanks of the transfer that's
-  shown are still there. Which of two equally good transfers they take is only tested.
+  other would have reduced it more. They rest only if none helps. The transfer that's shown is
+  between the tanks that made it. Which of two equally good transfers they take is only tested.
 - **Weight.** The imbalance that the pumps answer to counts every room, all of the water, and every
   resident on the spot where that resident is standing after the tick's step. The table that turns a
-  spot into centimeters is only tested, against trigonometry.
+  spot into centimeters, and the weight of a cask, are only tested, against trigonometry.
 - **Walking.** In a tick, nobody moves more than one step, and no order moves anybody. Each tick
   takes everybody a step nearer the latest event that they're due at, or else nearer home, until
   they're there. That they arrive in time, and are home by midnight, is only tested.
@@ -56,7 +56,8 @@ isn't saved.
   those who stay aren't moved. How many come or go is only tested.
 - **Beds.** Everybody's home is standing, and no home has more people than beds. A newcomer is
   turned away only if every home is full. A home can be taken down just when the others have enough
-  beds, and then its people all get one. Which home they get is only tested.
+  beds, and then its people all get one. Which home they get is only tested. Taking a room down
+  removes that room and no other.
 - **Places.** No room is booked for more people than it has places, and every booking is for an
   event that's on the timetable. That a free place is given out, and to whom, is only tested,
   against a plain count of the seats. So is the number of places in each room. People who are

@@ -34,6 +34,8 @@ pub type Settlement {
   claim every method except [tick] {
     have_moved_at_most(0, old @station.residents, @station.residents)
   }
+  // The shuttle moves no water.
+  claim every method except [tick, obey] { @station.tanks.all == old @station.tanks.all }
 
 // The first settlers built where they docked, with no thought for balance.
 pub fn Settlement.new(seed: u64) -> Settlement {
@@ -65,6 +67,15 @@ fn Settlement.welcome(edit self, newcomers: Int) -> Int {
 pub fn Settlement.tick(edit self) {
   claim have_moved_at_most(1, old @station.residents, @station.residents)
 
+  // Unless everybody has left, the game's tick is one of the station's. The shuttle comes after it.
+  claim if not (old self).is_abandoned() {
+    ticked = after_tick(old @station)
+    @station.time == ticked.time
+      and @station.tanks.all == ticked.tanks.all
+      and @station.transfer == ticked.transfer
+      and have_moved_at_most(0, ticked.residents, @station.residents)
+  }
+
   if @is_abandoned() { return }
 
   today = @station.time.day
@@ -72,6 +83,12 @@ pub fn Settlement.tick(edit self) {
   @trace.record(@station)
   @tally.record(@station, edit @meals)
   if @station.time.day != today { @close_day(today) }
+}
+
+spec fn after_tick(station: Station) -> Station {
+  var ticked = copy station
+  ticked.tick()
+  ticked
 }
 
 pub fn Settlement.is_abandoned(self) -> Bool { @station.residents.is_empty() }
@@ -93,6 +110,7 @@ fn Settlement.close_day(edit self, day: Int) {
 pub fn Settlement.obey(edit self, order: Order) {
   claim if fails { identical(self, old self) }
   claim stand_still(old @station.residents, @station.residents)
+  claim if order is not :adjust_tank(_, _) { @station.tanks.all == old @station.tanks.all }
   claim if succeeds { @credits == old @credits - order.price(old @station) }
   claim (fails :too_costly) == (order.price(old @station) > old @credits)
 

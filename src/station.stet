@@ -180,6 +180,9 @@ pub fn Station.turn_dial(edit self, clicks: Int) {
 }
 
 pub fn Station.adjust_tank(edit self, plot: Plot, adjustment: Adjustment) {
+  // The screen can't go on to show a transfer between the wrong tanks.
+  claim if succeeds { @transfer is none }
+
   if plot.deck is not :rim { fail Refusal.off_rim }
   @tanks.adjust(plot.sector, adjustment)
 
@@ -204,6 +207,12 @@ pub fn Station.take_down(edit self, plot: Plot) {
       fails
         == (room.kind is :home and beds_in(old @rooms) - room.kind.places < (old @residents).size)
     }
+  }
+
+  // Then it's gone, so it can't be sold twice, and every other room is left standing.
+  claim if succeeds {
+    @rooms.size == (old @rooms).size - 1
+      and every room in old @rooms { @rooms.has(room) == (room.plot != plot) }
   }
 
   at = @rooms.find_where(room => room.plot == plot) else fail Refusal.nothing_here
@@ -257,6 +266,8 @@ pub fn Station.reschedule(edit self, plot: Plot, minutes: Int) {
 }
 
 pub fn Station.tick(edit self) {
+  claim @time == (old @time).next()
+
   // The pumps answer to where everybody is now, after this tick's step.
   claim is_pump_rule_kept(old @tanks, @tanks, @transfer, load_x(self), load_y(self))
 
