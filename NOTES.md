@@ -1,10 +1,12 @@
 # Notes
 
 ## Open questions about the spec
-- **Whose is a rattle that's part stranded water and part layout?** A valve that's shut while a
-  crowd is out can leave more than the pumps can mend, and a room that's built after that adds to
-  it. Taken as: the event keeps its water, and the trace names whichever pulls harder. So until
-  06:00 an event can be named for a rattle that would have been there without it.
+- **Whose is stranded water, once a later crowd has hidden it?** Shut the valves at 08:00 on seed 7,
+  and the harvest's water rattles the cups all day, until the concert's walk home happens to still
+  them at 20:16. Rule 5 then forbids naming the harvest again, and the concert didn't cause it.
+  Taken as: it's the layout's, though the cure is to open the valves. A cause of its own, such as
+  "Shut valves", would be truer. If the crowd goes straight on to other events, the last of those
+  is named instead.
 - **Does somebody who walks through a room take a place in it?** The way round a deck leads through
   its rooms, so a sign can briefly count more people than the room has places. Taken as: rule 7 is
   about beds and bookings.
@@ -54,7 +56,8 @@
 - The night, from midnight to 06:00, passes six times as fast. It isn't on the trace, and no cup
   breaks in it. The more residents there are, the more cups a given wobble breaks.
 - Residents take the free place nearest home, longest-settled first. Those with no place stay home.
-  Each is up to 14 minutes late for everything, and leaves an earlier event for a later one.
+  Each is up to 14 minutes late for everything, and leaves an earlier event for a later one. Of
+  events that start together, they choose a harvest first, and then lunch.
 - A harvest counts after 90 minutes there, a lunch after 30 and a concert after 60, each once a day,
   at the room's comfort at that moment. Homes are judged at midnight.
 - A hand picks up to two meals, which reach the larder at midnight. A lunch takes one, and doesn't

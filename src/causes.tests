@@ -239,6 +239,15 @@ test "water that's carried to a shut tank during lunch isn't lunch's doing" {
   expect first_day([at_tank(9, :turn_valve)], [carried]).rattles.has("14:18-18:00 The layout")
 }
 
+test "stranded water is the layout's once a later crowd has hidden it and stilled the cups" {
+  day = first_day([], [at_time(8, 0, shut_valves())])
+  expect day.rattles[3..] == [
+    "13:48-18:22 Harvest at 8 o'clock",
+    "18:24-20:14 Concert at 6 o'clock",
+    "20:28-23:58 The layout",
+  ]
+}
+
 test "water that was stranded yesterday is the layout's from 06:00" {
   var game = Settlement.new(7)
   for order in move_to(canteen, 11) { game.obey(order) }

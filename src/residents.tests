@@ -26,6 +26,15 @@ test "a hand leaves the harvest for lunch, and goes back afterward" {
   expect resident.engagement(13 * hour + 30) == harvest
 }
 
+test "of events that start together, a harvest comes before lunch, and lunch before a concert" {
+  (first, second) =
+    each((Kind.farm, Kind.canteen), (Kind.canteen, Kind.hall), (Kind.farm, Kind.hall))
+  venues = [Room(middle(1), second), Room(middle(5), first)]
+  var residents = [at_home()]
+  book_places(edit residents, venues.map(room => Room { ..room, start: 12 * hour }))
+  expect residents[0].engagement(12 * hour)?.plot == middle(5)
+}
+
 test "everybody is home by midnight, however late and far the event" {
   activity = each(Activity.all)
   event = Event { activity, plot: Plot { sector: 6, deck: :inner }, start: activity.latest }
