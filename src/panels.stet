@@ -140,6 +140,14 @@ fn pump_offer(station: Station) -> Text {
   "p Pumps that lift {station.tanks.lift + 1}, {pump_price(station)} credits"
 }
 
+test "the pumps are offered until they're the strongest" {
+  var station = Station.new([])
+  for _ in 0..2 { station.strengthen_pumps() }
+  expect pump_offer(station) == "p Pumps that lift 4, 300 credits"
+  station.strengthen_pumps()
+  expect pump_offer(station) == "The pumps lift 4 casks at once"
+}
+
 fn room_details(station: Station, room: Room) {
   taken = "{station.places_taken(room.plot)} of {room.places(station.headline)} places taken"
   ui.label("{room.kind.title}: {taken}", style: palette.of_room(room.kind))
