@@ -71,8 +71,8 @@ isn't saved.
 ## What's only tested
 Everything else: gravity, spin and wobble, broken cups, which event gets the blame, the daily tally
 and the mood, the picture, the rest of the screen and the keys. Tests also play whole games, to see
-that care wins and a lopsided station doesn't. Colors, the stars and the steward's
-thresholds for food and concerts have no test. Arithmetic that overflows is caught as the game runs.
+that care wins and a lopsided station doesn't. Colors, the stars and the steward's thresholds for
+food and concerts have no test. Arithmetic that overflows is caught as the game runs.
 
 Blame is tested on random stations too: an event isn't named after its crowd has gone and the ring
 has been at rest, or while its crowd is on the way and has barely added to a rattle, or for a layout
