@@ -6,7 +6,7 @@
   them at 20:16. Rule 5 then forbids naming the harvest again, and the concert didn't cause it.
   Taken as: it's the layout's, though the cure is to open the valves. A cause of its own, such as
   "Shut valves", would be truer. If the crowd goes straight on to other events, the last of those
-  is named instead.
+  can be named instead.
 - **Does somebody who walks through a room take a place in it?** The way round a deck leads through
   its rooms, so a sign can briefly count more people than the room has places. Taken as: rule 7 is
   about beds and bookings.

@@ -44,8 +44,9 @@ isn't saved.
 - **Water.** The tanks always hold 120 whole casks between them, and none overflows or goes below
   empty. Only the pumps and your orders about a tank move it, and the shuttle doesn't.
 - **The pumps.** In every tick, they make an available transfer that reduces the imbalance, and no
-  other would have reduced it more. They rest only if none helps. The transfer that's shown is
-  between the tanks that made it. Which of two equally good transfers they take is only tested.
+  other would have reduced it more. They rest only if none helps. The last transfer is kept only
+  while its tanks are as it left them. How it's shown, and which of two equally good transfers they
+  take, are only tested.
 - **Weight.** The imbalance that the pumps answer to counts every room, all of the water, and every
   resident on the spot where that resident is standing after the tick's step. The table that turns a
   spot into centimeters, and the weight of a cask, are only tested, against trigonometry.
