@@ -7,14 +7,6 @@
   Taken as: it's the layout's, though the cure is to open the valves. A cause of its own, such as
   "Shut valves", would be truer. If the crowd goes straight on to other events, the last of those
   can be named instead.
-- **Does somebody who walks through a room take a place in it?** The way round a deck leads through
-  its rooms, so a sign can briefly count more people than the room has places. Taken as: rule 7 is
-  about beds and bookings.
-- **Whose is a rattle that the pumps can't mend, once its crowd sits at the next event?** With the
-  valves shut, a crowd that goes from a concert to lunch rattles the cups all the way through. Read
-  strictly, rule 5 leaves that with the concert, since it was there when they set out for lunch. But
-  moving the concert wouldn't help. Taken as: it's the concert's until they've arrived and the
-  concert is over, and then it's lunch's.
 
 ## Rules that must always hold
 1. Water moves in whole casks, and none is ever made or lost. No tank overflows or goes below empty.
@@ -25,9 +17,12 @@
 5. The wobble trace blames the event that is really rattling the teacups.
    - Once an event's crowd has all reached home or another event, and the pumps have then rested
      with the cups still, that event isn't named again until somebody sets out for it again.
-   - An event isn't blamed for imbalance that was already there when its crowd set out.
+   - An event isn't blamed for imbalance that was already there when its crowd set out. But a rattle
+     that the pumps can't mend goes on with the crowd: it's the concert's until they've arrived at
+     lunch and the concert is over, and then it's lunch's.
 6. An order that is refused changes nothing, and I can't spend credits that I don't have.
-7. Everybody has a bed, and no room takes more people than it has places.
+7. Everybody has a bed, and no room gives out more beds or bookings than it has places. Somebody who
+   walks through a room takes no place in it, though its sign counts them.
 
 ## Other rules that a player would notice
 - An available transfer goes from one tank to any other, both with their valves open. It's of one
