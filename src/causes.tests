@@ -2,38 +2,19 @@
 import random { Rng }
 import ./blame { Cause }
 import ./clock { Time, hour, hours_and_minutes, tick_minutes }
-import ./geometry { Deck, Plot, Sector }
+import ./first_station { at_tank, build_homes, canteen, farm, hall, move_to, shut_valves }
+import ./geometry { Deck, Plot }
 import ./orders { Order }
 import ./rooms { Kind, Room, activity_in }
 import ./settlement { Settlement }
 import ./station { Station }
-import ./tanks { Adjustment }
 import ./timetable { Event, slot_minutes }
 import ./wobble { Trace, rattle_limit }
-
-const farm = Plot { sector: 8, deck: :middle }
-const canteen = Plot { sector: 4, deck: :middle }
-const hall = Plot { sector: 6, deck: :inner }
 
 // From 06:02 to 23:58.
 const ticks_by_day = 18 * hour / tick_minutes - 1
 
 fn is_rattling(station: Station) -> Bool { station.wobble() > rattle_limit }
-
-// Moves one of the first settlers' events from its usual time.
-fn move_to(plot: Plot, hours: Int, minutes: Int = 0) -> List<Order> {
-  usual = Settlement.new(7).station.room_at(plot)?.start else panic("it has an event")
-  slots = (hours * hour + minutes - usual) / slot_minutes
-  List.filled(slots.abs(), :reschedule(plot, if slots < 0 { :earlier } else { :later }))
-}
-
-fn build_homes(sectors: [Sector]) -> List<Order> {
-  sectors.map(sector => :build(Plot { sector, deck: :outer }, :home))
-}
-
-fn shut_valves() -> List<Order> {
-  [0, 3, 6, 9].map(sector => :adjust_tank(Plot { sector, deck: :rim }, :turn_valve))
-}
 
 // A stretch of time through which the cups rattled and one cause was named.
 type Rattle { from: Int, to: Int, cause: Cause }
@@ -186,10 +167,6 @@ test "and so it is if they mended it by opening the valves" {
   turns = [at_time(10, 50, shut_valves()), at_time(12, 50, shut_valves())]
   day = first_day(shut_valves() + build_homes([1]), turns)
   expect day.rattles[2..4] == ["10:28-10:56 The layout", "12:18-18:22 Lunch at 4 o'clock"]
-}
-
-fn at_tank(sector: Sector, adjustment: Adjustment) -> Order {
-  :adjust_tank(Plot { sector, deck: :rim }, adjustment)
 }
 
 test "a change that doesn't mend a stuck layout doesn't hand its rattle to the crowd that hid it" {

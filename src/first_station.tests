@@ -1,0 +1,30 @@
+// The first settlers' rooms and tanks, and the orders that tests give about them.
+import ./clock { hour }
+import ./geometry { Plot, Sector }
+import ./orders { Order }
+import ./settlement { Settlement }
+import ./tanks { Adjustment }
+import ./timetable { slot_minutes }
+
+pub const farm = Plot { sector: 8, deck: :middle }
+pub const canteen = Plot { sector: 4, deck: :middle }
+pub const hall = Plot { sector: 6, deck: :inner }
+
+// Moves one of the first settlers' events from its usual time.
+pub fn move_to(plot: Plot, hours: Int, minutes: Int = 0) -> List<Order> {
+  usual = Settlement.new(7).station.room_at(plot)?.start else panic("it has an event")
+  slots = (hours * hour + minutes - usual) / slot_minutes
+  List.filled(slots.abs(), :reschedule(plot, if slots < 0 { :earlier } else { :later }))
+}
+
+pub fn build_homes(sectors: [Sector]) -> List<Order> {
+  sectors.map(sector => :build(Plot { sector, deck: :outer }, :home))
+}
+
+pub fn shut_valves() -> List<Order> {
+  [0, 3, 6, 9].map(sector => :adjust_tank(Plot { sector, deck: :rim }, :turn_valve))
+}
+
+pub fn at_tank(sector: Sector, adjustment: Adjustment) -> Order {
+  :adjust_tank(Plot { sector, deck: :rim }, adjustment)
+}
