@@ -28,3 +28,19 @@ pub fn shut_valves() -> List<Order> {
 pub fn at_tank(sector: Sector, adjustment: Adjustment) -> Order {
   :adjust_tank(Plot { sector, deck: :rim }, adjustment)
 }
+
+// Seed 7 at 06:00 on day 1, with these orders given.
+pub fn game_with(orders: [Order]) -> Settlement {
+  var game = Settlement.new(7)
+  give(edit game, orders)
+  game
+}
+
+pub fn give(edit game: Settlement, orders: [Order]) {
+  for order in orders { game.obey(order) }
+}
+
+// Plays on until the clock shows this time.
+pub fn run_to(edit game: Settlement, hours: Int, minutes: Int = 0) {
+  while game.station.time.minute != hours * hour + minutes { game.tick() }
+}

@@ -1,4 +1,5 @@
 // A Session runs the view with no terminal.
+import ./first_station { game_with, give, run_to, shut_valves }
 import ./geometry { Deck, Plot, hour_of }
 
 const up = "\x1b[A"
@@ -218,6 +219,17 @@ test "whatever is built beside it, the Cause line fits just one room, and isn't 
   expect rattles > 0
 }
 
+test "Cause, the tags and the steward all point at shut valves" {
+  var game = Game.new()
+  game.state.settlement = game_with([])
+  run_to(edit game.state.settlement, 8)
+  give(edit game.state.settlement, shut_valves())
+  run_to(edit game.state.settlement, 22)
+  screen = game.screen()
+  expect screen.contains("Cause  Shut valves") and screen.contains(" V\n")
+  expect screen.contains("The pumps can't reach the water. Open the valves.")
+}
+
 test "the screen can be drawn at any size" {
   var game = Game.new()
   (columns, rows) = (each(0, 1, 80, 81, 120, 400), each(0, 1, 24, 25, 150))
@@ -245,6 +257,8 @@ test "the game opens with all of its help, and waits" {
 test "the help says how many the headline event draws" {
   expect screen_after("?").contains("room marked * draws up to twice its usual crowd today.")
 }
+
+test "the help explains the tag V" { expect screen_after("?").contains("V is shut valves") }
 
 test "no order gets through a dialog" { expect screen_after(right + "rh\r").contains("150 cr") }
 
