@@ -1,10 +1,12 @@
 // When shut valves are named in place of the layout, and what the steward says about them.
+import random { Rng }
 import ./advice
 import ./clock { hour }
 import ./first_station { at_tank, build_homes, game_with, give, run_to, shut_valves }
-import ./geometry { Plot }
+import ./geometry { Deck, Plot }
 import ./orders { Order }
 import ./settlement { Settlement }
+import ./station { Station }
 
 const open_them = "The pumps can't reach the water. Open the valves."
 
@@ -84,4 +86,68 @@ test "shut valves and the layout count separately for the worst of the day" {
   expect game.trace.worst_cause()?.title() == "The layout"
   run_to(edit game, 7)
   expect game.trace.worst_cause()?.title() == "Shut valves"
+}
+
+// The wobble that's left when the pumps rest, if nobody moves.
+fn wobble_at_rest(station: Station, opens_valves: Bool) -> Int {
+  var tanks = copy station.tanks
+  for tank in station.tanks.all {
+    if opens_valves and not tank.is_open { tanks.adjust(tank.sector, :turn_valve) }
+  }
+
+  load = station.imbalance().minus(tanks.moment())
+  while tanks.pump(load) is not none {}
+  hull_and_water = 15_000
+  kilograms = hull_and_water
+    + station.rooms.sum(room => room.kind.kilograms)
+    + station.residents.sum(resident => resident.kilograms)
+  station.spin.gravity_at(load.plus(tanks.moment()).divided_by(kilograms).length())
+}
+
+// About once an hour, gives an order that changes what the pumps can do, or have to.
+fn meddle(edit game: Settlement, edit rng: Rng) {
+  if rng.below(30) > 0 { return }
+  plot = Plot { sector: rng.below(12), deck: Deck.all[rng.below(3)] }
+  sector = game.station.tanks.all[rng.below(game.station.tanks.all.size)].sector
+  choices: List<List<Order>> = [
+    [at_tank(sector, :turn_valve)],
+    shut_valves(),
+    List.filled(5, at_tank(sector, :carry_in)),
+    [at_tank(plot.sector, :put_up)],
+    [:build(plot, :home)],
+    build_homes([1, 10]),
+    [:take_down(game.station.rooms[rng.below(game.station.rooms.size)].plot)],
+    [:spin_faster],
+    [:strengthen_pumps],
+  ]
+  give(edit game, choices[rng.below(choices.size)]) catch _ {}
+}
+
+test "whatever the player does, the valves are named just when they're the cure" (seed: u64) {
+  var game = Settlement.new(seed), rng = random.new(seed), is_named = false
+  while game.station.time.day <= 2 {
+    meddle(edit game, edit rng)
+    game.tick()
+    station = game.station
+    is_named = station.wobble() > 15
+      and game.trace.cause is not :event(_, _)
+      and wobble_at_rest(station, opens_valves: true) <= 15
+      and (is_named or wobble_at_rest(station, opens_valves: false) > 15)
+    expect (game.trace.cause.title() == "Shut valves") == is_named
+
+    is_any_shut = station.tanks.all.any(tank => not tank.is_open)
+    expect is_asked_to_open(game) == (is_named and is_any_shut and not station.time.is_night())
+  }
+}
+
+test "the steward never asks for valves that wouldn't help, even just after an order" (seed: u64) {
+  var game = Settlement.new(seed), rng = random.new(seed)
+  give(edit game, shut_valves() + build_homes([1]))
+  while game.station.time.day == 1 {
+    game.tick()
+    meddle(edit game, edit rng)
+    if is_asked_to_open(game) {
+      expect wobble_at_rest(game.station, opens_valves: true) <= 15 < game.station.wobble()
+    }
+  }
 }
