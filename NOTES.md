@@ -1,12 +1,7 @@
 # Notes
 
 ## Open questions about the spec
-- **Whose is stranded water, once a later crowd has hidden it?** Shut the valves at 08:00 on seed 7,
-  and the harvest's water rattles the cups all day, until the concert's walk home happens to still
-  them at 20:16. Rule 5 then forbids naming the harvest again, and the concert didn't cause it.
-  Taken as: it's the layout's, though the cure is to open the valves. A cause of its own, such as
-  "Shut valves", would be truer. If the crowd goes straight on to other events, the last of those
-  can be named instead.
+None.
 
 ## Rules that must always hold
 1. Water moves in whole casks, and none is ever made or lost. No tank overflows or goes below empty.
@@ -23,6 +18,7 @@
 6. An order that is refused changes nothing, and I can't spend credits that I don't have.
 7. Everybody has a bed, and no room gives out more beds or bookings than it has places. Somebody who
    walks through a room takes no place in it, though its sign counts them.
+8. "Shut valves" is named only when the pumps could still the cups with every valve open.
 
 ## Other rules that a player would notice
 - An available transfer goes from one tank to any other, both with their valves open. It's of one
@@ -48,6 +44,13 @@
 - The layout answers for the imbalance that there would be if nobody had gone out, even while a
   crowd hides it. That takes in rooms built and casks carried during an event. If a crowd keeps the
   pumps from making up for the layout, the difference is the crowd's.
+- Water that's stranded behind a shut valve is its event's, until 06:00 or until a later crowd has
+  hidden it and stilled the cups. Then it counts with the layout's share, and so can be named "Shut
+  valves". If the crowd goes straight on to other events, the last of those can be named instead.
+- Causes are named at each tick. But if an order leaves more than open valves can mend, the Cause
+  line goes from "Shut valves" to "The layout" at once, even in a pause.
+- The steward asks for the valves ahead of any other advice, while the Cause line shows "Shut
+  valves" and one is shut. There's no Cause line at night.
 - The night, from midnight to 06:00, passes six times as fast. It isn't on the trace, and no cup
   breaks in it. The more residents there are, the more cups a given wobble breaks.
 - Residents take the free place nearest home, longest-settled first. Those with no place stay home.

@@ -28,14 +28,19 @@ isn't saved.
   center of mass ◆ off the hub, and the pumps follow slowly. Rooms that face each other, with events
   at the same time, cancel out.
 - **The trace** shows the day's wobble above the timetable, and names the culprit: `C@4` is the
-  canteen at 4 o'clock, and `L` is the layout. Above the dotted line, teacups rattle and break. If
-  two canteens share an hour, the Cause and Worst lines give the deck too.
+  canteen at 4 o'clock, `V` is shut valves, and `L` is the layout. Above the dotted line, teacups
+  rattle and break. If two canteens share an hour, the Cause and Worst lines give the deck too.
 - **Who gets the blame.** An event's share of the wobble is what its crowd has added since setting
   out, less what the pumps have made up for. The layout's is what there would be if nobody had gone
   out. Where several share a rattle, the trace names the one that pulls hardest the way the ring is
   off, passing over crowds that cancel each other. The limit is that it names only one, and doesn't
   try the day without it. So moving that event may leave some of the rattle, or all of it if the
   same people would have walked that way for another event.
+- **Shut valves** are named in place of the layout if the pumps, with everybody held where they are,
+  could still the cups with every valve open, but not with the valves as they are. The name stays,
+  even once you open them, until the cups are still, an event is named, or open valves would no
+  longer do. One limit remains: the layout may be named wrongly for a while after a change in
+  mid-event.
 - **Each midnight** the shuttle brings newcomers if there are beds and the mood is good, or takes
   people away if it's bad. Then one room, marked `*`, gets the next day's headline event, and draws
   up to twice its usual crowd.
@@ -68,6 +73,9 @@ isn't saved.
   than you have. The prices, and the rest of what an order does, are only tested.
 - **The trace.** A reading keeps the worst wobble of its ten minutes, with the cause that was named
   at that moment. Whether that cause is right, and how the trace is drawn, are only tested.
+- **Shut valves** are named, on the trace or the Cause line, only while the cups rattle and a trial
+  run of the pumps with every valve open stills them. That trial itself, and that they're named
+  whenever they should be, are only tested.
 
 ## What's only tested
 Everything else: gravity, spin and wobble, broken cups, which event gets the blame, the daily tally

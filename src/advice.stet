@@ -12,6 +12,10 @@ pub fn for_player(settlement: Settlement) -> Text {
   people = station.residents.size
   report = settlement.yesterday?.report
 
+  if station.tanks.is_any_shut() and settlement.trace.present_cause(station) is some(:shut_valves) {
+    return "The pumps can't reach the water. Open the valves."
+  }
+
   if station.places_in(:farm) * meals_per_hand < people and settlement.meals < 2 * people {
     return "Food is running out. Build a farm."
   }

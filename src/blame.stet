@@ -10,13 +10,15 @@ import ./station { Station }
 import ./timetable { Activity, Event }
 import ./wobble { rattle_limit }
 
-// `layout` is the rooms, the people at home, and water that no event accounts for.
-pub type Cause = event(Activity, Plot) | layout
+// `layout` is the rooms, the people at home, and water that no event accounts for. `shut_valves`
+// has no share of its own. The trace names it in place of the layout, where they're the cure.
+pub type Cause = event(Activity, Plot) | layout | shut_valves
 
 pub fn Cause.title(self) -> Text {
   match self {
     :event(activity, plot) => "{activity.title} at {hour_of(plot.sector)} o'clock"
     :layout => "The layout"
+    :shut_valves => "Shut valves"
   }
 }
 

@@ -166,20 +166,21 @@ test "once the player has mended a stuck layout, stranded water is an event's ag
 test "and so it is if they mended it by opening the valves" {
   turns = [at_time(10, 50, shut_valves()), at_time(12, 50, shut_valves())]
   day = first_day(shut_valves() + build_homes([1]), turns)
-  expect day.rattles[2..4] == ["10:28-10:56 The layout", "12:18-18:22 Lunch at 4 o'clock"]
+  expect day.rattles[2..4] == ["10:28-10:56 Shut valves", "12:18-18:22 Lunch at 4 o'clock"]
 }
 
 test "a change that doesn't mend a stuck layout doesn't hand its rattle to the crowd that hid it" {
   useless_tank = at_time(9, 30, [at_tank(10, :put_up)])
   day = first_day(build_homes([9]) + [at_tank(6, :turn_valve)], [useless_tank])
   for stretch in ["10:40-12:00", "14:18-18:00", "21:06-23:58"] {
-    expect day.rattles.has("{stretch} The layout")
+    expect day.rattles.has("{stretch} Shut valves")
   }
 }
 
-test "homes that are built while a crowd hides them are the layout's once it has gone" {
+test "homes that are built while a crowd hides them aren't its doing once it has gone" {
   day = first_day([at_tank(9, :turn_valve)], [at_time(13, 0, build_homes([9, 8]))])
-  expect day.rattles[3..] == ["13:02-13:24 The layout", "13:50-23:58 The layout"]
+  expect day.rattles[3..]
+    == ["13:02-13:24 The layout", "13:50-13:54 The layout", "13:56-23:58 Shut valves"]
 }
 
 test "building a room doesn't make stranded water the layout's" {
@@ -192,7 +193,7 @@ test "once water has been carried to mend a stuck layout, the walk home from lun
   carried = at_time(13, 30, List.filled(16, at_tank(3, :carry_out)))
   day = first_day(build_homes([2]) + [at_tank(3, :turn_valve)], [carried])
   expect day.rattles[2..5] == [
-    "10:34-12:12 The layout",
+    "10:34-12:12 Shut valves",
     "12:14-13:30 Lunch at 4 o'clock",
     "13:56-14:22 Lunch at 4 o'clock",
   ]
@@ -213,25 +214,26 @@ test "a harvest that keeps the pumps from making up for new homes answers for wh
 test "water that's carried to a shut tank during lunch isn't lunch's doing" {
   // With every event called off, the same ten casks rattle the cups just as much.
   carried = at_time(13, 0, List.filled(10, at_tank(9, :carry_in)))
-  expect first_day([at_tank(9, :turn_valve)], [carried]).rattles.has("14:18-18:00 The layout")
+  expect first_day([at_tank(9, :turn_valve)], [carried]).rattles[5..7]
+    == ["14:18-14:24 The layout", "14:26-18:00 Shut valves"]
 }
 
-test "stranded water is the layout's once a later crowd has hidden it and stilled the cups" {
+test "stranded water is the valves' once a later crowd has hidden it and stilled the cups" {
   day = first_day([], [at_time(8, 0, shut_valves())])
   expect day.rattles[3..] == [
     "13:48-18:22 Harvest at 8 o'clock",
     "18:24-20:14 Concert at 6 o'clock",
-    "20:28-23:58 The layout",
+    "20:28-23:58 Shut valves",
   ]
 }
 
-test "water that was stranded yesterday is the layout's from 06:00" {
+test "water that was stranded yesterday is the valves' from 06:00" {
   var game = Settlement.new(7)
   for order in move_to(canteen, 11) { game.obey(order) }
   day = watch(edit game, ticks_by_day, [at_time(12, 0, shut_valves())])
   expect day.rattles.last() == "20:10-23:58 Lunch at 4 o'clock"
   expect watch(edit game, 7 * hour / tick_minutes).rattles
-    == ["00:00-05:58 Lunch at 4 o'clock", "06:00-06:58 The layout"]
+    == ["00:00-05:58 Lunch at 4 o'clock", "06:00-06:58 Shut valves"]
 }
 
 test "people who are moving house at dawn don't bring that rattle to the harvest" {
@@ -251,10 +253,11 @@ test "people who are moving house at dawn don't bring that rattle to the harvest
     trace.record(station)
   }
 
-  expect is_rattling(station) and trace.cause is :layout
+  expect is_rattling(station) and trace.cause is :shut_valves
 }
 
-// The rest draw their stations at random.
+// The rest draw their stations at random. The layout's share may be named as shut valves, and
+// valves.tests says when.
 
 fn cause_of(event: Event) -> Cause { :event(event.activity, event.plot) }
 
@@ -343,7 +346,7 @@ test "once its crowd is elsewhere and the ring has been at rest, an event isn't 
       suspects.add_all(errands[at])
     }
 
-    expect trace.cause is :layout or suspects.has(trace.cause)
+    expect trace.cause is :layout | :shut_valves or suspects.has(trace.cause)
   }
 }
 
@@ -425,7 +428,7 @@ test "a rattle that's mostly there with every event called off is the layout's" 
     if station.events().size > 1 and not is_all_over { continue }
     difference = station.imbalance().minus(twin.imbalance())
     if is_rattling(twin) and difference.length() <= twin.imbalance().length() * 3 / 4 {
-      expect trace.cause is :layout
+      expect trace.cause is :layout | :shut_valves
     }
   }
 }
@@ -465,7 +468,7 @@ fn expect_layout_keeps_its_rattle(seed: u64) {
     trace.record(station)
     is_all_over = station.transfer is none and station.residents.all(one => one.outing is none)
     if was_stuck and is_all_over and is_rattling(twin) and is_much_the_same(station, twin) {
-      expect trace.cause is :layout
+      expect trace.cause is :layout | :shut_valves
     }
   }
 }
@@ -496,7 +499,7 @@ test "the layout isn't named for a rattle that's hardly there without the events
     station.tick()
     twin.tick()
     trace.record(station)
-    if is_rattling(station) and trace.cause is :layout {
+    if is_rattling(station) and trace.cause is :layout | :shut_valves {
       expect twin.wobble() >= station.wobble() / causes
     }
   }
@@ -529,7 +532,7 @@ test "no event is left with a rattle that the player made while its crowd was ou
     trace.record(station)
     is_all_over = station.transfer is none and station.residents.all(one => one.outing is none)
     if is_all_over and is_rattling(twin) and is_much_the_same(station, twin) {
-      expect trace.cause is :layout
+      expect trace.cause is :layout | :shut_valves
     }
   }
 }

@@ -13,7 +13,6 @@ import ./spin { in_units }
 import ./station { Station }
 import ./tanks { max_lift, tank_casks }
 import ./timetable { headline_title }
-import ./wobble { rattle_limit }
 
 const still_cup = "  c[_]  "
 const rattling_cup = ["(c[_] ))", "(( c[_])"]
@@ -70,15 +69,16 @@ pub fn gauges(settlement: Settlement) {
   ui.label("Pumps  {pump_text(station)}")
 
   wobble = station.wobble()
-  is_rattling = wobble > rattle_limit and not station.time.is_night()
+  present_cause = settlement.trace.present_cause(station)
+  is_rattling = present_cause is not none
   style = if is_rattling { palette.danger } else { palette.plain }
   cup = if is_rattling { rattling_cup[station.time.minute / tick_minutes % 2] } else { still_cup }
   ui.label(
     "Wobble {"{wobble}".pad_start(3)} mg {cup} {settlement.trace.cups_broken()} broken",
     style: style,
   )
-  if is_rattling {
-    ui.label("Cause  {cause_text(station, settlement.trace.cause)}", style: style)
+  if present_cause is some(cause) {
+    ui.label("Cause  {cause_text(station, cause)}", style: style)
   } else if settlement.trace.worst_cause() is some(cause) {
     ui.label("Worst  {cause_text(station, cause)}", style: palette.muted)
   } else {

@@ -165,6 +165,14 @@ pub fn Station.comfort_in(self, room: Room) -> Percent {
 // The gravity at the hub, which would be none if the ring ran true.
 pub fn Station.wobble(self) -> Int { @spin.gravity_at(@center_of_mass().length()) }
 
+// The wobble that would be left if the pumps worked on these tanks until they rested, with
+// everybody held where they are.
+pub fn Station.wobble_at_rest(self, take tanks: Tanks) -> Int {
+  load = @load()
+  while tanks.pump(load) is not none {}
+  @spin.gravity_at(load.plus(tanks.moment()).divided_by(@kilograms()).length())
+}
+
 // In kilograms times square meters, about the hub.
 fn Station.inertia(self) -> Int {
   water =

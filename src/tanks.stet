@@ -43,6 +43,17 @@ pub fn Tanks.new() -> Tanks {
 
 pub fn Tanks.find(self, sector: Sector) -> Size? { @all.find_where(tank => tank.sector == sector) }
 
+pub fn Tanks.is_any_shut(self) -> Bool { @all.any(tank => not tank.is_open) }
+
+pub fn Tanks.with_valves_open(self) -> Tanks {
+  claim result.lift == @lift and result.all.size == @all.size
+  claim every at, tank in @all { result.all[at] == Tank { ..tank, is_open: true } }
+
+  var tanks = copy self
+  for edit tank in tanks.all { tank.is_open = true }
+  tanks
+}
+
 fn cask_moment(sector: Sector) -> Vector {
   Plot { sector, deck: :rim }.spot().position().times(cask_kilograms)
 }

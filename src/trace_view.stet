@@ -83,6 +83,7 @@ fn draw_culprits(edit frame: Frame, peaks: [Reading?], row: Int) {
     tag = match reading.cause {
       :event(activity, plot) => "{venue_for(activity).letter}@{hour_of(plot.sector)}"
       :layout => "L"
+      :shut_valves => "V"
     }
 
     start = max(min(column, peaks.size - tag.size), 0)

@@ -2,7 +2,7 @@
 import random { Rng }
 import ./advice
 import ./clock { hour }
-import ./first_station { at_tank, build_homes, game_with, give, run_to, shut_valves }
+import ./first_station { at_tank, build_homes, farm, game_with, give, run_to, shut_valves }
 import ./geometry { Deck, Plot }
 import ./orders { Order }
 import ./settlement { Settlement }
@@ -75,6 +75,23 @@ test "a layout that would rattle with the valves open is still the layout's" {
   var game = game_with(shut_valves() + build_homes([1]) + homes)
   game.tick()
   expect_cause_until(edit game, 7, 12, "The layout")
+}
+
+test "an order that leaves more than open valves can mend takes their name away at once" {
+  var game = game_with(shut_valves() + build_homes([1]))
+  game.tick()
+  expect game.trace.present_cause(game.station) is some(:shut_valves)
+  give(edit game, build_homes([9, 10]))
+  expect game.trace.present_cause(game.station) is some(:layout) and not is_asked_to_open(game)
+}
+
+test "the valves come ahead of the food" {
+  var game = game_with([:take_down(farm)])
+  run_to(edit game, 16)
+  expect advice.for_player(game).starts_with("Food is running out")
+  give(edit game, shut_valves() + build_homes([6]))
+  game.tick()
+  expect is_asked_to_open(game)
 }
 
 test "shut valves and the layout count separately for the worst of the day" {

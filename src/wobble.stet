@@ -19,7 +19,7 @@ pub data Reading { day: Int, wobble: Int, cause: Cause }
 pub type Trace {
   // From dawn to midnight. Today's replace yesterday's as the day goes on.
   pub readonly readings: List<Reading?> = List.filled(reading_count, none),
-  // What's behind the wobble now.
+  // What was behind the wobble in the last tick.
   pub readonly cause: Cause = :layout,
   // Today's strain on the teacups.
   strain: Map<Cause, Int> = Map(),
@@ -39,13 +39,22 @@ pub fn Trace.record(edit self, station: Station) {
     }
   }
 
+  // Shut valves are named only for a rattle that the pumps could still with every valve open.
+  claim if @cause is :shut_valves {
+    station.wobble_at_rest(station.tanks.with_valves_open()) <= 15 < station.wobble()
+  }
+
   // Everybody has been home for hours, so whatever is left isn't an event's doing.
   if station.time.minute == dawn {
     @blame.start_afresh()
     @strain = Map()
   }
 
-  @cause = @blame.follow(station)
+  @cause = match @blame.follow(station) {
+    :event(activity, plot) => :event(activity, plot)
+    else => if @blames_valves(station) { :shut_valves } else { :layout }
+  }
+
   if station.time.is_night() { return }
 
   reading = Reading { day: station.time.day, wobble: station.wobble(), cause: @cause }
@@ -56,6 +65,32 @@ pub fn Trace.record(edit self, station: Station) {
   if reading.wobble > rattle_limit {
     @strain.get_or_insert(@cause, 0) += (reading.wobble - rattle_limit) * station.residents.size
   }
+}
+
+// Once they're named, the valves keep the rattle while the pumps work it off.
+fn Trace.blames_valves(self, station: Station) -> Bool {
+  if station.wobble() <= rattle_limit { return false }
+  if @cause is :shut_valves { return would_open_valves_still(station) }
+  station.tanks.is_any_shut()
+    and station.wobble_at_rest(station.tanks) > rattle_limit
+    and would_open_valves_still(station)
+}
+
+fn would_open_valves_still(station: Station) -> Bool {
+  station.wobble_at_rest(station.tanks.with_valves_open()) <= rattle_limit
+}
+
+// Returns what's rattling the teacups now, if anything is.
+pub fn Trace.present_cause(self, station: Station) -> Cause? {
+  claim if result is some(:shut_valves) {
+    station.wobble_at_rest(station.tanks.with_valves_open()) <= 15 < station.wobble()
+  }
+
+  if station.wobble() <= rattle_limit or station.time.is_night() { return none }
+
+  // An order since the last tick may have left more than open valves can mend.
+  if @cause is :shut_valves and not would_open_valves_still(station) { return :layout }
+  @cause
 }
 
 pub fn Trace.cups_broken(self) -> Int { @strain.values().sum() / strain_per_cup }

@@ -41,7 +41,8 @@ test "steady wobble breaks cups by day only, and the count starts again at dawn"
   var trace = Trace.new()
   strain_per_tick = (77 - 15) * 8
   record_for(edit trace, edit station, 20)
-  expect trace.cups_broken() == 10 * strain_per_tick / 3000 and trace.worst_cause() == Cause.layout
+  expect trace.cups_broken() == 10 * strain_per_tick / 3000
+  expect trace.worst_cause() == Cause.shut_valves
   record_for(edit trace, edit station, 17 * hour)
   expect trace.cups_broken() == 359 * strain_per_tick / 3000
   record_for(edit trace, edit station, 40)
