@@ -1,3 +1,4 @@
+import ./first_station { build_homes, game_with, give, hall, move_to, run_to }
 import ./geometry { Deck, Plot }
 import ./orders { Order }
 
@@ -60,4 +61,37 @@ test "broken teacups are brought up from five a day" {
   }
 
   expect seen.has(4) and seen.has(5)
+}
+
+const falls_flat = "Concerts fall flat. Watch the hall's gravity."
+
+test "gravity isn't blamed for a concert that everybody missed for lunch" {
+  var game = game_with(move_to(hall, 12))
+  run_to(edit game, 0)
+  expect game.yesterday?.report.concert == 0 and for_player(game) != falls_flat
+}
+
+test "nor for one in a hall that was built after it was over" {
+  var game = game_with([:take_down(hall)])
+  run_to(edit game, 21)
+  game.obey(:build(hall, :hall))
+  run_to(edit game, 0)
+  expect for_player(game).starts_with("Rooms that face")
+}
+
+// Plays on to midnight, with a faster spin from 14:00 to 20:00, and then a home for spare beds.
+fn spin_up_for_concert(edit game: Settlement, clicks: Size) {
+  run_to(edit game, 14)
+  give(edit game, List.filled(clicks, Order.spin_faster))
+  run_to(edit game, 20)
+  give(edit game, List.filled(clicks, Order.spin_slower) + build_homes([6]))
+  run_to(edit game, 0)
+}
+
+test "a concert falls flat at 3.60 rpm, and not at 3.55" {
+  (clicks, percent, is_flat) = each((6, 66, true), (5, 72, false))
+  var game = game_with([])
+  spin_up_for_concert(edit game, clicks)
+  expect game.yesterday?.report.concert == percent
+  expect (for_player(game) == falls_flat) == is_flat
 }
