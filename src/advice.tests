@@ -1,4 +1,5 @@
-import ./first_station { build_homes, game_with, give, hall, move_to, run_to }
+import random
+import ./first_station { build_homes, canteen, farm, game_with, give, hall, move_to, run_to }
 import ./geometry { Deck, Plot }
 import ./orders { Order }
 
@@ -94,4 +95,48 @@ test "a concert falls flat at 3.60 rpm, and not at 3.55" {
   spin_up_for_concert(edit game, clicks)
   expect game.yesterday?.report.concert == percent
   expect (for_player(game) == falls_flat) == is_flat
+}
+
+// Plays on to midnight. Returns the hall's comfort as each listener reached an hour there.
+fn watch_concert(edit game: Settlement) -> List<Int> {
+  var ticks_there = List.filled(game.station.residents.size, 0), comforts = List<Int>()
+  while game.station.time.day == 1 {
+    station = game.station
+    room = station.room_at(hall) else panic("the hall is standing")
+    for at, resident in station.residents {
+      if resident.engagement(station.time.minute)?.plot != hall { continue }
+      if resident.spot != hall.spot() { continue }
+      ticks_there[at] += 1
+      if ticks_there[at] == 30 { comforts.push(station.comfort_in(room)) }
+    }
+
+    // So that no room feels too heavy by midnight.
+    while game.station.time.minute == 21 * 60 and game.station.spin.setting > 3300 {
+      game.obey(:spin_slower)
+    }
+
+    game.tick()
+  }
+
+  comforts
+}
+
+test "on any timetable, concerts fall flat just when the listeners' comfort averaged below 70" {
+  var seen = Set<Int?>()
+  for seed in 0..150 {
+    var game = Settlement.new(u64(seed)), rng = random.new(u64(seed))
+    give(edit game, build_homes([6]) + [:strengthen_pumps])
+    give(edit game, List.filled(4 + rng.below(3), Order.spin_faster))
+    give(edit game, move_to(hall, 9 + rng.below(13)) + move_to(farm, 6 + rng.below(13)))
+    comforts = watch_concert(edit game)
+    average: Int? = if comforts.is_empty() { none } else { comforts.sum() / comforts.size }
+
+    // Moving an event ends any advice about the timetable. Broken teacups may still come first.
+    game.obey(:reschedule(canteen, :later))
+    if for_player(game).starts_with("Teacups broke") { continue }
+    expect (for_player(game) == falls_flat) == (average is some(comfort) and comfort < 70)
+    seen.add(average)
+  }
+
+  expect seen.has(none) and seen.has(69) and seen.has(70)
 }
