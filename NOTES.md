@@ -19,6 +19,7 @@ None.
 7. Everybody has a bed, and no room gives out more beds or bookings than it has places. Somebody who
    walks through a room takes no place in it, though its sign counts them.
 8. "Shut valves" is named only when the pumps could still the cups with every valve open.
+9. The steward never blames gravity for a concert that people only missed.
 
 ## Other rules that a player would notice
 - An available transfer goes from one tank to any other, both with their valves open. It's of one
@@ -62,6 +63,8 @@ None.
   count without it.
 - Mood is 35% homes, 40% lunch and 25% concert, less 2 for each broken cup. Rent is from 1 to 4
   credits a resident, by mood. The headline event earns 1 from everybody for whom it counted.
+- "Concerts fall flat" only if a concert counted for somebody yesterday, and the average comfort of
+  those for whom it counted was below 70.
 - The latest to arrive are the first to leave. If everybody leaves, the game is over. After 80
   residents it goes on.
 - Taking a room down pays back half its price. A home comes down only if the others have beds for

@@ -38,7 +38,7 @@ pub fn for_player(settlement: Settlement) -> Text {
 
   if station.places_in(:home) <= people { return "Every bed is taken. Build a home." }
   if station.places_in(:hall) < people { return "Some miss the concert. Build a music hall." }
-  if (report?.concert else 100) < poor_comfort {
+  if report?.concert_comfort is some(comfort) and comfort < poor_comfort {
     return "Concerts fall flat. Watch the hall's gravity."
   }
 

@@ -123,7 +123,7 @@ fn watch_concert(edit game: Settlement) -> List<Int> {
 
 test "on any timetable, concerts fall flat just when the listeners' comfort averaged below 70" {
   var seen = Set<Int?>()
-  for seed in 0..150 {
+  for seed in 0..400 {
     var game = Settlement.new(u64(seed)), rng = random.new(u64(seed))
     give(edit game, build_homes([6]) + [:strengthen_pumps])
     give(edit game, List.filled(4 + rng.below(3), Order.spin_faster))

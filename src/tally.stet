@@ -23,6 +23,8 @@ pub type Tally {
   minutes: Map<(Activity, Size), Int> = Map(),
   // The room's comfort, added up over everybody for whom an activity has counted.
   points: Map<Activity, Int> = Map(),
+  // How many a concert has counted for.
+  listeners: Size = 0,
   // A credit from everybody who stayed at the headline event.
   tickets: Size = 0,
 }
@@ -43,6 +45,7 @@ pub fn Tally.record(edit self, station: Station, edit meals: Size) {
       meals -= 1
     }
 
+    if event.activity is :concert { @listeners += 1 }
     if event.plot == station.headline { @tickets += 1 }
     @points.get_or_insert(event.activity, 0) += comfort(
       venue_for(event.activity),
@@ -58,6 +61,8 @@ pub data Report {
   homes: Percent,
   lunch: Percent,
   concert: Percent,
+  // The average over just those for whom a concert counted, if there were any.
+  concert_comfort: Percent? = none,
   cups: Int,
   crop: Size,
   tickets: Size = 0,
@@ -74,6 +79,7 @@ pub fn Tally.report(self, station: Station, day: Int, cups: Int) -> Report {
       / residents,
     lunch: @points_for(:lunch) / residents,
     concert: @points_for(:concert) / residents,
+    concert_comfort: if @listeners > 0 { @points_for(:concert) / @listeners } else { none },
     cups,
     crop: @points_for(:harvest) * meals_per_hand / 100,
     tickets: @tickets,
