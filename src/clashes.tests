@@ -1,10 +1,13 @@
+import random { Rng }
 import ./advice
 import ./first_station {
   at_tank, build_homes, canteen, farm, game_with, give, hall, move_to, run_to, shut_valves,
 }
-import ./geometry { Plot }
+import ./geometry { Plot, hour_of }
 import ./orders { Order }
+import ./rooms { Kind }
 import ./settlement { Settlement }
+import ./timetable { Event }
 
 const concert_clash = "Concert at 6 o'clock: a clash made 12 miss it."
 const no_beds = "Every bed is taken. Build a home."
@@ -100,4 +103,90 @@ test "a concert that's moved into the past isn't a clash, though it crossed lunc
   }
 
   expect not at_midnight(edit game).contains("clash") and game.yesterday?.report.concert == 0
+}
+
+// Builds a room if it can, and puts every event somewhere between 11:00 and 14:00.
+fn plan_busy_day(edit game: Settlement, edit rng: Rng) {
+  kind = Kind.all[rng.below(4)]
+  deck =
+    game.station.rooms.first_where(room => room.kind == kind)?.plot.deck else panic("it has one")
+  game.obey(:build(Plot { sector: rng.below(12), deck }, kind)) catch _ {}
+  for event in game.station.events() {
+    slots = (11 * 60 - event.start) / 30 + rng.below(7)
+    for _ in 0..slots.abs() {
+      game.obey(:reschedule(event.plot, if slots < 0 { :earlier } else { :later }))
+    }
+  }
+}
+
+// Plays on to midnight. Returns each event, oldest room first, with how many had a place there but
+// weren't there for long enough.
+fn watch_absences(edit game: Settlement) -> List<(Event, Int)> {
+  (day, people) = (game.station.time.day, game.station.residents)
+  var minutes = Map<(Event, Int), Int>()
+  for at, resident in people {
+    for event in resident.bookings { minutes[(event, at)] = 0 }
+  }
+
+  while game.station.time.day == day {
+    for at, resident in game.station.residents {
+      event = resident.engagement(game.station.time.minute) else continue
+      if resident.spot == event.plot.spot() { minutes[(event, at)] += 2 }
+    }
+
+    game.tick()
+  }
+
+  game.station.events().map(event => {
+    needed = [90, 30, 60][Int(event.activity)]
+    (event, Int(minutes.count((place, spent) => place.0 == event and spent < needed)))
+  })
+}
+
+// No walk from home is too long, so with no orders by day, only a clash keeps anybody from a place.
+test "on any timetable, the steward names the event that most of those with a place missed" {
+  var most_seen = Set<Int>(), ties_by_time = 0, ties_by_age = 0
+  for seed in 0..100 {
+    var game = Settlement.new(u64(seed)), rng = random.new(u64(seed))
+    for _ in 0..4 {
+      plan_busy_day(edit game, edit rng)
+      absences = watch_absences(edit game)
+      most = absences.map(((_, people)) => people).max() else panic("there are events")
+      worst = absences.filter(((_, people)) => people == most).map(((event, _)) => event)
+      earliest = worst.filter(event => worst.all(other => event.start <= other.start))
+
+      said = advice.for_player(game)
+      if said.ends_with("Build a farm.") or said.ends_with("Build a canteen.") { continue }
+      most_seen.add(most)
+      if most < 3 {
+        expect not said.contains("clash")
+        continue
+      }
+
+      title = "{earliest[0].activity.title} at {hour_of(earliest[0].plot.sector)} o'clock"
+      expect said == "{title}: a clash made {most} miss it."
+      ties_by_time += Int(earliest[0] != worst[0])
+      ties_by_age += Int(earliest.size > 1)
+    }
+  }
+
+  expect most_seen.has(2) and most_seen.has(3) and ties_by_time > 0 and ties_by_age > 0
+}
+
+test "a lone event has no clash, however it's moved or rebuilt during the day" (seed: u64) {
+  var game = Settlement.new(seed), rng = random.new(seed)
+  give(edit game, [:take_down(canteen), :take_down(hall)])
+  rebuilt_at = 6 * 60 + 2 * rng.below(500)
+  while game.station.time.minute < 23 * 60 {
+    if game.station.time.minute == rebuilt_at {
+      give(edit game, [:take_down(farm), :build(farm, :farm)])
+    }
+
+    game.obey(:reschedule(farm, if rng.below(2) == 0 { :earlier } else { :later })) catch _ {}
+    game.tick()
+  }
+
+  // Too late for anybody to go, but then there's nothing more pressing for the steward to say.
+  game.obey(:build(canteen, :canteen))
+  expect not at_midnight(edit game).contains("clash")
 }
