@@ -63,6 +63,14 @@ None.
   count without it.
 - Mood is 35% homes, 40% lunch and 25% concert, less 2 for each broken cup. Rent is from 1 to 4
   credits a resident, by mood. The headline event earns 1 from everybody for whom it counted.
+- A clash makes somebody miss an event if they have a place there and it doesn't count for them, but
+  would have if they'd had no other event. So it's no clash to have no place, to sit through lunch
+  with no meal, or to miss an event because it was built or moved too late. Being kept from lunch is
+  one, whatever is in the larder.
+- At midnight the steward names the event that clashes made most people miss, if that's three or
+  more. Of several, it's the earliest, and then the oldest room, with any that's gone last. This
+  comes after the seats at lunch and before the broken teacups. It lasts until the next midnight, or
+  until any event is moved or any room is taken down. Doing that before midnight doesn't prevent it.
 - "Concerts fall flat" only if a concert counted for somebody yesterday, and the average comfort of
   those for whom it counted was below 70.
 - The latest to arrive are the first to leave. If everybody leaves, the game is over. After 80

@@ -41,6 +41,8 @@ isn't saved.
   even once you open them, until the cups are still, an event is named, or open valves would no
   longer do. One limit remains: the layout may be named wrongly for a while after a change in
   mid-event.
+- **The steward** gives one piece of advice, below the picture. That includes opening the valves,
+  and any event that three or more people missed yesterday because it clashed with another.
 - **Each midnight** the shuttle brings newcomers if there are beds and the mood is good, or takes
   people away if it's bad. Then one room, marked `*`, gets the next day's headline event, and draws
   up to twice its usual crowd.
@@ -76,6 +78,9 @@ isn't saved.
 - **Shut valves** are named, on the trace or the Cause line, only while the cups rattle and a trial
   run of the pumps with every valve open stills them. That trial itself, and that they're named
   whenever they should be, are only tested.
+- **Clashes.** Of the misses that were found, the steward is given the event with the most, and
+  their number, just when that's three or more. Moving an event or taking a room down clears it, and
+  no other order does. Finding the misses, breaking ties and what the steward says are only tested.
 
 ## What's only tested
 Everything else: gravity, spin and wobble, broken cups, which event gets the blame, the daily tally

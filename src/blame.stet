@@ -6,6 +6,7 @@
 import ./clock { Minute }
 import ./geometry { Plot, Spot, Vector, hour_of, sector_count }
 import ./residents { Resident }
+import ./rooms { venue_for }
 import ./station { Station }
 import ./timetable { Activity, Event }
 import ./wobble { rattle_limit }
@@ -22,7 +23,16 @@ pub fn Cause.title(self) -> Text {
   }
 }
 
-fn cause_of(event: Event) -> Cause { :event(event.activity, event.plot) }
+// Adds the deck where the hour isn't enough.
+pub fn Cause.title_on(self, station: Station) -> Text {
+  if self is :event(activity, plot) and station.has_namesake(plot, venue_for(activity)) {
+    return "{@title()}, {plot.deck.name}"
+  }
+
+  @title()
+}
+
+pub fn cause_of(event: Event) -> Cause { :event(event.activity, event.plot) }
 
 type Share { cause: Cause, moment: Vector }
 

@@ -7,7 +7,6 @@ import ./geometry { Plot, hour_of }
 import ./orders { Order }
 import ./rooms { Kind }
 import ./settlement { Settlement }
-import ./timetable { Event }
 
 const concert_clash = "Concert at 6 o'clock: a clash made 12 miss it."
 const no_beds = "Every bed is taken. Build a home."
@@ -56,11 +55,12 @@ test "other orders don't, and nor do refused ones" {
 }
 
 test "the next midnight ends it, if that day had no clash" {
-  var game = game_with(move_to(farm, 12))
+  var game = game_with(move_to(farm, 15) + move_to(canteen, 15))
   expect at_midnight(edit game).starts_with("Lunch at 4 o'clock: a clash")
 
-  // The hands prefer two nearer farms, whose harvests are at the usual time.
-  give(edit game, [2, 5].map(sectors => Order.build(farm.turned(sectors), :farm)))
+  // Everybody prefers a nearer canteen, whose lunch is at the usual time.
+  expect game.station.headline != canteen
+  game.obey(:build(canteen.turned(-3), :canteen))
   expect not at_midnight(edit game).contains("clash")
 }
 
@@ -103,6 +103,31 @@ test "a concert that's moved into the past isn't a clash, though it crossed lunc
   }
 
   expect not at_midnight(edit game).contains("clash") and game.yesterday?.report.concert == 0
+}
+
+test "a clash is reported at midnight, even if its room was taken down that evening" {
+  var game = game_with(move_to(hall, 12))
+  run_to(edit game, 22)
+  game.obey(:take_down(hall))
+  expect at_midnight(edit game) == concert_clash
+}
+
+test "those who missed an event before and after it was moved are counted together" {
+  missed = [720, 750, 750].map(start => Event { activity: :lunch, plot: canteen, start })
+  expect worst(missed, [])?.missed_by == 3
+}
+
+test "in a tie, a room that's standing comes before one that's gone" {
+  lunch = Event { activity: :lunch, plot: canteen, start: 720 }
+  concert = Event { activity: :concert, plot: hall, start: 720 }
+  expect worst(List.filled(3, lunch) + List.filled(3, concert), [Room(hall, :hall)])?.event
+    == concert
+}
+
+// A harvest at 13:00 cuts lunch short only for hands who live far off, so this splits up a home.
+fn plan_small_clash(edit game: Settlement, edit rng: Rng) {
+  homes = build_homes(if rng.below(2) == 0 { [1, 10] } else { [10, 1] })
+  give(edit game, move_to(farm, 13) + homes + [:take_down(Plot { sector: 11, deck: :outer })])
 }
 
 // Builds a room if it can, and puts every event somewhere between 11:00 and 14:00.
@@ -148,8 +173,13 @@ test "on any timetable, the steward names the event that most of those with a pl
   var most_seen = Set<Int>(), ties_by_time = 0, ties_by_age = 0
   for seed in 0..100 {
     var game = Settlement.new(u64(seed)), rng = random.new(u64(seed))
-    for _ in 0..4 {
-      plan_busy_day(edit game, edit rng)
+    for day in 1..=5 {
+      if day == 1 {
+        plan_small_clash(edit game, edit rng)
+      } else {
+        plan_busy_day(edit game, edit rng)
+      }
+
       absences = watch_absences(edit game)
       most = absences.map(((_, people)) => people).max() else panic("there are events")
       worst = absences.filter(((_, people)) => people == most).map(((event, _)) => event)

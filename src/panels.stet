@@ -2,7 +2,6 @@
 import extra/term_ui as ui
 import ./advice
 import ./app { App }
-import ./blame { Cause }
 import ./clock { hours_and_minutes, tick_minutes }
 import ./geometry { Sector, hour_of }
 import ./orders { adjustment_price, pump_price, room_price }
@@ -78,20 +77,12 @@ pub fn gauges(settlement: Settlement) {
     style: style,
   )
   if present_cause is some(cause) {
-    ui.label("Cause  {cause_text(station, cause)}", style: style)
+    ui.label("Cause  {cause.title_on(station)}", style: style)
   } else if settlement.trace.worst_cause() is some(cause) {
-    ui.label("Worst  {cause_text(station, cause)}", style: palette.muted)
+    ui.label("Worst  {cause.title_on(station)}", style: palette.muted)
   } else {
     ui.label("       The teacups are still", style: palette.muted)
   }
-}
-
-fn cause_text(station: Station, cause: Cause) -> Text {
-  if cause is :event(activity, plot) and station.has_namesake(plot, venue_for(activity)) {
-    return "{cause.title()}, {plot.deck.name}"
-  }
-
-  cause.title()
 }
 
 fn pump_text(station: Station) -> Text {

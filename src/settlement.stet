@@ -1,5 +1,6 @@
 // The game that's played on the station.
 import random
+import ./clashes { Clash }
 import ./clock { Time }
 import ./geometry { Plot }
 import ./orders { Order }
@@ -23,6 +24,8 @@ pub type Settlement {
   pub readonly trace: Trace = Trace.new(),
   pub readonly meals: Size = first_meals,
   pub readonly yesterday: Yesterday? = none,
+  // Yesterday's worst, until the player moves an event or takes a room down.
+  pub readonly clash: Clash? = none,
   // The day on which there were first `goal_residents`. The game goes on after that.
   pub readonly won_on: Int? = none,
   tally: Tally = Tally.new(),
@@ -96,6 +99,7 @@ pub fn Settlement.is_abandoned(self) -> Bool { @station.residents.is_empty() }
 // The rent and the crop come in, the shuttle calls, and the next day's headline event is drawn.
 fn Settlement.close_day(edit self, day: Int) {
   report = @tally.report(@station, day, @trace.cups_broken())
+  @clash = @tally.worst_clash(@station)
   @tally = Tally.new()
   @credits += report.rent() + report.tickets
   @meals += report.crop
@@ -113,9 +117,13 @@ pub fn Settlement.obey(edit self, order: Order) {
   claim if order is not :adjust_tank(_, _) { @station.tanks.all == old @station.tanks.all }
   claim if succeeds { @credits == old @credits - order.price(old @station) }
   claim (fails :too_costly) == (order.price(old @station) > old @credits)
+  claim if succeeds {
+    @clash == if order is :reschedule(_, _) | :take_down(_) { none } else { old @clash }
+  }
 
   price = order.price(@station)
   if price > @credits { fail Refusal.too_costly }
   order.carry_out(edit @station)
   @credits -= price
+  if order is :reschedule(_, _) | :take_down(_) { @clash = none }
 }

@@ -1,4 +1,5 @@
 // What the residents got out of a day, and what comes of that at midnight.
+import ./clashes { Chances, Clash }
 import ./clock { tick_minutes }
 import ./rooms { Percent, comfort, venue_for }
 import ./station { Station }
@@ -27,12 +28,14 @@ pub type Tally {
   listeners: Size = 0,
   // A credit from everybody who stayed at the headline event.
   tickets: Size = 0,
+  chances: Chances = Chances.new(),
 }
 
 pub fn Tally.new() -> Tally { Tally {} }
 
 // Call this after each tick. A lunch takes a meal from the larder, and only counts if there is one.
 pub fn Tally.record(edit self, station: Station, edit meals: Size) {
+  @chances.record(station)
   for at, resident in station.residents {
     event = resident.engagement(station.time.minute) else continue
     if resident.spot != event.plot.spot() { continue }
@@ -52,6 +55,16 @@ pub fn Tally.record(edit self, station: Station, edit meals: Size) {
       station.gravity_at(event.plot),
     )
   }
+}
+
+// Call this at midnight. Somebody who sat through lunch with no meal didn't miss it by a clash.
+pub fn Tally.worst_clash(self, station: Station) -> Clash? {
+  missed = @chances.all.filter(chance => {
+    activity = chance.event.activity
+    (@minutes.get((activity, chance.resident)) else 0) < minutes_needed(activity)
+  })
+
+  clashes.worst(missed.map(chance => chance.event), station.rooms)
 }
 
 // `homes`, `lunch` and `concert` are averages over everybody, where missing out counts as 0.
