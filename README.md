@@ -84,12 +84,13 @@ isn't saved.
 
 ## What's only tested
 Everything else: gravity, spin and wobble, broken cups, which event gets the blame, the daily tally
-and the mood, the picture, the rest of the screen and the keys. Tests also play whole games, to see
-that care wins and a lopsided station doesn't. Colors, the stars and the steward's thresholds for
-food and concerts have no test. Arithmetic that overflows is caught as the game runs.
+and the mood, the steward's advice, the picture, the rest of the screen and the keys. Tests also
+play whole games, to see that care wins and a lopsided station doesn't. Colors and the stars have no
+test. Arithmetic that overflows is caught as the game runs.
 
 Blame is tested on random stations too: an event isn't named after its crowd has gone and the ring
 has been at rest, or while its crowd is on the way and has barely added to a rattle, or for a layout
 that the pumps couldn't mend before or after a change. With the valves set at dawn, the layout isn't
 named for a rattle that the events made. The name is also compared with what happens when events are
-called off. NOTES.md begins with the cases where the name is in doubt.
+called off. Shut valves are checked against a plain trial of the pumps through days of random
+orders, and clashes and flat concerts against a plain count of who was where.

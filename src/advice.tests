@@ -21,6 +21,32 @@ test "a missing room is asked for" {
   expect after_hours(settlement, 8).ends_with("Build a {wanted}.")
 }
 
+const no_food = "Food is running out. Build a farm."
+
+test "with no farm, 12 people have food enough at 24 meals, and not at 22" {
+  var game = game_with([:take_down(farm)])
+  run_to(edit game, 12, 54)
+  expect game.meals == 24 and for_player(game).starts_with("Rooms that face")
+  game.tick()
+  expect game.meals == 22 and for_player(game) == no_food
+}
+
+test "food is running out just when there are too few farms, and under two meals a head" {
+  var seen = Set<Int>()
+  has_farm = each(true, false)
+  for seed in 0..5 {
+    var game = Settlement.new(u64(seed))
+    if not has_farm { game.obey(:take_down(farm)) }
+    while game.station.time.day == 1 {
+      expect (for_player(game) == no_food) == (not has_farm and game.meals < 24)
+      seen.add(game.meals)
+      game.tick()
+    }
+  }
+
+  expect seen.has(23) and seen.has(24)
+}
+
 test "a room on the wrong deck is pointed out" {
   var settlement = Settlement.new(1)
   settlement.obey(:build(Plot { sector: 2, deck: :inner }, :home))
