@@ -2,7 +2,9 @@
 import random { Rng }
 import ./advice
 import ./clock { hour }
-import ./first_station { at_tank, build_homes, farm, game_with, give, run_to, shut_valves }
+import ./first_station {
+  at_tank, build_homes, canteen, farm, game_with, give, move_to, run_to, shut_valves,
+}
 import ./geometry { Deck, Plot }
 import ./orders { Order }
 import ./settlement { Settlement }
@@ -119,6 +121,22 @@ fn wobble_at_rest(station: Station, opens_valves: Bool) -> Int {
     + station.rooms.sum(room => room.kind.kilograms)
     + station.residents.sum(resident => resident.kilograms)
   station.spin.gravity_at(load.plus(tanks.moment()).divided_by(kilograms).length())
+}
+
+test "open valves are the cure if they'd leave 15 mg, and not if they'd leave 16" {
+  homes = [11, 0].map(sector => Order.build(Plot { sector, deck: :middle }, :home))
+  var game = game_with(shut_valves() + build_homes([1]) + homes), seen = Set<Int>()
+
+  // Everybody stays home while the ring slows.
+  give(edit game, move_to(farm, 15) + move_to(canteen, 15) + List.filled(26, Order.spin_slower))
+  while game.station.time.minute < 14 * hour {
+    game.tick()
+    left = wobble_at_rest(game.station, opens_valves: true)
+    expect (game.trace.cause is :shut_valves) == (left <= 15)
+    seen.add(left)
+  }
+
+  expect seen.has(15) and seen.has(16)
 }
 
 // About once an hour, gives an order that changes what the pumps can do, or have to.

@@ -1,5 +1,5 @@
 // A Session runs the view with no terminal.
-import ./first_station { game_with, give, run_to, shut_valves }
+import ./first_station { game_with, give, hall, move_to, run_to, shut_valves }
 import ./geometry { Deck, Plot, hour_of }
 
 const up = "\x1b[A"
@@ -228,6 +228,13 @@ test "Cause, the tags and the steward all point at shut valves" {
   screen = game.screen()
   expect screen.contains("Cause  Shut valves") and screen.contains(" V\n")
   expect screen.contains("The pumps can't reach the water. Open the valves.")
+}
+
+test "news of a clash fits beside the mood" {
+  var game = Game.new()
+  game.state.settlement = game_with(move_to(hall, 12))
+  run_to(edit game.state.settlement, 0)
+  expect game.screen().contains("2 arrived. Concert at 6 o'clock: a clash made 12 miss it.\n")
 }
 
 test "the screen can be drawn at any size" {
