@@ -159,11 +159,22 @@ fn meddle(edit game: Settlement, edit rng: Rng) {
 }
 
 test "whatever the player does, the valves are named just when they're the cure" (seed: u64) {
+  expect_valves_are_named_as_cure(seed)
+}
+
+test "and so they are through a night when the shuttle takes people away" {
+  expect_valves_are_named_as_cure(4)
+}
+
+fn expect_valves_are_named_as_cure(seed: u64) {
   var game = Settlement.new(seed), rng = random.new(seed), is_named = false
   while game.station.time.day <= 2 {
     meddle(edit game, edit rng)
+
+    // The trace reads the station before the midnight shuttle changes it.
+    var station = copy game.station
+    station.tick()
     game.tick()
-    station = game.station
     is_named = station.wobble() > 15
       and game.trace.cause is not :event(_, _)
       and wobble_at_rest(station, opens_valves: true) <= 15
