@@ -78,9 +78,10 @@ isn't saved.
 - **Shut valves** are named, on the trace or the Cause line, only while the cups rattle and a trial
   run of the pumps with every valve open stills them. That trial itself, and that they're named
   whenever they should be, are only tested.
-- **Clashes.** Of the misses that were found, the steward is given the event with the most, and
-  their number, just when that's three or more. Moving an event or taking a room down clears it, and
-  no other order does. Finding the misses, breaking ties and what the steward says are only tested.
+- **Clashes.** Of the misses that were found, the event with the most is picked, with their number,
+  just when that's three or more. Moving an event or taking a room down clears it, and no other
+  order does. Finding the misses, breaking ties, and that the steward speaks of it from midnight,
+  are only tested.
 
 ## What's only tested
 Everything else: gravity, spin and wobble, broken cups, which event gets the blame, the daily tally
