@@ -20,6 +20,10 @@ None.
    walks through a room takes no place in it, though its sign counts them.
 8. "Shut valves" is named only when the pumps could still the cups with every valve open.
 9. The steward never blames gravity for a concert that people only missed.
+10. The drawing board's forecast is exactly what happens if I carry out the plan and give no more
+    orders.
+11. Nothing that I try on the board and then drop or take back leaves any mark on the game, now or
+    on a later day.
 
 ## Other rules that a player would notice
 - An available transfer goes from one tank to any other, both with their valves open. It's of one
@@ -77,5 +81,18 @@ None.
   residents it goes on.
 - Taking a room down pays back half its price. A home comes down only if the others have beds for
   its people, who walk there.
-- Time stands still while a dialog is open or the window is too small. Once time has moved, q asks
-  before it quits, except in a window that's too small. Ctrl-C never asks.
+- Time stands still while a dialog or the drawing board is open, or the window is too small. Once
+  time has moved, q asks before it quits, except in a window that's too small. Ctrl-C never asks.
+- On the board, each order is priced, and accepted or refused, as if those before it had been
+  carried out. A refused one isn't part of the plan. Taking one back returns its whole price. A plan
+  may be of any length, and on a full station each key is answered within a fifth of a second.
+- Space, 1, 2, 3 and d do nothing on the board, and leaving it keeps the pace and the pause. The
+  cursor stays where it was moved to. A key that closes a dialog does nothing else, and a new game
+  drops the plan.
+- The forecast runs to the next midnight and takes in the shuttle's call, so from 00:00 it's about
+  the coming day. It doesn't give away the next headline event, and never wins or ends the game.
+- The forecast's cups, worst cause and clash are the whole day's, with what has already happened.
+  Its clash is the one that the steward would name at midnight, whatever other advice came first.
+- The gauges on the board show this minute, as they would in a pause after the plan's orders.
+- A refusal on the board hides neither the forecast nor its clash. It goes at once when an order is
+  taken back, or the board is opened or left.
