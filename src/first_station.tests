@@ -44,3 +44,17 @@ pub fn give(edit game: Settlement, orders: [Order]) {
 pub fn run_to(edit game: Settlement, hours: Int, minutes: Int = 0) {
   while game.station.time.minute != hours * hour + minutes { game.tick() }
 }
+
+// Compares all that a game shows. Its tally and its luck only come to light as it's played on.
+pub fn look_alike(one: Settlement, other: Settlement) -> Bool {
+  (one.station, one.credits, one.meals, one.trace, one.yesterday, one.clash, one.won_on)
+    == (
+      other.station,
+      other.credits,
+      other.meals,
+      other.trace,
+      other.yesterday,
+      other.clash,
+      other.won_on,
+    )
+}
