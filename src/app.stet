@@ -1,4 +1,5 @@
 // The state of the interface, and what the player can do to it.
+import ./board { Board }
 import ./geometry { Plot }
 import ./orders { Order }
 import ./refusal { Refusal }
@@ -19,6 +20,8 @@ pub type Dialog = help | report | won | abandoned | quitting
 pub data App {
   seed: u64,
   settlement: Settlement,
+  // While this is open, time stands still and orders go into its plan.
+  board: Board? = none,
   cursor: Plot = Plot { sector: 0, deck: :outer },
   pace: Pace = :slow,
   is_paused: Bool = false,
@@ -36,7 +39,12 @@ pub fn App.new(seed: u64) -> App { App { seed, settlement: Settlement.new(seed) 
 
 pub fn App.start_again(edit self) { self = App { ..App.new(@seed +% 1), dialog: none } }
 
-pub fn App.is_running(self) -> Bool { not @is_paused and @dialog is none }
+pub fn App.is_running(self) -> Bool { not @is_paused and @dialog is none and @board is none }
+
+// The game that's on the screen. On the drawing board, that's the one with the plan.
+pub fn App.shown(self) -> read Settlement {
+  if @board is some(board) { board.plan.settlement } else { @settlement }
+}
 
 pub fn App.beat(edit self) {
   ticks = if @settlement.station.time.is_night() { night_ticks } else { 1 }
@@ -52,8 +60,28 @@ pub fn App.beat(edit self) {
 pub fn App.give(edit self, order: Order) {
   @orders_given += 1
   @refusal = none
-  @settlement.obey(order) catch refusal { @refusal = refusal }
+  if edit @board is some(board) {
+    board.add(order) catch refusal { @refusal = refusal }
+  } else {
+    @settlement.obey(order) catch refusal { @refusal = refusal }
+  }
 }
+
+pub fn App.open_board(edit self) { (@board, @refusal) = (Board(@settlement), none) }
+
+pub fn App.take_back(edit self) {
+  if edit @board is some(board) and not board.plan.orders.is_empty() {
+    board.take_back()
+    @refusal = none
+  }
+}
+
+pub fn App.carry_out_plan(edit self) {
+  @settlement = @shown()
+  @close_board()
+}
+
+pub fn App.close_board(edit self) { (@board, @refusal) = (none, none) }
 
 pub fn App.take_down(edit self) {
   @give(if @cursor.deck is :rim { :adjust_tank(@cursor, :take_down) } else { :take_down(@cursor) })

@@ -38,7 +38,10 @@ pub fn show(edit state: App, dialog: Dialog) {
     }
 
     if dialog is not :abandoned
-        and (ui.is_pressed(:enter, help: "play")
+        and (ui.is_pressed(
+          :enter,
+          help: if state.board is none { "play" } else { "back to the plan" },
+        )
           or ui.is_pressed(:escape)
           or ui.is_pressed(:char(' '))) {
       state.dialog = none

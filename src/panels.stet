@@ -17,15 +17,24 @@ const still_cup = "  c[_]  "
 const rattling_cup = ["(c[_] ))", "(( c[_])"]
 
 pub fn heading(state: App) {
-  time = state.settlement.station.time
+  settlement = state.shown()
+  time = settlement.station.time
+  now = "Day {time.day} {hours_and_minutes(time.minute)}"
   ui.row(gap: 2, () => {
-    ui.label("Keep the Ring Turning", style: palette.heading)
-    ui.label("Day {time.day} {hours_and_minutes(time.minute)}")
-    ui.label(if state.is_paused { "PAUSED" } else { state.pace.mark }, style: palette.warning)
+    if state.board is some(board) {
+      orders = board.plan.orders.size.with_noun("order", "orders")
+      ui.label("PLAN: {orders}", style: palette.warning)
+      ui.label(now)
+    } else {
+      ui.label("Keep the Ring Turning", style: palette.heading)
+      ui.label(now)
+      ui.label(if state.is_paused { "PAUSED" } else { state.pace.mark }, style: palette.warning)
+    }
+
     ui.spacer()
-    ui.label("{state.settlement.station.residents.size}/{goal_residents} people")
-    ui.label("{state.settlement.meals} meals")
-    ui.label("{state.settlement.credits} cr")
+    ui.label("{settlement.station.residents.size}/{goal_residents} people")
+    ui.label("{settlement.meals} meals")
+    ui.label("{settlement.credits} cr")
   })
 }
 
@@ -93,7 +102,7 @@ fn pump_text(station: Station) -> Text {
 }
 
 pub fn selection(state: App) {
-  station = state.settlement.station
+  station = state.shown().station
   ui.label(
     "{state.cursor.title()}, {in_units(station.gravity_at(state.cursor))} g",
     style: palette.heading,

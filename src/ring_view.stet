@@ -62,12 +62,12 @@ pub fn draw(edit frame: Frame, state: App) {
   draw_stars(edit frame, camera, state.sky_turns)
   draw_hull(edit frame, camera)
   camera.label(edit frame, Vector {}, "+", palette.muted)
-  draw_people(edit frame, camera, state.settlement.station)
+  draw_people(edit frame, camera, state.shown().station)
   for deck in Deck.all {
     for sector in 0..sector_count { draw_plot(edit frame, camera, state, Plot { sector, deck }) }
   }
 
-  draw_center_of_mass(edit frame, camera, state.settlement.station)
+  draw_center_of_mass(edit frame, camera, state.shown().station)
 }
 
 fn draw_center_of_mass(edit frame: Frame, camera: Camera, station: Station) {
@@ -117,11 +117,11 @@ fn draw_people(edit frame: Frame, camera: Camera, station: Station) {
 fn draw_plot(edit frame: Frame, camera: Camera, state: App, plot: Plot) {
   position = plot.spot().position()
   is_selected = plot == state.cursor
-  if sign_on(state.settlement.station, plot) is some((text, style)) {
+  if sign_on(state.shown().station, plot) is some((text, style)) {
     camera.label(edit frame, position, text, if is_selected { palette.cursor } else { style })
   } else if is_selected {
     camera.label(edit frame, position, "[ ]", palette.cursor)
-  } else if state.settlement.station.headcount(plot) == 0 {
+  } else if state.shown().station.headcount(plot) == 0 {
     camera.label(edit frame, position, "○", palette.muted)
   }
 }

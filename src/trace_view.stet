@@ -19,7 +19,7 @@ pub fn draw(edit frame: Frame, state: App) {
   bar_rows = frame.rows - rows_below_bars
   if bar_rows < 1 or frame.columns == 0 { return }
 
-  time = state.settlement.station.time
+  time = state.shown().station.time
   peaks =
     List.filled_by(frame.columns, column => peak(state.settlement.trace, column, frame.columns))
   draw_bars(edit frame, peaks, bar_rows, time.day)
@@ -97,7 +97,7 @@ fn draw_culprits(edit frame: Frame, peaks: [Reading?], row: Int) {
 // The event under the cursor is drawn last, and solid.
 fn draw_events(edit frame: Frame, state: App, activity: Activity, row: Int) {
   kind = venue_for(activity)
-  events = state.settlement.station.events().filter(event => event.activity == activity)
+  events = state.shown().station.events().filter(event => event.activity == activity)
   frame.put(0, row, "·".repeat(frame.columns), palette.hull)
   for event in events.sorted_by(event => (event.plot == state.cursor, event.start)) {
     start = column_at(frame, event.start)

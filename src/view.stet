@@ -17,6 +17,9 @@ const wide_side = 54
 const wide_columns = 120
 const refusal_time = 4s
 
+const game_keys = "arrows move  - + spin  space pause  1 2 3 pace  d plan  r report  ? help  q quit"
+const board_keys = "arrows move  u take back  enter carry out  esc drop  r report  ? help  q quit"
+
 // This runs again after every key or timer, so change the state only inside a handler, such as
 // `if ui.is_pressed(…)` or `if ui.every(…)`.
 pub fn show(edit state: App) {
@@ -30,7 +33,8 @@ pub fn show(edit state: App) {
       show_game(state, if columns >= wide_columns { wide_side } else { narrow_side })
       handle_cursor_keys(edit state)
       handle_order_keys(edit state)
-      handle_time(edit state)
+      if state.board is none { handle_time(edit state) }
+      handle_board(edit state)
       handle_dialogs(edit state)
     }
   })
@@ -41,19 +45,16 @@ fn show_game(state: App, side_columns: Size) {
   ui.row(height: :fill, gap: 1, () => {
     ui.canvas((edit frame) => ring_view.draw(edit frame, state))
     ui.column(width: :fixed(side_columns), () => {
-      panels.gauges(state.settlement)
+      panels.gauges(state.shown())
       ui.canvas((edit frame) => trace_view.draw(edit frame, state))
-      panels.headline(state.settlement.station)
+      panels.headline(state.shown().station)
       ui.separator()
       ui.column(height: :fixed(5), () => panels.selection(state))
     })
   })
 
   panels.notice(state)
-  ui.label(
-    "arrows move  - + spin  space pause  1 2 3 pace  r report  ? help  q quit",
-    style: palette.muted,
-  )
+  ui.label(if state.board is none { game_keys } else { board_keys }, style: palette.muted)
 }
 
 fn handle_cursor_keys(edit state: App) {
@@ -100,6 +101,16 @@ fn handle_time(edit state: App) {
   }
 
   if state.is_running() and ui.every("beat", state.pace.beat) { state.beat() }
+}
+
+fn handle_board(edit state: App) {
+  if state.board is none {
+    if is_typed("d") { state.open_board() }
+  } else {
+    if is_typed("u") { state.take_back() }
+    if ui.is_pressed(:enter) { state.carry_out_plan() }
+    if ui.is_pressed(:escape) { state.close_board() }
+  }
 }
 
 fn handle_dialogs(edit state: App) {

@@ -1,11 +1,13 @@
 // A Session runs the view with no terminal.
-import ./first_station { game_with, give, hall, move_to, run_to, shut_valves }
+import ./first_station { game_with, give, hall, look_alike, move_to, run_to, shut_valves }
 import ./geometry { Deck, Plot, hour_of }
 
 const up = "\x1b[A"
 const down = "\x1b[B"
 const right = "\x1b[C"
 const left = "\x1b[D"
+const enter = "\r"
+const escape = "\x1b"
 
 type Game { state: App, session: ui.Session }
 
@@ -21,7 +23,7 @@ fn Game.screen(edit self) -> Text {
 // Returns the text on the screen after these keys are typed.
 fn Game.press(edit self, keys: Str) -> Text {
   _ = @screen()
-  @session.send_keys(keys)
+  @session.send_keys(keys, uses_alt: false)
   @screen()
 }
 
@@ -325,4 +327,85 @@ test "no run of keys breaks the game or loses water" (choices: List<u8>) {
 
     expect game.state.settlement.station.tanks.all.sum(tank => tank.casks) == 120
   }
+}
+
+// Seed 7, played from 06:00 on day 1 until the clock shows this time.
+fn game_at(hours: Int, minutes: Int = 0) -> Game {
+  var game = Game { ..Game.new(), state: App { ..App.new(7), dialog: none } }
+  run_to(edit game.state.settlement, hours, minutes)
+  game
+}
+
+test "the board opens with an empty plan, by day or night, and time stands still there" {
+  hours = each(6, 13, 1)
+  var game = game_at(hours)
+  expect game.screen().contains("d plan  r report  ? help  q quit")
+  opened = game.press("d")
+  expect opened.contains("PLAN: 0 orders") and opened.contains("{hours.zero_pad(2)}:00")
+  expect opened.contains("u take back  enter carry out  esc drop")
+  expect game.press(" 123du") == opened and game.wait(20) == opened
+}
+
+test "the picture, the timetable, the credits and the details show the plan" {
+  var game = game_at(6)
+  screen = game.press("d" + right + right + down + "f]]+")
+  expect screen.contains("PLAN: 4 orders") and screen.contains("100 cr")
+  expect screen.count(" F ") == 2 and screen.contains("··F━F█████··")
+  expect screen.contains("Harvest 08:00-11:00") and screen.contains("set to 3.35")
+  expect game.press("d") == screen and look_alike(game.state.settlement, game_with([]))
+}
+
+test "Enter is the same as giving the orders in a pause, and Escape as giving none" {
+  var planner = game_at(12, 30), player = game_at(12, 30)
+  keys = "x" + right + "hh" + left + "x-" + up + "vi" + right.repeat(4) + down + down + "]px"
+  _ = planner.press(" d" + keys)
+  _ = player.press(" ")
+  if each(true, false) {
+    expect planner.press(enter) == player.press(keys)
+  } else {
+    expect planner.press(escape) == player.press(right.repeat(4) + down)
+  }
+
+  expect look_alike(planner.state.settlement, player.state.settlement)
+}
+
+test "leaving the board keeps the pause" {
+  var game = game_at(6)
+  _ = game.press(" d3+" + each(enter, escape))
+  expect game.wait(5).contains("06:00  PAUSED")
+}
+
+test "leaving the board keeps the pace, and the game runs on from the same minute" {
+  var game = game_at(6)
+  _ = game.press("3")
+  _ = game.wait(5)
+  _ = game.press("d1 ")
+  _ = game.wait(50)
+  expect game.press(each(enter, escape)).contains("06:10  ▸▸▸")
+  expect game.wait(5).contains("06:20  ▸▸▸")
+}
+
+test "a refusal goes when an order is taken back, or the board is opened or left" {
+  expect screen_after("d+x").contains("nowhere to sleep")
+  expect not screen_after(each("xd", "d+xu", "dx" + enter, "dx" + escape)).contains("nowhere")
+}
+
+test "a key that closes a dialog on the board does nothing else" {
+  var game = game_at(6)
+  planned = game.press("d+")
+  expect game.press(each("?", "r", "q")).contains("enter back to the plan")
+  expect game.press("u+" + each(enter, escape, " ")) == planned and not game.state.is_paused
+}
+
+test "the board doesn't open through a dialog" {
+  expect not screen_after("rd" + enter).contains("PLAN")
+}
+
+test "from the board, q quits, and a new game drops the plan" {
+  var game = game_at(8)
+  screen = game.press("d" + right + "hqn")
+  expect screen.contains("Day 1 06:00  ▸") and screen.contains("150 cr")
+  expect game.press("d").contains("PLAN: 0 orders")
+  _ = game.press("qq")
+  expect game.session.has_quit()
 }
