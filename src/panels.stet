@@ -2,10 +2,13 @@
 import extra/term_ui as ui
 import ./advice
 import ./app { App }
+import ./blame { cause_of }
+import ./board { Board }
 import ./clock { hours_and_minutes, tick_minutes }
 import ./geometry { Sector, hour_of }
 import ./orders { adjustment_price, pump_price, room_price }
 import ./palette
+import ./refusal { Refusal }
 import ./rooms { Kind, Room, venue_for, wanted_gravity }
 import ./settlement { Settlement, goal_residents }
 import ./spin { in_units }
@@ -40,6 +43,7 @@ pub fn heading(state: App) {
 
 // The line below the picture.
 pub fn notice(state: App) {
+  if state.board is some(board) { return forecast(board, state.refusal) }
   if state.refusal is some(refusal) { return ui.label(refusal.message, style: palette.warning) }
 
   ui.row(gap: 1, () => {
@@ -51,6 +55,30 @@ pub fn notice(state: App) {
     ui.label(advice.for_player(state.settlement))
   })
 }
+
+// A clash and a refusal each get a line of their own, so that neither hides anything. One is always
+// kept free for them, or the picture would change its size as they came and went.
+fn forecast(board: Board, refusal: Refusal?) {
+  (before, after) = (board.without_plan, board.with_plan)
+  cups = "cups {before.report.cups} → {after.report.cups}"
+  mood = "mood {before.report.mood()} → {after.report.mood()}"
+  shuttle = "shuttle {with_sign(before.growth)} → {with_sign(after.growth)}"
+  ui.label("Tonight: {cups}, {mood}, {shuttle}", style: palette.heading)
+
+  if after.clash is some(clash) {
+    event = cause_of(clash.event).title_on(board.plan.settlement.station)
+    ui.label("{event}: a clash will make {clash.missed_by} miss it.")
+  }
+
+  if refusal is some(reason) { ui.label(reason.message, style: palette.warning) }
+  if after.clash is none and refusal is none { ui.label("") }
+}
+
+pub fn with_sign(growth: Int) -> Text {
+  if growth > 0 { "+{growth}" } else { "{growth}" }
+}
+
+expect [4, 0, -5].map(growth => with_sign(growth)) == ["+4", "0", "-5"]
 
 pub fn shuttle_news(growth: Int) -> Text {
   if growth > 0 {

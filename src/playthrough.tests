@@ -81,3 +81,18 @@ test "the win is announced once, and the game goes on" {
   for _ in 0..600 { state.beat() }
   expect state.is_running() and state.settlement.won_on == won_on
 }
+
+test "a forecast of 80 people doesn't win the game, and midnight still does" {
+  won_on = play(1, careful_plan(), 14).won_on else panic("care wins")
+  var state = App { seed: 1, settlement: play(1, careful_plan(), won_on - 1), dialog: none }
+  people = state.settlement.station.residents.size
+  state.open_board()
+  expect people + (state.board?.with_plan.growth else 0) >= 80
+  expect state.dialog is none and state.shown().station.residents.size == people
+
+  if each(true, false) { state.close_board() } else { state.carry_out_plan() }
+  for _ in 0..539 { state.beat() }
+  expect state.dialog is none
+  state.beat()
+  expect state.dialog == Dialog.won
+}

@@ -1,4 +1,5 @@
-// The wobble trace, with the timetable below it on the same hours.
+// The wobble trace, with the timetable below it on the same hours. On the drawing board, it's the
+// trace as it will stand at midnight.
 import extra/tui { Frame, Style }
 import ./app { App }
 import ./blame { Cause }
@@ -20,8 +21,8 @@ pub fn draw(edit frame: Frame, state: App) {
   if bar_rows < 1 or frame.columns == 0 { return }
 
   time = state.shown().station.time
-  peaks =
-    List.filled_by(frame.columns, column => peak(state.settlement.trace, column, frame.columns))
+  trace = if state.board is some(board) { board.with_plan.trace } else { state.settlement.trace }
+  peaks = List.filled_by(frame.columns, column => peak(trace, column, frame.columns))
   draw_bars(edit frame, peaks, bar_rows, time.day)
   draw_culprits(edit frame, peaks, bar_rows)
   for hours in 6..24 by 3 {

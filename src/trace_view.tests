@@ -34,3 +34,17 @@ test "a column shows the worst of its readings, and today's before yesterday's" 
     expect peak(trace, column, columns)?.wobble == readings.filter_map(one => one?.wobble).max()
   }
 }
+
+test "the board draws the trace as it will stand at midnight, and marks the present by day" {
+  var planner = after_beats(each(570 + 90, 545)), player = copy planner
+  planner.open_board()
+  planner.give(:strengthen_pumps)
+  player.give(:strengthen_pumps)
+  while player.settlement.station.time.day == 2 { player.beat() }
+
+  var planned = Frame.new((36, 11)), lived = Frame.new((36, 11))
+  draw(edit planned, planner)
+  draw(edit lived, player)
+  if not planner.settlement.station.time.is_night() { lived.put(6, 0, "▾", palette.heading) }
+  expect planned.text() == lived.text()
+}

@@ -409,3 +409,124 @@ test "from the board, q quits, and a new game drops the plan" {
   _ = game.press("qq")
   expect game.session.has_quit()
 }
+
+// From the first place of the cursor.
+const to_farm = left.repeat(4) + down
+const to_hall = right.repeat(6) + down.repeat(2)
+const shut_every_valve = up + ("v" + right.repeat(3)).repeat(4)
+
+fn Game.play_to_midnight(edit self) {
+  today = @state.settlement.station.time.day
+  expect @state.is_running()
+  while @state.settlement.station.time.day == today { @state.beat() }
+}
+
+// With no orders, the first day of seed 7 ends like this.
+fn Game.expect_usual_first_day(edit self) {
+  @play_to_midnight()
+  screen = @screen()
+  expect screen.contains("Mood 89, 4 arrived.") and screen.contains("194 cr")
+  expect screen.contains(" 3 broken") and screen.contains("* The Coriolis Quartet, M@6")
+  expect look_alike(@state.settlement, game_at(0).state.settlement)
+}
+
+test "an empty plan has the same forecast on both sides, and no news of the next headline" {
+  (hours, minutes) = each((6, 0), (23, 58))
+  var game = game_at(hours, minutes)
+  screen = game.press("d")
+  expect screen.contains("\nTonight: cups 3 → 3, mood 89 → 89, shuttle +4 → +4\n")
+  expect screen.contains("F@8") and screen.contains("C@4") and screen.contains("M@6")
+  expect screen.contains("▾")
+    and not screen.contains("*")
+    and not screen.contains("Rooms that face")
+}
+
+test "the board warns of a clash, which goes when the harvest is moved back" {
+  var game = game_at(6)
+  clashing = game.press("d" + to_farm + "]".repeat(10))
+  expect clashing.contains("PLAN: 10 orders")
+  expect clashing.contains("cups 3 → 1, mood 89 → 63, shuttle +4 → +1")
+  expect clashing.contains("Lunch at 4 o'clock: a clash will make 10 miss it.")
+
+  mended = game.press("uuuu")
+  expect mended.contains("Harvest 10:00") and not mended.contains("clash")
+  expect mended.contains("cups 3 → 2, mood 89 → 92, shuttle +4 → +4")
+  expect game.press(escape).contains("Harvest 07:00")
+  game.expect_usual_first_day()
+}
+
+const home_canteen_and_farm =
+  right.repeat(6) + "h" + right.repeat(4) + down + "c" + right.repeat(4) + "f"
+
+test "a plan can't spend more than there is, and comes out as it was forecast" {
+  var game = game_at(6)
+  expect game.press("d" + home_canteen_and_farm).contains(" 10 cr")
+  refused = game.press(left + left + down + "m")
+  expect refused.contains("You can't afford that yet.") and refused.contains("PLAN: 3 orders")
+  expect refused.contains("cups 3 → 0, mood 89 → 96, shuttle +4 → +8")
+
+  _ = game.press(enter)
+  game.play_to_midnight()
+  report = game.press("r")
+  expect ["Homes    100%", "Lunch    93%", "Concert  97%", "8 arrived", " 56 cr"].all(
+    figure => report.contains(figure)
+  )
+}
+
+test "u brings back a home with its people, and then the whole price of another" {
+  var game = game_at(6)
+  moved = game.press("d" + right.repeat(6) + "h" + right.repeat(6) + "x")
+  expect moved.contains("130 cr") and moved.contains("cups 3 → 2, mood 89 → 92, shuttle +4 → +4")
+  back = game.press("u")
+  expect back.contains("Home: 6 of 8 places") and back.contains("110 cr")
+  expect back.contains("cups 3 → 3, mood 89 → 89, shuttle +4 → +6")
+  expect back.contains("PLAN: 1 order ") and game.press("u").contains("150 cr")
+}
+
+test "the board shows what shutting every valve would do, and Escape leaves them open" {
+  var game = game_at(8)
+  screen = game.press("d" + shut_every_valve)
+  expect screen.contains("cups 3 → 63, mood 89 → 0, shuttle +4 → -5") and screen.contains(" V\n")
+  expect game.press("r" + enter).contains("PLAN: 4 orders")
+  expect not game.press(escape).contains("×")
+  game.expect_usual_first_day()
+}
+
+test "at night the board foresees the coming day's clash, and leaves yesterday's to the steward" {
+  var game = game_at(6)
+  _ = game.press(to_hall + "[".repeat(12))
+  run_to(edit game.state.settlement, 1)
+  opened = game.press("d")
+  expect opened.contains("cups 5 → 5, mood 59 → 59, shuttle 0 → 0") and not opened.contains("▾")
+  expect opened.contains("Concert at 6 o'clock: a clash will make 14 miss it.")
+
+  mended = game.press("]".repeat(12))
+  expect mended.contains("cups 5 → 9, mood 59 → 76, shuttle 0 → +2")
+    and not mended.contains("clash")
+  expect game.press(escape).contains("Concert at 6 o'clock: a clash made 12 miss it.")
+}
+
+test "the figures, a clash and a refusal are seen together" {
+  var game = game_at(6)
+  _ = game.press("d" + to_farm)
+  screen = game.press("]".repeat(10) + "h")
+  expect screen.lines()[20..23] == [
+    "Tonight: cups 3 → 1, mood 89 → 63, shuttle +4 → +1",
+    "Lunch at 4 o'clock: a clash will make 10 miss it.",
+    "Something is already built here.",
+  ]
+  expect screen.contains("F@8") and screen.contains("Harvest 12:00") and not screen.contains("…")
+}
+
+test "a forecast in which everybody leaves doesn't end the game" {
+  var game = game_at(6)
+  _ = game.press("-".repeat(26) + right.repeat(4) + down + "x")
+  while game.state.settlement.station.residents.size > 4 { game.play_to_midnight() }
+  people = game.state.settlement.station.residents.size
+  screen = game.press("d")
+  expect screen.contains("shuttle -{people} → -{people}") and screen.contains(" {people}/80 people")
+  expect game.state.dialog is none
+  _ = game.press(each(enter, escape))
+  game.play_to_midnight()
+  expect game.screen().contains("Everybody has left")
+}
