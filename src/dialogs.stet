@@ -1,9 +1,13 @@
 // The boxes that open over the game. Time stands still while one is open.
 import extra/term_ui as ui
+import extra/tui { Style }
 import ./app { App, Dialog }
+import ./board { Board }
+import ./forecast { Forecast }
 import ./palette
-import ./panels { shuttle_news }
+import ./panels { shuttle_news, with_sign }
 import ./settlement { Settlement, goal_residents }
+import ./station { Station }
 import ./tally { mood_per_cup, mood_to_attract, mood_to_stay }
 import ./wobble { rattle_limit }
 
@@ -16,20 +20,26 @@ const key_list = [
   ("1 2 3", "set the pace", "r ? q", "report, this help, quit"),
 ]
 
-table title_of(dialog: Dialog) -> Str {
-  :help      => "Keep the Ring Turning"
-  :report    => "Yesterday"
-  :won       => "A town in the sky"
-  :abandoned => "The last shuttle has gone"
-  :quitting  => "Leave the station?"
+table title_of(dialog: Dialog, is_planning: Bool) -> Str {
+  :help      | _     => "Keep the Ring Turning"
+  :report    | false => "Yesterday"
+  :report    | true  => "Tonight"
+  :won       | _     => "A town in the sky"
+  :abandoned | _     => "The last shuttle has gone"
+  :quitting  | _     => "Leave the station?"
 }
 
 pub fn show(edit state: App, dialog: Dialog) {
-  width = if dialog is :help { 74 } else { 54 }
-  ui.dialog(dialog.name, title_of(dialog), width: :fixed(width), gap: 1, () => {
+  is_planning = state.board is not none
+  width = if dialog is :help or (dialog is :report and is_planning) { 74 } else { 54 }
+  ui.dialog(dialog.name, title_of(dialog, is_planning), width: :fixed(width), gap: 1, () => {
     match dialog {
       :help => help()
-      :report => report(state.settlement)
+      :report => if state.board is some(board) {
+        tonight(board, state.settlement.station)
+      } else {
+        report(state.settlement)
+      }
       :won => ui.text(
         "{goal_residents} people call the ring home, and there are still teacups to go round. You did it in {state.settlement.station.time.day - 1} days."
       )
@@ -38,10 +48,7 @@ pub fn show(edit state: App, dialog: Dialog) {
     }
 
     if dialog is not :abandoned
-        and (ui.is_pressed(
-          :enter,
-          help: if state.board is none { "play" } else { "back to the plan" },
-        )
+        and (ui.is_pressed(:enter, help: if is_planning { "back to the plan" } else { "play" })
           or ui.is_pressed(:escape)
           or ui.is_pressed(:char(' '))) {
       state.dialog = none
@@ -100,6 +107,49 @@ fn report(settlement: Settlement) {
     ui.label("Harvest  {day.crop} meals, for {day.residents} people")
   })
 
+  explain_shuttle()
+}
+
+// `station` is the one without the plan.
+fn tonight(board: Board, station: Station) {
+  before = figures("Without the plan", board.without_plan, station)
+  after = figures("With the plan", board.with_plan, board.plan.settlement.station)
+  ui.column(() => {
+    for at, figure in before {
+      ui.row(() => {
+        ui.label(figure.title.pad_end(9))
+        ui.label(figure.text.pad_end(31), style: figure.style)
+        ui.label(after[at].text, style: after[at].style)
+      })
+    }
+  })
+
+  explain_shuttle()
+}
+
+// A line on one side of tonight's report.
+type Figure { title: Text = "", text: Text = "", style: Style = palette.plain }
+
+fn figures(heading: Str, forecast: Forecast, station: Station) -> List<Figure> {
+  day = forecast.report
+  [
+    Figure { text: heading, style: palette.heading },
+    Figure { title: "Homes", text: "{day.homes}%", style: palette.of_percent(day.homes) },
+    Figure { title: "Lunch", text: "{day.lunch}%", style: palette.of_percent(day.lunch) },
+    Figure { title: "Concert", text: "{day.concert}%", style: palette.of_percent(day.concert) },
+    Figure { title: "Teacups", text: "{day.cups} broken," },
+    Figure { text: "which cost {day.cups * mood_per_cup} in mood" },
+    Figure { title: "Mood", text: "{day.mood()}", style: palette.of_percent(day.mood()) },
+    Figure {},
+    Figure { title: "Shuttle", text: with_sign(forecast.growth) },
+    Figure { title: "Income", text: "{day.rent()} in rent, {day.tickets} in tickets" },
+    Figure { title: "Harvest", text: "{day.crop} meals, for {day.residents} people" },
+    Figure { title: "Worst", text: forecast.trace.worst_cause()?.title_on(station) else "None" },
+    Figure { title: "Credits", text: "{forecast.credits} after midnight" },
+  ]
+}
+
+fn explain_shuttle() {
   ui.text(
     "People come at a mood of {mood_to_attract}, and leave below {mood_to_stay}.",
     style: palette.muted,

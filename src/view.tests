@@ -530,3 +530,55 @@ test "a forecast in which everybody leaves doesn't end the game" {
   game.play_to_midnight()
   expect game.screen().contains("Everybody has left")
 }
+
+// The two sides of a line in tonight's report.
+fn sides_of(screen: Str, title: Str) -> List<Text> {
+  (_, some(rest)) = screen.cut_text("│ {title.pad_end(9)}") else panic("{title} is in the report")
+  rest.cut_text("│").0.split_text("  ").filter(side => not side.is_blank()).map(side => side.trim())
+}
+
+test "on the board, r gives tonight's report, without and with the plan" {
+  var game = game_at(6)
+  screen = game.press("d" + home_canteen_and_farm + "r")
+  expect screen.contains("╭ Tonight ") and not screen.contains("Yesterday")
+  expect sides_of(screen, "") == ["Without the plan", "With the plan"]
+  expect sides_of(screen, "Homes") == ["100%", "100%"]
+  expect sides_of(screen, "Lunch") == ["91%", "93%"]
+  expect sides_of(screen, "Concert") == ["97%", "97%"]
+  expect sides_of(screen, "Teacups") == ["3 broken,", "0 broken,"]
+  expect screen.contains("which cost 6 in mood") and screen.contains("which cost 0 in mood")
+  expect sides_of(screen, "Mood") == ["89", "96"]
+  expect sides_of(screen, "Shuttle") == ["+4", "+8"]
+  expect sides_of(screen, "Income") == ["44 in rent, 0 in tickets", "46 in rent, 0 in tickets"]
+  expect sides_of(screen, "Harvest") == ["20 meals, for 12 people", "24 meals, for 12 people"]
+  expect sides_of(screen, "Worst") == ["Lunch at 4 o'clock", "Concert at 6 o'clock"]
+  expect sides_of(screen, "Credits") == ["194 after midnight", "56 after midnight"]
+  expect game.press(escape + escape + "r").contains("The first report comes at midnight.")
+}
+
+test "an empty plan's report is the same on both sides" {
+  (hours, minutes) = each((6, 0), (23, 58))
+  var game = game_at(hours, minutes)
+  screen = game.press("dr")
+  for (title, figure) in [
+    ("Homes", "100%"),
+    ("Lunch", "91%"),
+    ("Concert", "97%"),
+    ("Worst", "Lunch at 4 o'clock"),
+    ("Credits", "194 after midnight"),
+  ] {
+    expect sides_of(screen, title) == [figure, figure]
+  }
+}
+
+test "each side names its worst cause as its own station would" {
+  var game = game_at(6)
+  screen = game.press("d" + right.repeat(4) + "cr")
+  expect sides_of(screen, "Worst") == ["Lunch at 4 o'clock", "Lunch at 4 o'clock, outer"]
+}
+
+test "a day with no rattle has no worst cause, whatever yesterday had" {
+  var game = game_at(0)
+  screen = game.press("dp" + "-".repeat(26) + "r")
+  expect sides_of(screen, "Worst") == ["Lunch at 4 o'clock", "None"]
+}
