@@ -20,6 +20,7 @@ isn't saved.
 | v, i o | Open or shut this tank's valve. Carry a cask in or out by hand |
 | p | Buy stronger pumps |
 | Space, 1 2 3 | Pause. Set the pace |
+| d | Open the drawing board. There, u takes an order back, Enter carries out the plan, and Escape drops it |
 | r, ?, q | Yesterday's report. Help. Quit, or start a new game |
 
 - **Gravity** grows with the spin and the distance from the hub. Homes like it heavy, farms and
@@ -46,6 +47,10 @@ isn't saved.
 - **Each midnight** the shuttle brings newcomers if there are beds and the mood is good, or takes
   people away if it's bad. Then one room, marked `*`, gets the next day's headline event, and draws
   up to twice its usual crowd.
+- **The drawing board** lets you try orders while time stands still. It shows the station with your
+  plan, and how the day will end if you give no more orders: the trace at midnight, any clash, and
+  the broken cups, the mood and the shuttle, each without the plan and then with it. There, `r`
+  gives tonight's report. The game doesn't change until you press Enter.
 
 ## What's proved
 - **Water.** The tanks always hold 120 whole casks between them, and none overflows or goes below

@@ -18,6 +18,7 @@ const key_list = [
   ("[ ]", "move an event", "i o", "carry a cask in or out"),
   ("space", "pause", "p", "buy stronger pumps"),
   ("1 2 3", "set the pace", "r ? q", "report, this help, quit"),
+  ("d", "the drawing board", "u", "take back an order on the board"),
 ]
 
 table title_of(dialog: Dialog, is_planning: Bool) -> Str {
@@ -72,7 +73,7 @@ pub fn show(edit state: App, dialog: Dialog) {
 
 fn help() {
   ui.text(
-    "Grow the settlement to {goal_residents} people. Newcomers land at midnight if there are beds and the mood is good. That takes lunch, music, the right gravity in each room, and teacups in one piece."
+    "Grow the settlement to {goal_residents} people. Newcomers land at midnight if there are beds and the mood is good. That takes lunch, music, the right gravity in each room, and teacups in one piece. Press d to try a plan on the drawing board, and see how the day would end."
   )
   ui.text(
     "Every crowd drags the center of mass ◆ off the hub, and the pumps are slow to follow. Above {rattle_limit} mg the cups rattle. The trace names the culprit: C@4 is the canteen at 4 o'clock, V is shut valves, and L is the layout. The room marked * draws up to twice its usual crowd today."

@@ -269,6 +269,12 @@ test "the help says how many the headline event draws" {
 
 test "the help explains the tag V" { expect screen_after("?").contains("V is shut valves") }
 
+test "the help tells of the drawing board" {
+  screen = screen_after(each("?", "d?"))
+  expect screen.contains("d      the drawing board") and screen.contains("how the day would end.")
+  expect screen.contains("╰──") and not screen.contains("…")
+}
+
 test "no order gets through a dialog" { expect screen_after(right + "rh\r").contains("150 cr") }
 
 test "it takes a second q to give up a game" {
