@@ -1,6 +1,9 @@
+import extra/term_ui as ui
+import ./app { App }
 import ./clock { hour }
 import ./geometry { Deck, Sector }
 import ./rooms { Kind }
+import ./view
 
 const canteen = Plot { sector: 4, deck: :middle }
 
@@ -196,4 +199,43 @@ test "the most crowded station gets through its worst day" {
   settlement.run_for(24 * hour)
   expect settlement.yesterday?.report.mood() == 0
   expect_sound(settlement.station)
+}
+
+fn screen_of(edit state: App) -> Text {
+  var session = ui.Session.new((80, 24))
+  session.render((edit provider) => with ui.View = edit provider { view.show(edit state) }).text()
+}
+
+// This is here because only this file can hand out credits and people.
+test "the board has room for the longest names and the largest numbers" {
+  var settlement = Settlement { ..Settlement.new(1), credits: 10_000_000, meals: 1_000_000 }
+  for taken in [canteen, plot(6, :inner), plot(8, :middle)] { settlement.obey(:take_down(taken)) }
+
+  // The headline concert has a namesake, rattles the cups most, and clashes with lunch.
+  for deck in [Deck.middle, Deck.inner] { settlement.obey(:build(plot(10, deck), :hall)) }
+
+  settlement.obey(:build(plot(4, :middle), :canteen))
+  for _ in 0..12 { settlement.obey(:reschedule(plot(10, :middle), :earlier)) }
+  for deck in [Deck.inner, Deck.middle, Deck.outer] {
+    for sector in 0..12 {
+      settlement.obey(:build(plot(sector, deck), :home)) catch :occupied {}
+    }
+  }
+
+  for _ in 0..24 { settlement.obey(:spin_faster) }
+  _ = settlement.welcome(1000)
+  settlement.station.announce(settlement.station.events().first())
+
+  var state = App { seed: 1, settlement, dialog: none, cursor: plot(10, :middle) }
+  state.open_board()
+  state.give(:adjust_tank(plot(0, :rim), :take_down))
+  board = screen_of(edit state)
+  expect board.contains("264/80 people  1000000 meals  9998640 cr") and not board.contains("…")
+  expect board.contains("Concert at 10 o'clock, middle: a clash will make 20 miss it.\n")
+  expect board.contains("Carry its water out with o.\n") and board.count(" H ") == 31
+
+  state.dialog = :report
+  report = screen_of(edit state)
+  expect report.count("Concert at 10 o'clock, middle ") == 2 and not report.contains("…")
+  expect report.count("9998964 after midnight") == 2 and report.contains("╰──")
 }
