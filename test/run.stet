@@ -32,6 +32,13 @@ fn main() {
   terminal.add("\x1b[A".bytes)
   wait_for(terminal, edit screen, "12 o'clock, rim")
 
+  // Try stronger pumps on the drawing board, and drop them.
+  terminal.add("dp".bytes)
+  wait_for(terminal, edit screen, "PLAN: 1 order")
+  wait_for(terminal, edit screen, "Tonight: cups")
+  terminal.add("\x1b".bytes)
+  wait_for(terminal, edit screen, "d plan")
+
   // Put up a tank, and let a whole day go by at the fastest pace.
   terminal.add("\x1b[Ct3".bytes)
   wait_for(terminal, edit screen, "130 cr")
