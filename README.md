@@ -87,6 +87,14 @@ isn't saved.
   just when that's three or more. Moving an event or taking a room down clears it, and no other
   order does. Finding the misses, breaking ties, and that the steward speaks of it from midnight,
   are only tested.
+- **Plans.** Opening the drawing board, giving orders there, taking them back and dropping the plan
+  leave the game, its luck, its pace and its pause exactly as they were. An accepted order goes at
+  the end of the plan, a refused one doesn't, and taking one back removes the last. Carrying out the
+  plan gives exactly the game in which just its orders were given, one by one. Which orders are
+  refused there, which key does what, and that the clock stays stopped, are only tested.
+- **The forecast.** Its report, shuttle, credits, trace and clash are exactly those that the game's
+  own ticks come to at the next midnight. The board's two forecasts are never out of date. How
+  they're shown, and that the next headline event isn't, are only tested.
 
 ## What's only tested
 Everything else: gravity, spin and wobble, broken cups, which event gets the blame, the daily tally
@@ -100,3 +108,7 @@ that the pumps couldn't mend before or after a change. With the valves set at da
 named for a rattle that the events made. The name is also compared with what happens when events are
 called off. Shut valves are checked against a plain trial of the pumps through days of random
 orders, and clashes and flat concerts against a plain count of who was where.
+
+Random plans on the drawing board, at any hour, are compared for two days with games that are played
+without it. A script times the board's keys on a full station, and taking back the last of 20,000
+orders.

@@ -2,6 +2,7 @@
 import ./board { Board }
 import ./geometry { Plot }
 import ./orders { Order }
+import ./plan { after_orders }
 import ./refusal { Refusal }
 import ./settlement { Settlement }
 
@@ -58,6 +59,15 @@ pub fn App.beat(edit self) {
 }
 
 pub fn App.give(edit self, order: Order) {
+  claim if old @board is some(before) {
+    is_same_game(old self, self)
+      and has_plan(
+        self,
+        before.plan.start(),
+        if @refusal is none { before.plan.orders + [order] } else { before.plan.orders },
+      )
+  }
+
   @orders_given += 1
   @refusal = none
   if edit @board is some(board) {
@@ -67,9 +77,19 @@ pub fn App.give(edit self, order: Order) {
   }
 }
 
-pub fn App.open_board(edit self) { (@board, @refusal) = (Board(@settlement), none) }
+pub fn App.open_board(edit self) {
+  claim is_same_game(old self, self) and not @is_running()
+  claim has_plan(self, @settlement, [])
+
+  (@board, @refusal) = (Board(@settlement), none)
+}
 
 pub fn App.take_back(edit self) {
+  claim is_same_game(old self, self)
+  claim if old @board is some(before) {
+    has_plan(self, before.plan.start(), before.plan.orders[..max(before.plan.orders.size - 1, 0)])
+  }
+
   if edit @board is some(board) and not board.plan.orders.is_empty() {
     board.take_back()
     @refusal = none
@@ -77,11 +97,33 @@ pub fn App.take_back(edit self) {
 }
 
 pub fn App.carry_out_plan(edit self) {
+  claim if old @board is some(board) {
+    identical(@settlement, after_orders(board.plan.start(), board.plan.orders))
+  }
+
   @settlement = @shown()
   @close_board()
 }
 
-pub fn App.close_board(edit self) { (@board, @refusal) = (none, none) }
+pub fn App.close_board(edit self) {
+  claim is_same_game(old self, self) and @board is none
+
+  (@board, @refusal) = (none, none)
+}
+
+spec fn has_plan(state: App, start: Settlement, orders: [Order]) -> Bool {
+  state.board is some(board)
+    and identical(board.plan.start(), start)
+    and board.plan.orders == orders
+}
+
+// The settlement takes in the game's luck, and the seed is where the next game's comes from.
+spec fn is_same_game(before: App, now: App) -> Bool {
+  identical(now.settlement, before.settlement)
+    and now.seed == before.seed
+    and now.pace == before.pace
+    and now.is_paused == before.is_paused
+}
 
 pub fn App.take_down(edit self) {
   @give(if @cursor.deck is :rim { :adjust_tank(@cursor, :take_down) } else { :take_down(@cursor) })

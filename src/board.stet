@@ -9,8 +9,14 @@ pub type Board {
   pub readonly without_plan: Forecast,
   pub readonly with_plan: Forecast,
 }
+  // Neither forecast is ever out of date.
+  claim identical(@without_plan, Forecast(@plan.start()))
+  claim identical(@with_plan, Forecast(@plan.settlement))
+  claim every method { identical(@plan.start(), (old @plan).start()) }
 
 pub fn Board.new(game: Settlement) -> Board {
+  claim identical(result.plan.start(), game) and result.plan.orders.is_empty()
+
   tonight = Forecast(game)
   Board { plan: Plan(game), without_plan: tonight, with_plan: tonight }
 }

@@ -79,6 +79,18 @@ pub fn Settlement.tick(edit self) {
       and have_moved_at_most(0, ticked.residents, @station.residents)
   }
 
+  // Until midnight, the clock goes on by two minutes and nobody comes or goes.
+  claim if not (old self).is_abandoned() {
+    (before, now) = (old @station.time, @station.time)
+    if before.minute + 2 < 24 * 60 {
+      now.day == before.day
+        and now.minute == before.minute + 2
+        and @station.residents.size == (old @station.residents).size
+    } else {
+      now.day == before.day + 1
+    }
+  }
+
   if @is_abandoned() { return }
 
   today = @station.time.day
