@@ -1,7 +1,10 @@
 # Notes
 
 ## Open questions about the spec
-None.
+- What should `x` do to one of the last three tanks? The ticket lets it take down a tank with water
+  in it, but two tanks hold only 100 of the 120 casks. Rule 1 comes first, so it's refused with "The
+  other tanks have no room for its water.", and no cask moves and nothing is paid. The details still
+  give its price, and if that's too much, the refusal is "You can't afford that yet."
 
 ## Rules that must always hold
 1. Water moves in whole casks, and none is ever made or lost. No tank overflows or goes below empty.
@@ -24,19 +27,22 @@ None.
     orders.
 11. Nothing that I try on the board and then drop or take back leaves any mark on the game, now or
     on a later day.
+12. Taking down a tank costs just the price that its details showed at that moment.
+13. The pumps' next move is chosen among the tanks that are left.
 
 ## Other rules that a player would notice
 - An available transfer goes from one tank to any other, both with their valves open. It's of one
   cask up to as many as the pumps can lift, that the first has and the second has room for. The
   pumps make one every two minutes.
 - Setting the tanks means choosing where on the rim they stand, opening or shutting their valves,
-  and having casks carried between them. A new tank comes empty, and only an empty one can be taken
-  down.
+  and having casks carried between them. A new tank comes empty.
 - The imbalance is the length of the station's total moment about the hub. Of equally good transfers,
   the pumps take the one between the oldest tanks, and then the smallest.
 - Pumps lift one cask of 25 kg, and can be strengthened to four. The tanks themselves weigh nothing.
 - A cask carried by hand comes from the fullest other tank or goes to the emptiest, whatever the
-  valves say.
+  valves say. So do the casks of a tank that's taken down, one at a time, in a single order that
+  takes no time. Of equally empty tanks, the oldest gets the cask. The first four count as built in
+  the order 12, 3, 6 and 9 o'clock, and one that's put up again is new.
 - Wobble is the gravity at the hub, so a slower spin softens it. The motor changes the spin by 0.15
   rpm an hour.
 - An event stays to blame after it ends, until the water that was pumped for it is back, or is
