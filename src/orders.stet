@@ -1,8 +1,8 @@
 // What the player can order, and what it costs.
-import ./geometry { Plot }
+import ./geometry { Plot, Sector }
 import ./rooms { Kind }
 import ./station { Station }
-import ./tanks { Adjustment, max_lift }
+import ./tanks { Adjustment, Tanks, max_lift }
 import ./timetable { slot_minutes }
 
 pub type Shift = earlier | later
@@ -23,10 +23,16 @@ pub table room_price(kind: Kind) -> Size {
   :hall    => 80
 }
 
-pub table adjustment_price(adjustment: Adjustment) -> Size {
-  :put_up                   => 20
-  :carry_in or :carry_out   => 1
-  :take_down or :turn_valve => 0
+const cask_price = 1
+
+// Taking a tank down costs as much as carrying its casks out, and pays nothing back.
+pub fn adjustment_price(tanks: Tanks, sector: Sector, adjustment: Adjustment) -> Size {
+  match adjustment {
+    :put_up => 20
+    :carry_in | :carry_out => cask_price
+    :take_down => if tanks.find(sector) is some(at) { tanks.all[at].casks * cask_price } else { 0 }
+    :turn_valve => 0
+  }
 }
 
 // Each cask of lift costs more than the one before. At the top, there's nothing left to buy.
@@ -43,7 +49,7 @@ pub fn Order.price(self, station: Station) -> Int {
     } else {
       0
     }
-    :adjust_tank(_, adjustment) => adjustment_price(adjustment)
+    :adjust_tank(plot, adjustment) => adjustment_price(station.tanks, plot.sector, adjustment)
     :strengthen_pumps => pump_price(station)
     :reschedule(_, _) | :spin_faster | :spin_slower => 0
   }

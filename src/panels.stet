@@ -13,7 +13,7 @@ import ./rooms { Kind, Room, venue_for, wanted_gravity }
 import ./settlement { Settlement, goal_residents }
 import ./spin { in_units }
 import ./station { Station }
-import ./tanks { max_lift, tank_casks }
+import ./tanks { Tanks, max_lift, tank_casks }
 import ./timetable { headline_title }
 
 const still_cup = "  c[_]  "
@@ -136,7 +136,7 @@ pub fn selection(state: App) {
     style: palette.heading,
   )
   if state.cursor.deck is :rim {
-    tank_details(station, state.cursor.sector)
+    tank_details(station.tanks, state.cursor.sector)
     ui.label(pump_offer(station))
   } else if station.room_at(state.cursor) is some(room) {
     room_details(station, room)
@@ -154,13 +154,13 @@ fn catalog(gravity: Int) {
   }
 }
 
-fn tank_details(station: Station, sector: Sector) {
-  at = station.tanks.find(sector)
-    else return ui.label("t Empty tank, {adjustment_price(:put_up)} credits")
-  tank = station.tanks.all[at]
+fn tank_details(tanks: Tanks, sector: Sector) {
+  at = tanks.find(sector)
+    else return ui.label("t Empty tank, {adjustment_price(tanks, sector, :put_up)} credits")
+  tank = tanks.all[at]
   ui.label("Tank: {tank.casks} of {tank_casks} casks", style: palette.water)
   ui.label(if tank.is_open { "v Shut its valve" } else { "v Open its valve, which is shut" })
-  ui.label("i o Carry a cask in or out, {adjustment_price(:carry_in)} credit")
+  ui.label("i o Carry a cask in or out, {adjustment_price(tanks, sector, :carry_in)} credit")
 }
 
 fn pump_offer(station: Station) -> Text {

@@ -12,7 +12,7 @@ pub table Refusal   | message: Str {
   dial_at_end       | "The spin dial goes no further."
   off_rim           | "Tanks are on the rim. Press the up arrow to go there."
   no_tank           | "There's no tank here."
-  tank_in_use       | "Only an empty tank can be taken down. Carry its water out with o."
+  too_few_tanks     | "The other tanks have no room for its water."
   no_water          | "There's no water to carry."
   no_room_for_water | "There's no room for another cask."
   strongest_pumps   | "The pumps are as strong as they come."

@@ -34,6 +34,7 @@ test "each order has its price" {
     (:adjust_tank(rim, :carry_in), 1),
     (:adjust_tank(rim, :carry_out), 1),
     (:adjust_tank(rim, :turn_valve), 0),
+    (:adjust_tank(plot(3, :rim), :take_down), 50),
     (:strengthen_pumps, 100),
     (:reschedule(canteen, :later), 0),
     (:spin_faster, 0),
@@ -228,11 +229,11 @@ test "the board has room for the longest names and the largest numbers" {
 
   var state = App { seed: 1, settlement, dialog: none, cursor: plot(10, :middle) }
   state.open_board()
-  state.give(:adjust_tank(plot(0, :rim), :take_down))
+  state.give(:reschedule(plot(0, :rim), :later))
   board = screen_of(edit state)
   expect board.contains("264/80 people  1000000 meals  9998640 cr") and not board.contains("…")
   expect board.contains("Concert at 10 o'clock, middle: a clash will make 20 miss it.\n")
-  expect board.contains("Carry its water out with o.\n") and board.count(" H ") == 31
+  expect board.contains("a music hall to change its time.\n") and board.count(" H ") == 31
 
   state.dialog = :report
   report = screen_of(edit state)

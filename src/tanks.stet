@@ -23,6 +23,7 @@ pub data Transfer { from: Size, to: Size, casks: Lift }
 // What the player can do at a place on the rim.
 pub type Adjustment = put_up | take_down | turn_valve | carry_in | carry_out
 
+// The tanks are listed from the oldest to the newest.
 pub type Tanks { pub readonly all: List<Tank>, pub readonly lift: Lift = 1 }
   // No water is ever made or lost.
   claim @all.sum(tank => tank.casks) == total_casks
@@ -170,17 +171,25 @@ pub fn Tanks.adjust(edit self, sector: Sector, adjustment: Adjustment) {
     (:put_up, none) => @all.push(Tank { sector, casks: 0 })
     (:put_up, some(_)) => fail Refusal.occupied
     (_, none) => fail Refusal.no_tank
-    (:take_down, some(at)) => {
-      if @all[at].casks > 0 { fail Refusal.tank_in_use }
-      _ = @all.remove(at)
-    }
+    (:take_down, some(at)) => @take_down(at)
     (:turn_valve, some(at)) => @all[at].is_open = not @all[at].is_open
     (:carry_in, some(to)) => @carry(@other_than(to, tank => -tank.casks), to)
     (:carry_out, some(from)) => @carry(from, @other_than(from, tank => tank.casks))
   }
 }
 
-// Returns the tank with the lowest rank, leaving one out.
+// Its casks are carried out first, one at a time.
+fn Tanks.take_down(edit self, from: Size) {
+  if (@all.size - 1) * tank_casks < total_casks { fail Refusal.too_few_tanks }
+
+  while @all[from].casks > 0 {
+    @move(Transfer { from, to: @other_than(from, tank => tank.casks), casks: 1 })
+  }
+
+  _ = @all.remove(from)
+}
+
+// Returns the oldest tank with the lowest rank, leaving one out.
 fn Tanks.other_than(self, one: Size, rank: fn(Tank) -> Int) -> Size {
   sector = @all[one].sector
   @all.find_min_by(tank => (tank.sector == sector, rank(tank))) else panic("there are tanks")

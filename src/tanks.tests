@@ -50,15 +50,14 @@ test "a cask is carried from the fullest other tank, or to the emptiest" {
   expect levels(tanks) == [32, 28, 30, 30]
 }
 
-test "a tank comes empty, and comes down only when it's empty" {
+test "a tank comes empty, and comes down with or without water in it" {
   var tanks = Tanks.new()
   expect tanks.adjust(0, :put_up) fails :occupied
   expect tanks.adjust(1, :turn_valve) fails :no_tank
   tanks.adjust(1, :put_up)
   expect tanks.adjust(1, :carry_out) fails :no_water
   tanks.adjust(1, :carry_in)
-  expect tanks.adjust(1, :take_down) fails :tank_in_use
-  tanks.adjust(1, :carry_out)
+  if each(true, false) { tanks.adjust(1, :carry_out) }
   tanks.adjust(1, :take_down)
   expect tanks == Tanks.new()
 }
@@ -71,6 +70,60 @@ test "three tanks are the fewest that hold all of the water" {
   expect tanks.adjust(3, :carry_out) fails :no_room_for_water
   expect tanks.adjust(6, :carry_in) fails :no_room_for_water
   expect levels(tanks) == [20, 50, 50]
+}
+
+test "none of the last three tanks comes down, and none of its water moves" {
+  var tanks = Tanks.new()
+  tanks.adjust(0, :take_down)
+  expect tanks.adjust(each(3, 6, 9), :take_down) fails :too_few_tanks
+  expect levels(tanks) == [40, 40, 40]
+}
+
+test "a tank that's put up again is the newest, and so the last to get a cask" {
+  var tanks = Tanks.new()
+  tanks.adjust(0, :take_down)
+  for sector in [5, 0] { tanks.adjust(sector, :put_up) }
+  tanks.adjust(3, :carry_in)
+  tanks.adjust(3, :take_down)
+  expect tanks.all.map(tank => (tank.sector, tank.casks)) == [(6, 39), (9, 40), (5, 21), (0, 20)]
+}
+
+// The tanks that would be left, or none if one of them would overflow.
+fn plain_take_down(all: [Tank], gone: Tank) -> List<Tank>? {
+  var left = all.filter(tank => tank != gone)
+  for _ in 0..gone.casks {
+    var emptiest = 0
+    for at, tank in left {
+      if tank.casks < left[emptiest].casks { emptiest = at }
+    }
+
+    if left[emptiest].casks == 50 { return none }
+    left[emptiest].casks += 1
+  }
+
+  left
+}
+
+test "after any work on the tanks, each comes down as a plain count of its casks says" (
+  steps: [(Sector, Adjustment, Casks); 20],
+) {
+  var tanks = Tanks.new()
+  for (sector, adjustment, times) in steps {
+    for _ in 0..times {
+      tanks.adjust(sector, adjustment) catch _ {}
+    }
+
+    for tank in tanks.all {
+      var tried = copy tanks
+      if plain_take_down(tanks.all, tank) is some(left) {
+        tried.adjust(tank.sector, :take_down)
+        expect tried.all == left
+      } else {
+        expect tried.adjust(tank.sector, :take_down) fails :too_few_tanks
+        expect tried == tanks
+      }
+    }
+  }
 }
 
 test "extra casks go back where they're missing, as far as there's water and room" {
