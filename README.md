@@ -14,7 +14,7 @@ isn't saved.
 |-|-|
 | ← → and ↑ ↓ | Go round the ring, and out to the rim or in toward the hub |
 | h f c m | Build a home, a farm, a canteen or a music hall |
-| t, x | Build a tank on the rim. Take down a room or an empty tank |
+| t, x | Build a tank on the rim. Take down a room or a tank |
 | - + | Set the spin |
 | [ ] | Move this room's event half an hour earlier or later |
 | v, i o | Open or shut this tank's valve. Carry a cask in or out by hand |
@@ -28,6 +28,10 @@ isn't saved.
 - **Balance.** Yellow dots are people walking, and a room's tile counts those inside. They drag the
   center of mass ◆ off the hub, and the pumps follow slowly. Rooms that face each other, with events
   at the same time, cancel out.
+- **Taking down a tank** with `x` is one order, which costs 1 credit for each cask in it and pays
+  nothing back. Its details show the price. Each cask goes to the other tank that's then the
+  emptiest, or the oldest of those, whatever the valves say. The last three tanks can't be taken
+  down, since two wouldn't hold all of the water.
 - **The trace** shows the day's wobble above the timetable, and names the culprit: `C@4` is the
   canteen at 4 o'clock, `V` is shut valves, and `L` is the layout. Above the dotted line, teacups
   rattle and break. If two canteens share an hour, the Cause and Worst lines give the deck too.

@@ -158,8 +158,10 @@ fn tank_details(tanks: Tanks, sector: Sector) {
   at = tanks.find(sector)
     else return ui.label("t Empty tank, {adjustment_price(tanks, sector, :put_up)} credits")
   tank = tanks.all[at]
-  ui.label("Tank: {tank.casks} of {tank_casks} casks", style: palette.water)
-  ui.label(if tank.is_open { "v Shut its valve" } else { "v Open its valve, which is shut" })
+  (valve, turn) = if tank.is_open { ("open", "Shut") } else { ("shut", "Open") }
+  price = adjustment_price(tanks, sector, :take_down)
+  ui.label("Tank: {tank.casks} of {tank_casks} casks, valve {valve}", style: palette.water)
+  ui.label("v {turn} it  x Take down, {price.with_noun("credit", "credits")}")
   ui.label("i o Carry a cask in or out, {adjustment_price(tanks, sector, :carry_in)} credit")
 }
 
