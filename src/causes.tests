@@ -218,6 +218,11 @@ test "water that's carried to a shut tank during lunch isn't lunch's doing" {
     == ["14:18-14:24 The layout", "14:26-18:00 Shut valves"]
 }
 
+test "a tank that's taken down during lunch leaves a rattle that isn't lunch's" {
+  day = first_day([], [at_time(13, 0, [at_tank(6, :take_down)])])
+  expect day.rattles[1..3] == ["12:16-12:54 Lunch at 4 o'clock", "13:02-18:30 The layout"]
+}
+
 test "stranded water is the valves' once a later crowd has hidden it and stilled the cups" {
   day = first_day([], [at_time(8, 0, shut_valves())])
   expect day.rattles[3..] == [
@@ -328,7 +333,17 @@ fn meddle(edit station: Station, edit rng: Rng) {
   }
 }
 
+// About four times a day, puts up a tank or takes one down.
+fn move_tanks(edit station: Station, edit rng: Rng) {
+  tank = station.tanks.all[rng.below(station.tanks.all.size)]
+  orders = [at_tank(rng.below(12), :put_up), at_tank(tank.sector, :take_down)]
+  if orders.get(rng.below(300)) is some(order) {
+    order.carry_out(edit station) catch _ {}
+  }
+}
+
 test "once its crowd is elsewhere and the ring has been at rest, an event isn't named" (seed: u64) {
+  moves_tanks = each(false, true)
   var rng = random.new(seed), trace = Trace.new()
   var station = before_dawn(any_rooms(edit rng), seed), suspects = Set<Cause>()
 
@@ -336,6 +351,7 @@ test "once its crowd is elsewhere and the ring has been at rest, an event isn't 
   var errands = List.filled(station.residents.size, Set<Cause>())
   for _ in 0..ticks_by_day {
     meddle(edit station, edit rng)
+    if moves_tanks { move_tanks(edit station, edit rng) }
     station.tick()
     trace.record(station)
     if station.transfer is none and not is_rattling(station) { suspects.clear() }
@@ -369,14 +385,14 @@ test "of events in turn, the only one whose calling off would help is the one na
 }
 
 test "a crowd that sets out in a rattle isn't named unless its steps could matter" (seed: u64) {
-  expect_crowd_is_named_for_its_steps(seed)
+  expect_crowd_is_named_for_its_steps(seed, moves_tanks: each(false, true))
 }
 
 test "nor if its room is built while another crowd has the tanks full" {
-  expect_crowd_is_named_for_its_steps(14_243)
+  expect_crowd_is_named_for_its_steps(14_243, moves_tanks: false)
 }
 
-fn expect_crowd_is_named_for_its_steps(seed: u64) {
+fn expect_crowd_is_named_for_its_steps(seed: u64, moves_tanks: Bool) {
   var rng = random.new(seed), trace = Trace.new()
   var rooms = any_rooms(edit rng)
   for edit room in rooms {
@@ -389,6 +405,7 @@ fn expect_crowd_is_named_for_its_steps(seed: u64) {
   var moved = Map<Cause, Int>()
   for _ in 0..ticks_by_day {
     meddle(edit station, edit rng)
+    if moves_tanks { move_tanks(edit station, edit rng) }
     spots = station.residents.map(resident => resident.spot)
     station.tick()
     trace.record(station)
@@ -517,6 +534,7 @@ test "no event is left with a rattle that the player made while its crowd was ou
     List.filled(rng.below(25), at_tank(sector, :carry_out)),
     [at_tank((sector + 3) % 12, :turn_valve)] + build_homes([(sector + 1) % 12]),
     build_homes([sector, (sector + 1) % 12]),
+    [at_tank(3 * rng.below(4), :take_down)],
   ]
   change = changes[rng.below(changes.size)]
   mid_event = station.events()[rng.below(3)].start + tick_minutes * rng.below(45)
