@@ -61,14 +61,16 @@ fn press(edit state: App, edit session: ui.Session, key: Str) -> Duration {
   Clock.monotonic() - start
 }
 
-fn time_keys(game: Settlement) -> Duration {
+const up = "\x1b[A"
+const right = "\x1b[C"
+
+// `keys` has a space after each key, and leaves a plan of this many orders.
+fn time_keys(game: Settlement, keys: Str, orders: Size) -> Duration {
   var state = App { seed: 1, settlement: game, dialog: none }, session = ui.Session.new((80, 24))
   var slowest = press(edit state, edit session, "")
-  for key in ("d" + "+-".repeat(35) + "u".repeat(10) + "r\r").chars {
-    slowest = max(slowest, press(edit state, edit session, "{key}"))
-  }
+  for key in keys.split(' ') { slowest = max(slowest, press(edit state, edit session, key)) }
 
-  if state.board?.plan.orders.size != 60 { panic("the plan should have 60 orders left") }
+  if state.board?.plan.orders.size != orders { panic("the plan should have {orders} orders left") }
   slowest
 }
 
@@ -90,7 +92,12 @@ fn time_taking_back(game: Settlement) -> Duration {
 fn main() {
   game = full_station()
   if game.station.rooms.size != 36 or game.station.residents.size < 150 { panic("it isn't full") }
-  slowest = time_keys(game) + time_taking_back(game)
+  spinning = time_keys(game, "d " + "+ - ".repeat(35) + "u ".repeat(10) + "r \r ", orders: 60)
+
+  // Every tank is replaced three times, and then all but the last three are taken down.
+  tank_keys = "x t {right} ".repeat(36) + "x {right} ".repeat(12) + "u ".repeat(20)
+  moving_tanks = time_keys(game, "d {up} {tank_keys}", orders: 61)
+  slowest = max(spinning, moving_tanks) + time_taking_back(game)
   Console.print("With {game.station.residents.size} people, a key takes up to {slowest}.")
   if slowest > time_to_answer { panic("that's too slow") }
 }

@@ -44,6 +44,13 @@ fn main() {
   wait_for(terminal, edit screen, "130 cr")
   wait_for(terminal, edit screen, "C@4")
   wait_for(terminal, edit screen, "Day 2")
+
+  // Take down the tank at 3, water and all.
+  terminal.add("\x1b[C\x1b[C".bytes)
+  wait_for(terminal, edit screen, "3 o'clock, rim")
+  wait_for(terminal, edit screen, "x Take down")
+  terminal.add("x".bytes)
+  wait_for(terminal, edit screen, "t Empty tank")
   terminal.add("qq".bytes)
 
   // Read to the end, since it can't end while the terminal's buffer is full.
