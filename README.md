@@ -81,7 +81,13 @@ isn't saved.
   passing through a room, or leaving it, take no place.
 - **Orders.** One that's refused changes nothing in the settlement. One that's carried out costs its
   price, and the credits never go below zero. It's refused as too costly just when its price is more
-  than you have. The prices, and the rest of what an order does, are only tested.
+  than you have. Except for taking down a tank, the prices and the rest of what an order does are
+  only tested.
+- **Taking down a tank** is refused just when it holds more casks than you have credits, or is one
+  of the last three. Otherwise it costs 1 credit a cask, takes no time, and removes that tank and no
+  other, so the pumps choose among those that are left. Those keep their valves, none loses water,
+  and none gets a cask while another is emptier, or as empty and older. That the details show that
+  price is only tested.
 - **The trace.** A reading keeps the worst wobble of its ten minutes, with the cause that was named
   at that moment. Whether that cause is right, and how the trace is drawn, are only tested.
 - **Shut valves** are named, on the trace or the Cause line, only while the cups rattle and a trial

@@ -57,6 +57,7 @@ pub fn Order.price(self, station: Station) -> Int {
 
 pub fn Order.carry_out(self, edit station: Station) {
   claim if fails { identical(station, old station) }
+  claim never (fails :too_costly)
 
   match self {
     :build(plot, kind) => station.build(plot, kind)

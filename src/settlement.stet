@@ -8,6 +8,7 @@ import ./refusal { Refusal }
 import ./rooms { Room }
 import ./station { Station, have_moved_at_most, stand_still }
 import ./tally { Report, Tally }
+import ./tanks { is_taken_down }
 import ./wobble { Trace }
 
 const first_settlers = 12
@@ -131,6 +132,18 @@ pub fn Settlement.obey(edit self, order: Order) {
   claim (fails :too_costly) == (order.price(old @station) > old @credits)
   claim if succeeds {
     @clash == if order is :reschedule(_, _) | :take_down(_) { none } else { old @clash }
+  }
+
+  // A tank comes down for a credit a cask, unless that's too much or it's one of the last three.
+  claim every at, tank in old @station.tanks.all {
+    if order == :adjust_tank(Plot { sector: tank.sector, deck: :rim }, :take_down) {
+      fails == (tank.casks > old @credits or (old @station.tanks.all).size <= 3)
+        and if succeeds {
+          @credits == old @credits - tank.casks
+            and is_taken_down(old @station.tanks.all, @station.tanks.all, at)
+            and @station.time == old @station.time
+        }
+    }
   }
 
   price = order.price(@station)

@@ -180,9 +180,19 @@ pub fn Tanks.adjust(edit self, sector: Sector, adjustment: Adjustment) {
 
 // Its casks are carried out first, one at a time.
 fn Tanks.take_down(edit self, from: Size) {
+  proved require from < @all.size
+  claim never panics
+  claim terminates
+  claim fails == ((old @all).size <= 3)
+  claim if fails { identical(self, old self) } else { is_taken_down(old @all, @all, from) }
+
   if (@all.size - 1) * tank_casks < total_casks { fail Refusal.too_few_tanks }
 
   while @all[from].casks > 0 {
+    decreases @all[from].casks
+    invariant is_topped_up(old @all, @all, from)
+
+    proof full_tanks_hold_their_casks(@all, from)
     @move(Transfer { from, to: @other_than(from, tank => tank.casks), casks: 1 })
   }
 

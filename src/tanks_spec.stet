@@ -43,6 +43,26 @@ spec fn is_moved(before: [Tank], now: [Tank], transfer: Transfer) -> Bool {
   }
 }
 
+// The tank at `gone` is no more, and the others have its water.
+pub spec fn is_taken_down(before: [Tank], now: [Tank], gone: Int) -> Bool {
+  0 <= gone < before.size and is_topped_up(before[..gone] + before[gone + 1..], now, none)
+}
+
+// The tanks keep their order, places and valves. Leaving out any `source`, none has lost water, and
+// no tank got a cask while another was emptier, or as empty and older.
+spec fn is_topped_up(before: [Tank], now: [Tank], source: Size?) -> Bool {
+  now.size == before.size and every at, tank in now {
+    tank.sector == before[at].sector
+      and tank.is_open == before[at].is_open
+      and (at == source or tank.casks >= before[at].casks)
+      and every other in 0..now.size {
+        if tank.casks > before[at].casks and other != source {
+          tank.casks <= now[other].casks + Int(at < other)
+        }
+      }
+  }
+}
+
 spec fn shift_x(all: [Tank], transfer: Transfer) -> Int {
   if transfer.from >= all.size or transfer.to >= all.size { return 0 }
   (cask_moment(all[transfer.to].sector).x - cask_moment(all[transfer.from].sector).x)
@@ -118,4 +138,13 @@ spec fn is_best_so_far(
         least <= after(tanks.all, other, imbalance.x, imbalance.y)
       }
     }
+}
+
+// So of four or more tanks, some other than `source` always has room for a cask.
+proof fn full_tanks_hold_their_casks(all: [Tank], source: Size) {
+  claim if every at, tank in all { at == source or tank.casks == tank_casks } {
+    all.sum(tank => tank.casks) >= (all.size - Int(source < all.size)) * tank_casks
+  }
+
+  if all.size > 0 { full_tanks_hold_their_casks(all[..all.size - 1], source) }
 }
