@@ -57,54 +57,58 @@ isn't saved.
   gives tonight's report. The game doesn't change until you press Enter.
 
 ## What's proved
+The proofs stop short of the keyboard and the screen. So for every rule here, which key does what,
+and that the screen shows the right names, prices and figures, are only tested.
+
 - **Water.** The tanks always hold 120 whole casks between them, and none overflows or goes below
-  empty. Only the pumps and your orders about a tank move it, and the shuttle doesn't.
-- **The pumps.** In every tick, they make an available transfer that reduces the imbalance, and no
-  other would have reduced it more. They rest only if none helps. The last transfer is kept only
-  while its tanks are as it left them. How it's shown, and which of two equally good transfers they
-  take, are only tested.
+  empty. Only the pumps and your orders about a tank move it.
+- **The pumps.** In every tick, which is two minutes of the game, they make the available transfer
+  that most reduces the imbalance. They rest only if none helps. Which of two equally good transfers
+  they take is only tested.
 - **Weight.** The imbalance that the pumps answer to counts every room, all of the water, and every
-  resident on the spot where that resident is standing after the tick's step. The table that turns a
-  spot into centimeters, and the weight of a cask, are only tested, against trigonometry.
+  resident where that resident is standing at that moment. The distances, and what a room or a cask
+  weighs, are only tested.
 - **Walking.** In a tick, nobody moves more than one step, and no order moves anybody. Each tick
   takes everybody a step nearer the latest event that they're due at, or else nearer home, until
   they're there. That they arrive in time, and are home by midnight, is only tested.
 - **The shuttle.** Newcomers step off at the hub, the latest to arrive are the first to leave, and
-  those who stay aren't moved. How many come or go is only tested.
-- **Beds.** Everybody's home is standing, and no home has more people than beds. A newcomer is
-  turned away only if every home is full. A home can be taken down just when the others have enough
-  beds, and then its people all get one. Which home they get is only tested. Taking a room down
-  removes that room and no other.
+  those who stay aren't moved. A newcomer who asks for a bed is turned away only if every home is
+  full. How many ask, and how many leave, are only tested.
+- **Beds.** Everybody's home is standing, and no home has more people than beds. A home can be taken
+  down just when the others have enough beds, and then its people all get one. Which home they get
+  is only tested.
 - **Places.** No room is booked for more people than it has places, and every booking is for an
-  event that's on the timetable. That a free place is given out, and to whom, is only tested,
-  against a plain count of the seats. So is the number of places in each room. People who are
-  passing through a room, or leaving it, take no place.
+  event that's on the timetable. People who are only passing through a room don't count. How many
+  places a room has, that free ones are given out, and who gets them, are only tested.
 - **Orders.** One that's refused changes nothing in the settlement. One that's carried out costs its
   price, and the credits never go below zero. It's refused as too costly just when its price is more
-  than you have. Except for taking down a tank, the prices and the rest of what an order does are
-  only tested.
+  than you have. Taking a room down removes that room and no other. Unless this list says so, what
+  an order's price is, and what the order does, are only tested.
 - **Taking down a tank** is refused just when it holds more casks than you have credits, or is one
   of the last three. Otherwise it costs 1 credit a cask, takes no time, and removes that tank and no
-  other, so the pumps choose among those that are left. Those keep their valves, none loses water,
-  and none gets a cask while another is emptier, or as empty and older. That the details show that
-  price is only tested.
-- **The trace.** A reading keeps the worst wobble of its ten minutes, with the cause that was named
-  at that moment. Whether that cause is right, and how the trace is drawn, are only tested.
-- **Shut valves** are named, on the trace or the Cause line, only while the cups rattle and a trial
-  run of the pumps with every valve open stills them. That trial itself, and that they're named
-  whenever they should be, are only tested.
-- **Clashes.** Of the misses that were found, the event with the most is picked, with their number,
-  just when that's three or more. Moving an event or taking a room down clears it, and no other
-  order does. Finding the misses, breaking ties, and that the steward speaks of it from midnight,
-  are only tested.
+  other, so the pumps choose among those that are left. Those keep their valves and their own water.
+  Each cask goes to the emptiest, or to the oldest of those. That the game keeps track of which tank
+  is older is only tested.
+- **The trace.** For each ten minutes, it keeps the worst wobble that was measured, with the cause
+  that was named at that moment. That the wobble is measured in every tick, and that the right cause
+  is named, are only tested.
+- **Shut valves** are blamed only at a moment when the cups rattle, and a trial run of the pumps
+  with every valve open stills them. That trial itself, and that they're blamed whenever they should
+  be, are only tested.
+- **Clashes.** Finding who missed an event by a clash is only tested. From those people, the game
+  picks the event that the most missed, and counts them. It picks none if that's fewer than three.
+  Moving an event or taking a room down clears that warning, and no other order does. Which of two
+  equally missed events is picked, and when the steward speaks of it, are only tested.
 - **Plans.** Opening the drawing board, giving orders there, taking them back and dropping the plan
   leave the game, its luck, its pace and its pause exactly as they were. An accepted order goes at
   the end of the plan, a refused one doesn't, and taking one back removes the last. Carrying out the
-  plan gives exactly the game in which just its orders were given, one by one. Which orders are
-  refused there, which key does what, and that the clock stays stopped, are only tested.
-- **The forecast.** Its report, shuttle, credits, trace and clash are exactly those that the game's
-  own ticks come to at the next midnight. The board's two forecasts are never out of date. How
-  they're shown, and that the next headline event isn't, are only tested.
+  plan gives just its orders, one by one, with no mark of any that you took back.
+- **The forecast** is always for the plan as it now stands, beside one for no plan. Each gives the
+  report, shuttle, credits, trace and clash of a copy of the game that's played to the next
+  midnight.
+
+Plans and the forecast both work on a copy of the game. That the copy takes an order and passes a
+tick just as the real game does, and that the real clock stays stopped meanwhile, are only tested.
 
 ## What's only tested
 Everything else: gravity, spin and wobble, broken cups, which event gets the blame, the daily tally
