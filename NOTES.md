@@ -1,10 +1,7 @@
 # Notes
 
 ## Open questions about the spec
-- What should `x` do to one of the last three tanks? The ticket lets it take down a tank with water
-  in it, but two tanks hold only 100 of the 120 casks. Rule 1 comes first, so it's refused with "The
-  other tanks have no room for its water.", and no cask moves and nothing is paid. The details still
-  give its price, and if that's too much, the refusal is "You can't afford that yet."
+None.
 
 ## Rules that must always hold
 1. Water moves in whole casks, and none is ever made or lost. No tank overflows or goes below empty.
@@ -29,6 +26,10 @@
     on a later day.
 12. Taking down a tank costs just the price that its details showed at that moment.
 13. The pumps' next move is chosen among the tanks that are left.
+14. The last three tanks can't be taken down, since two hold only 100 of the 120 casks. `x` is
+    refused with "The other tanks have no room for its water.", and no cask moves and nothing is
+    paid. The details still give its price, and if that's too much, the refusal is "You can't afford
+    that yet."
 
 ## Other rules that a player would notice
 - An available transfer goes from one tank to any other, both with their valves open. It's of one
