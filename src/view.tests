@@ -719,3 +719,47 @@ test "the pumps go on among the tanks that are left, though they were filling th
   // The ring is now heaviest toward six o'clock, and has no tank across from that.
   expect game.wait(1).contains("Pumps  1 cask, 6 → 9 o'clock")
 }
+
+// Moves to this hour on the middle deck, and then types the keys.
+fn Game.press_in(edit self, hour: Int, keys: Str = "") -> Text {
+  @press_at(hour, down + down + keys)
+}
+
+// Returns the screen when the clock next shows this time.
+fn Game.play_to(edit self, hours: Int, minutes: Int = 0) -> Text {
+  run_to(edit @state.settlement, hours, minutes)
+  @screen()
+}
+
+test "a canteen that's built just before a late lunch serves it" {
+  var game = paused_at(6)
+  _ = game.press_in(4, "]]]]")
+  _ = game.play_to(13, 40)
+  expect game.press_in(10, "c").contains("Lunch 14:00-15:30")
+  _ = game.play_to(0)
+  report = game.press("r")
+  for figure in ["Lunch    93%", "Teacups  1 broken", "Mood     94", "Shuttle  4 arrived"] {
+    expect report.contains(figure)
+  }
+}
+
+test "a farm that's built just before a late harvest is picked" {
+  var game = paused_at(6)
+  _ = game.press_in(8, "]".repeat(16))
+  _ = game.play_to(14, 40)
+  expect game.press_in(2, "f").contains("Harvest 15:00-18:00")
+  _ = game.play_to(0)
+  expect game.press("r").contains("Harvest  24 meals")
+}
+
+test "a new canteen takes the latest lunch's time and moves no other, on the board and off it" {
+  var game = paused_at(6)
+  _ = game.press_in(4, each("", "d") + "[[")
+  expect game.press_in(10, "c").contains("Lunch 11:00")
+  _ = game.press_in(4, "]]]]")
+  expect game.press_in(1, "c").contains("Lunch 13:00")
+  _ = game.press(each("", enter))
+  for (hour, lunch) in [(4, "Lunch 13:00"), (10, "Lunch 11:00"), (1, "Lunch 13:00")] {
+    expect game.press_in(hour).contains(lunch)
+  }
+}
