@@ -2,13 +2,13 @@
 // one tick to the next.
 part station_spec
 
-import ./clock { Time }
+import ./clock { Minute, Time }
 import ./geometry { Plot, Spot, Vector }
 import ./refusal { Refusal }
 import ./residents {
   Kilograms, Lateness, Resident, book_places, booked_at, has_made_headway, is_held,
 }
-import ./rooms { Kind, Percent, Room, comfort }
+import ./rooms { Kind, Percent, Room, activity_in, comfort }
 import ./spin { Spin }
 import ./tanks {
   Adjustment, Tanks, Transfer, cask_kilograms, is_pump_rule_kept, total_casks, water_x, water_y,
@@ -201,6 +201,13 @@ pub fn Station.adjust_tank(edit self, plot: Plot, adjustment: Adjustment) {
 pub fn Station.strengthen_pumps(edit self) { @tanks.strengthen_pumps() }
 
 pub fn Station.build(edit self, plot: Plot, kind: Kind) {
+  // The new room keeps time with the latest of its kind, and no other event moves.
+  claim if succeeds {
+    @rooms.last() is some(built)
+      and @rooms == old @rooms + [Room { plot, kind, start: built.start }]
+      and is_latest_start(old @rooms, kind, built.start)
+  }
+
   if plot.deck is :rim { fail Refusal.room_on_rim }
   if @room_at(plot) is not none { fail Refusal.occupied }
   @rooms.push(Room(plot, kind))

@@ -1,3 +1,7 @@
+import random
+import ./geometry { Deck }
+import ./timetable { Activity, slot_minutes }
+
 fn outer(sector: geometry.Sector) -> Plot { Plot { sector, deck: :outer } }
 
 fn Station.run_for(edit self, minutes: Int) {
@@ -90,4 +94,35 @@ test "a concert near the hub speeds the ring up, and going home slows it down" {
   expect station.spin.rate == 3300
   station.run_for(8)
   expect station.spin.rate < 3200
+}
+
+test "a room that's built before its kind's events begin keeps nobody away from them" (seed: u64) {
+  var rng = random.new(seed)
+  activity = Activity.all[rng.below(3)]
+  kind = rooms.venue_for(activity)
+  var plots = List.filled_by(36, at => Plot { sector: at % 12, deck: Deck.all[at / 12] })
+  rng.shuffle(edit plots)
+  slots = (activity.latest - activity.earliest) / slot_minutes
+  venues = plots[4..5 + rng.below(3)].map(plot => Room {
+    plot,
+    kind,
+    start: activity.latest - rng.below(slots) * slot_minutes,
+  })
+
+  var station = Station.new(plots[..3].map(plot => Room(plot, :home)) + venues)
+  while station.admit(70, rng.below(15)) {}
+
+  first = station.events().map(event => event.start).min() else panic("there's a venue")
+  station.run_for(rng.below(first - station.time.minute))
+  station.build(plots[3], kind)
+
+  var arrived = Set<Int>()
+  while station.time.day == 1 {
+    station.tick()
+    for at, resident in station.residents {
+      if resident.engagement(station.time.minute)?.plot.spot() == resident.spot { arrived.add(at) }
+    }
+  }
+
+  expect arrived.size == min(station.residents.size, station.places_in(kind))
 }

@@ -16,6 +16,19 @@ spec fn has_home(rooms: [Room], plot: Plot) -> Bool {
   any room in rooms { room.plot == plot and room.kind is :home }
 }
 
+// With no event in a room of this kind, it's the usual time.
+spec fn is_latest_start(rooms: [Room], kind: Kind, start: Minute?) -> Bool {
+  if every room in rooms { room.kind != kind or room.start is none } {
+    return start == activity_in(kind)?.usual
+  }
+
+  start is some(latest)
+    and any room in rooms { room.kind == kind and room.start == latest }
+    and every room in rooms {
+      if room.kind == kind and room.start is some(other) { other <= latest }
+    }
+}
+
 spec fn living_at(residents: [Resident], plot: Plot) -> Int {
   residents.count(resident => resident.home == plot)
 }
