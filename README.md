@@ -28,6 +28,11 @@ isn't saved.
 - **Balance.** Yellow dots are people walking, and a room's tile counts those inside. They drag the
   center of mass ◆ off the hub, and the pumps follow slowly. Rooms that face each other, with events
   at the same time, cancel out.
+- **A new room's event** starts at the same time as the latest-starting room of its kind that's
+  standing. If there's none, it starts at the usual time: 07:00 for a harvest, 12:00 for lunch and
+  18:00 for a concert. The limit is that places are then given out afresh, nearest home first,
+  whatever the time. So building during an event, or between two of one kind, may still make people
+  miss it.
 - **Taking down a tank** with `x` is one order, which costs 1 credit for each cask in it and pays
   nothing back. Its details show the price. Each cask goes to the other tank that's then the
   emptiest, or the oldest of those, whatever the valves say. The last three tanks can't be taken
@@ -84,6 +89,9 @@ and that the screen shows the right names, prices and figures, are only tested.
   price, and the credits never go below zero. It's refused as too costly just when its price is more
   than you have. Taking a room down removes that room and no other. Unless this list says so, what
   an order's price is, and what the order does, are only tested.
+- **A new room's event** starts with the latest of its kind, or at the usual time if there's none,
+  and building it moves no other event. That building before any of them begins keeps nobody away is
+  only tested.
 - **Taking down a tank** is refused just when it holds more casks than you have credits, or is one
   of the last three. Otherwise it costs 1 credit a cask, takes no time, and removes that tank and no
   other, so the pumps choose among those that are left. Those keep their valves and their own water.

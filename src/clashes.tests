@@ -56,11 +56,11 @@ test "other orders don't, and nor do refused ones" {
 
 test "the next midnight ends it, if that day had no clash" {
   var game = game_with(move_to(farm, 15) + move_to(canteen, 15))
-  expect at_midnight(edit game).starts_with("Lunch at 4 o'clock: a clash")
 
-  // Everybody prefers a nearer canteen, whose lunch is at the usual time.
-  expect game.station.headline != canteen
-  game.obey(:build(canteen.turned(-3), :canteen))
+  // Lunch is moved back before midnight, so that no order ends the advice.
+  run_to(edit game, 23)
+  give(edit game, List.filled(6, Order.reschedule(canteen, :earlier)))
+  expect at_midnight(edit game).starts_with("Lunch at 4 o'clock: a clash")
   expect not at_midnight(edit game).contains("clash")
 }
 

@@ -210,7 +210,10 @@ pub fn Station.build(edit self, plot: Plot, kind: Kind) {
 
   if plot.deck is :rim { fail Refusal.room_on_rim }
   if @room_at(plot) is not none { fail Refusal.occupied }
-  @rooms.push(Room(plot, kind))
+
+  // People take the nearest place, so an earlier start could book them for an event that's over.
+  latest = @rooms.filter(room => room.kind == kind).filter_map(room => room.start).max()
+  @rooms.push(Room { plot, kind, start: latest else activity_in(kind)?.usual })
   book_places(edit @residents, @rooms, @headline)
 }
 
