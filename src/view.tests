@@ -763,3 +763,53 @@ test "a new canteen takes the latest lunch's time and moves no other, on the boa
     expect game.press_in(hour).contains(lunch)
   }
 }
+
+fn Game.expect_rattle(edit self, hours: Int, minutes: Int, wobble: Int, cause: Str) {
+  screen = @play_to(hours, minutes)
+  expect screen.contains("Wobble  {wobble} mg") and screen.contains("Cause  {cause}\n")
+}
+
+// Returns the tag below the trace's tallest bar, which is the one that fills its top row.
+fn peak_tag(screen: Str) -> Text {
+  lines = screen.lines()
+  column = lines[5].char_list().find('█') else panic("the trace has a peak")
+  hours_row = lines.find_where(line => line.contains("06    09")) else panic("it has hours")
+  var tag = ""
+  for letter in lines[hours_row - 1].char_list()[column..] {
+    if letter == ' ' { break }
+    tag.push_char(letter)
+  }
+
+  tag
+}
+
+test "a tank that's replaced as lunch ends is the layout's doing" {
+  var game = paused_at(13, 50)
+  _ = game.press_at(3, "xt")
+  game.expect_rattle(14, 0, 79, "The layout")
+  game.expect_rattle(14, 30, 62, "The layout")
+  game.expect_rattle(15, 0, 28, "The layout")
+  screen = game.play_to(16)
+  expect screen.contains("Worst  The layout") and peak_tag(screen) == "L"
+  expect game.play_to(18, 30).contains("Cause  Concert at 6 o'clock")
+}
+
+test "and the board foresees that it will be" {
+  var game = paused_at(13, 50)
+  expect peak_tag(game.press_at(3, "dxt")) == "L"
+  expect sides_of(game.press("r"), "Worst") == ["Lunch at 4 o'clock", "The layout"]
+}
+
+test "a tank that's moved as the concert ends is the layout's doing" {
+  var game = paused_at(20, 10)
+  _ = game.press_at(2, "t")
+  _ = game.press_at(3, "x")
+  game.expect_rattle(20, 30, 43, "The layout")
+  game.expect_rattle(21, 0, 29, "The layout")
+}
+
+test "the harvest isn't blamed for a tank that's taken down, even before time moves" {
+  var game = paused_at(9)
+  screen = game.press_at(3, each("x", "dx"))
+  expect screen.contains("Wobble 113 mg") and screen.contains("Cause  The layout")
+}
