@@ -2,7 +2,7 @@
 import random { Rng }
 import ./blame { Cause }
 import ./clock { Time, hour, hours_and_minutes, tick_minutes }
-import ./first_station { at_tank, build_homes, canteen, farm, hall, move_to, shut_valves }
+import ./first_station { at_tank, build_homes, canteen, farm, give, hall, move_to, shut_valves }
 import ./geometry { Deck, Plot }
 import ./orders { Order }
 import ./rooms { Kind, Room, activity_in }
@@ -552,5 +552,68 @@ test "no event is left with a rattle that the player made while its crowd was ou
     if is_all_over and is_rattling(twin) and is_much_the_same(station, twin) {
       expect trace.cause is :layout | :shut_valves
     }
+  }
+}
+
+// A new game's station, with the same people and every event called off.
+fn with_nobody_out(game: Settlement) -> Station {
+  rooms = game.station.rooms
+  var twin = Station.new(without(rooms, rooms.map(room => room.plot)), Time { minute: 0 })
+  for resident in game.station.residents {
+    expect twin.admit(resident.kilograms, resident.lateness)
+  }
+
+  while twin.time != game.station.time { twin.tick() }
+  twin
+}
+
+// Takes a tank down, and perhaps replaces it, moves it, or carries some of its water first.
+fn any_take_down(edit rng: Rng) -> List<Order> {
+  sector = 3 * rng.below(4)
+  (down, up) = (at_tank(sector, :take_down), at_tank(3 * rng.below(4) + 1 + rng.below(2), :put_up))
+  choices: List<List<Order>> = [
+    [down],
+    [down, at_tank(sector, :put_up)],
+    [down, up],
+    [up, down],
+    [up, down, at_tank((sector + 3 + 3 * rng.below(3)) % 12, :take_down)],
+    [at_tank(3 * rng.below(4), :turn_valve), down],
+    List.filled(rng.below(50), at_tank(sector, :carry_out)) + [down],
+  ]
+  choices[rng.below(choices.size)]
+}
+
+test "whenever a tank comes down, no event gets a rattle that it didn't make" (seed: u64) {
+  expect_no_event_is_named_for_a_tank(seed)
+}
+
+fn expect_no_event_is_named_for_a_tank(seed: u64) {
+  var game = Settlement.new(seed), rng = random.new(seed)
+  var twin = with_nobody_out(game)
+  for room in any_timetable_in_turn(edit rng) {
+    if room.start is some(start) { give(edit game, move_to(room.plot, 0, start)) }
+  }
+
+  // It's while a crowd is out, or the pumps are still bringing back its water.
+  event = game.station.events()[rng.below(3)]
+  when = min(event.start + rng.below(event.activity.minutes + hour), 23 * hour + 56)
+  while game.station.time.minute < when {
+    game.tick()
+    twin.tick()
+  }
+
+  for order in any_take_down(edit rng) {
+    game.obey(order) catch _ { continue }
+    order.carry_out(edit twin) catch _ {}
+  }
+
+  while game.station.time.day == 1 {
+    difference = game.station.imbalance().minus(twin.imbalance())
+    if difference.length() <= twin.imbalance().length() / 2 {
+      expect game.trace.present_cause(game.station) is not some(:event(_, _))
+    }
+
+    game.tick()
+    twin.tick()
   }
 }
