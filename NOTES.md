@@ -15,6 +15,8 @@ None.
    - An event isn't blamed for imbalance that was already there when its crowd set out. But a rattle
      that the pumps can't mend goes on with the crowd: it's the concert's until they've arrived at
      lunch and the concert is over, and then it's lunch's.
+   - Taking down a tank doesn't put the blame on an event for wobble that there would be with nobody
+     out.
 6. An order that is refused changes nothing, and I can't spend credits that I don't have.
 7. Everybody has a bed, and no room gives out more beds or bookings than it has places. Somebody who
    walks through a room takes no place in it, though its sign counts them.
@@ -53,14 +55,16 @@ None.
   first. It passes to the second when the pumps rest, if the cups are still, or if they've arrived
   and the first is over. The walk back to an event that was interrupted counts for the one that
   interrupted it.
-- The layout answers for the imbalance that there would be if nobody had gone out, even while a
-  crowd hides it. That takes in rooms built and casks carried during an event. If a crowd keeps the
-  pumps from making up for the layout, the difference is the crowd's.
+- The layout answers for the imbalance that my same orders would leave if nobody had gone out, even
+  while a crowd hides it. That takes in rooms built, casks carried and tanks taken down during an
+  event. If a crowd keeps the pumps from making up for the layout, the difference is the crowd's.
+  Once no event answers for any of the water, it's part of the layout as it stands.
 - Water that's stranded behind a shut valve is its event's, until 06:00 or until a later crowd has
   hidden it and stilled the cups. Then it counts with the layout's share, and so can be named "Shut
   valves". If the crowd goes straight on to other events, the last of those can be named instead.
 - Causes are named at each tick. But if an order leaves more than open valves can mend, the Cause
-  line goes from "Shut valves" to "The layout" at once, even in a pause.
+  line goes from "Shut valves" to "The layout" at once, even in a pause. So it does from an event,
+  if a tank is taken down and the rattle is then the layout's.
 - The steward asks for the valves ahead of any other advice, while the Cause line shows "Shut
   valves" and one is shut. There's no Cause line at night.
 - The night, from midnight to 06:00, passes six times as fast. It isn't on the trace, and no cup

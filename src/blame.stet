@@ -1,13 +1,15 @@
 // Works out what's behind the wobble, by dividing the imbalance into a share for each cause.
 //
-// The layout's share is the imbalance that there would be if nobody had gone out. An event's share
-// is what its crowd has added by walking there and home again, plus the water that the pumps have
-// moved to make up for it. So an event that has ended is still to blame until that water is back.
+// The layout's share is the imbalance that the player's orders would leave if nobody had gone out.
+// An event's share is what its crowd has added by walking there and home again, plus the water that
+// the pumps have moved to make up for it. So an event that has ended is still to blame until that
+// water is back.
 import ./clock { Minute }
-import ./geometry { Plot, Spot, Vector, hour_of, sector_count }
+import ./geometry { Plot, Sector, Spot, Vector, hour_of, sector_count }
 import ./residents { Resident }
 import ./rooms { venue_for }
 import ./station { Station }
+import ./tanks { Adjustment, Tanks }
 import ./timetable { Activity, Event }
 import ./wobble { rattle_limit }
 
@@ -90,6 +92,25 @@ pub fn Blame.follow(edit self, station: Station) -> Cause {
   culprit(@shares(imbalance), imbalance)
 }
 
+// Call this after an order about a tank, with the tanks as they were before it. It returns the
+// cause of the imbalance.
+pub fn Blame.follow_adjustment(
+  edit self,
+  sector: Sector,
+  adjustment: Adjustment,
+  before: Tanks,
+  station: Station,
+) -> Cause {
+  // With nobody out, the order might move other casks, or find no cask to carry or no room for it.
+  var quiet_tanks = before.without(@displaced)
+  quiet_tanks.adjust(sector, adjustment) catch _ {}
+
+  water = @compare_water(station.tanks, quiet_tanks)
+  @share_out(water, station)
+  imbalance = station.imbalance()
+  culprit(@shares(imbalance), imbalance)
+}
+
 // Runs the pumps for a tick as if nobody had gone out, to see which casks the crowds have
 // displaced. Returns the moment of those.
 fn Blame.follow_water(edit self, station: Station) -> Vector {
@@ -106,6 +127,11 @@ fn Blame.follow_water(edit self, station: Station) -> Vector {
 
   var quiet_tanks = tanks.without(@displaced)
   _ = quiet_tanks.pump(load_at_home)
+  @compare_water(tanks, quiet_tanks)
+}
+
+// Notes which casks are displaced, and returns the moment of those.
+fn Blame.compare_water(edit self, tanks: Tanks, quiet_tanks: Tanks) -> Vector {
   @displaced = [0; sector_count]
   for at, tank in tanks.all {
     @displaced[tank.sector] = tank.casks - quiet_tanks.all[at].casks

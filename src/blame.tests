@@ -74,6 +74,14 @@ test "the few who go on to another event don't take the whole crowd's water with
 
 fn rim(sector: Sector) -> Plot { Plot { sector, deck: :rim } }
 
+fn obey(order: Order, edit station: Station, edit blame: Blame) {
+  tanks_before = station.tanks
+  order.carry_out(edit station)
+  if order is :adjust_tank(plot, adjustment) {
+    _ = blame.follow_adjustment(plot.sector, adjustment, tanks_before, station)
+  }
+}
+
 // It's all on one side, and with the valves shut the pumps can do nothing about that.
 fn stuck_station(lunch: Minute?) -> Station {
   canteen = Room { plot: Plot { sector: 0, deck: :inner }, kind: :canteen, start: lunch }
@@ -99,8 +107,36 @@ test "the layout's share is the imbalance with nobody out, whatever is changed d
   while station.time.minute < 14 * hour {
     for order in change {
       if station.time.minute != 12 * hour + 10 { break }
-      order.carry_out(edit station)
+      obey(order, edit station, edit blame)
       order.carry_out(edit twin)
+    }
+
+    station.tick()
+    twin.tick()
+    _ = blame.follow(station)
+    expect blame.shares(station.imbalance())[0]
+      == Share { cause: :layout, moment: twin.imbalance() }
+  }
+}
+
+test "and so it is when an order moves water that was pumped for lunch" {
+  sector = each(0, 3, 6, 9)
+  changes: List<List<Order>> = [
+    [:adjust_tank(rim(sector), :take_down)],
+    [:adjust_tank(rim(sector), :take_down), :adjust_tank(rim(sector), :put_up)],
+    [:adjust_tank(rim(2), :put_up), :adjust_tank(rim(sector), :take_down)],
+    List.filled(35, Order.adjust_tank(rim(sector), :carry_in)),
+    List.filled(35, Order.adjust_tank(rim(sector), :carry_out)),
+  ]
+  change = each(changes)
+  canteen = venue(3, :canteen, 12 * hour)
+  var station = settled([canteen]), twin = settled([Room { ..canteen, start: none }])
+  var blame = Blame.new()
+  while station.time.minute < 13 * hour + 30 {
+    for order in change {
+      if station.time.minute != 12 * hour + 16 { break }
+      obey(order, edit station, edit blame) catch _ { continue }
+      order.carry_out(edit twin) catch _ {}
     }
 
     station.tick()

@@ -318,8 +318,15 @@ fn is_much_the_same(station: Station, twin: Station) -> Bool {
   station.imbalance().minus(twin.imbalance()).length() <= station.imbalance().length() / 10
 }
 
+// Gives an order as the game does, but for free.
+fn obey(order: Order, edit station: Station, edit trace: Trace) {
+  tanks_before = station.tanks
+  order.carry_out(edit station)
+  trace.record_order(order, tanks_before, station)
+}
+
 // About nine times a day, turns a valve, moves an event, or builds or takes down a room.
-fn meddle(edit station: Station, edit rng: Rng) {
+fn meddle(edit station: Station, edit trace: Trace, edit rng: Rng) {
   room = station.rooms[rng.below(station.rooms.size)]
   orders: List<Order> = [
     :adjust_tank(Plot { sector: 3 * rng.below(4), deck: :rim }, :turn_valve),
@@ -329,16 +336,16 @@ fn meddle(edit station: Station, edit rng: Rng) {
     :take_down(room.plot),
   ]
   if orders.get(rng.below(300)) is some(order) {
-    order.carry_out(edit station) catch _ {}
+    obey(order, edit station, edit trace) catch _ {}
   }
 }
 
 // About four times a day, puts up a tank or takes one down.
-fn move_tanks(edit station: Station, edit rng: Rng) {
+fn move_tanks(edit station: Station, edit trace: Trace, edit rng: Rng) {
   tank = station.tanks.all[rng.below(station.tanks.all.size)]
   orders = [at_tank(rng.below(12), :put_up), at_tank(tank.sector, :take_down)]
   if orders.get(rng.below(300)) is some(order) {
-    order.carry_out(edit station) catch _ {}
+    obey(order, edit station, edit trace) catch _ {}
   }
 }
 
@@ -350,8 +357,8 @@ test "once its crowd is elsewhere and the ring has been at rest, an event isn't 
   // For each resident, the events that they've set out for since they last got anywhere.
   var errands = List.filled(station.residents.size, Set<Cause>())
   for _ in 0..ticks_by_day {
-    meddle(edit station, edit rng)
-    if moves_tanks { move_tanks(edit station, edit rng) }
+    meddle(edit station, edit trace, edit rng)
+    if moves_tanks { move_tanks(edit station, edit trace, edit rng) }
     station.tick()
     trace.record(station)
     if station.transfer is none and not is_rattling(station) { suspects.clear() }
@@ -404,8 +411,8 @@ fn expect_crowd_is_named_for_its_steps(seed: u64, moves_tanks: Bool) {
   // For each crowd that's still on its way, the most that its steps could have added to the rattle.
   var moved = Map<Cause, Int>()
   for _ in 0..ticks_by_day {
-    meddle(edit station, edit rng)
-    if moves_tanks { move_tanks(edit station, edit rng) }
+    meddle(edit station, edit trace, edit rng)
+    if moves_tanks { move_tanks(edit station, edit trace, edit rng) }
     spots = station.residents.map(resident => resident.spot)
     station.tick()
     trace.record(station)
@@ -476,7 +483,7 @@ fn expect_layout_keeps_its_rattle(seed: u64) {
   was_stuck = twin.transfer is none and twin.wobble() > rattle_limit + 1
   for _ in 0..ticks_by_day {
     if station.time.minute == mid_event {
-      change.carry_out(edit station) catch _ {}
+      obey(change, edit station, edit trace) catch _ {}
       change.carry_out(edit twin) catch _ {}
     }
 
@@ -541,7 +548,7 @@ test "no event is left with a rattle that the player made while its crowd was ou
   for _ in 0..ticks_by_day {
     for order in change {
       if station.time.minute != mid_event { break }
-      order.carry_out(edit station) catch _ {}
+      obey(order, edit station, edit trace) catch _ {}
       order.carry_out(edit twin) catch _ {}
     }
 

@@ -148,7 +148,9 @@ pub fn Settlement.obey(edit self, order: Order) {
 
   price = order.price(@station)
   if price > @credits { fail Refusal.too_costly }
+  tanks_before = @station.tanks
   order.carry_out(edit @station)
+  @trace.record_order(order, tanks_before, @station)
   @credits -= price
   if order is :reschedule(_, _) | :take_down(_) { @clash = none }
 }

@@ -2,7 +2,9 @@
 // waking hours count.
 import ./blame { Blame, Cause }
 import ./clock { dawn, day_minutes }
+import ./orders { Order }
 import ./station { Station }
+import ./tanks { Tanks }
 
 // Any wobble above this, in thousandths of a g, rattles the teacups.
 pub const rattle_limit = 15
@@ -19,7 +21,7 @@ pub data Reading { day: Int, wobble: Int, cause: Cause }
 pub type Trace {
   // From dawn to midnight. Today's replace yesterday's as the day goes on.
   pub readonly readings: List<Reading?> = List.filled(reading_count, none),
-  // What was behind the wobble in the last tick.
+  // What was behind the wobble in the last tick, or since a tank was taken down.
   pub readonly cause: Cause = :layout,
   // Today's strain on the teacups.
   strain: Map<Cause, Int> = Map(),
@@ -65,6 +67,15 @@ pub fn Trace.record(edit self, station: Station) {
   if reading.wobble > rattle_limit {
     @strain.get_or_insert(@cause, 0) += (reading.wobble - rattle_limit) * station.residents.size
   }
+}
+
+// Call this after each order that's carried out, with the tanks as they were before it.
+pub fn Trace.record_order(edit self, order: Order, before: Tanks, station: Station) {
+  :adjust_tank(plot, adjustment) = order else return
+  cause = @blame.follow_adjustment(plot.sector, adjustment, before, station)
+
+  // A whole tank's water moves at once, and the last tick's event mustn't be shown for that.
+  if adjustment is :take_down and cause is :layout and @cause is :event(_, _) { @cause = :layout }
 }
 
 // Once they're named, the valves keep the rattle while the pumps work it off.
