@@ -562,10 +562,9 @@ test "no event is left with a rattle that the player made while its crowd was ou
   }
 }
 
-// A new game's station, with the same people and every event called off.
-fn with_nobody_out(game: Settlement) -> Station {
-  rooms = game.station.rooms
-  var twin = Station.new(without(rooms, rooms.map(room => room.plot)), Time { minute: 0 })
+// A new game's station, with the same people, and the events at these plots called off.
+fn twin_without(game: Settlement, plots: [Plot]) -> Station {
+  var twin = Station.new(without(game.station.rooms, plots), Time { minute: 0 })
   for resident in game.station.residents {
     expect twin.admit(resident.kilograms, resident.lateness)
   }
@@ -594,33 +593,48 @@ test "whenever a tank comes down, no event gets a rattle that it didn't make" (s
   expect_no_event_is_named_for_a_tank(seed)
 }
 
+test "nor does lunch, when its crowd leaves a harvest that was hiding that rattle" {
+  expect_no_event_is_named_for_a_tank(2499)
+}
+
 fn expect_no_event_is_named_for_a_tank(seed: u64) {
   var game = Settlement.new(seed), rng = random.new(seed)
-  var twin = with_nobody_out(game)
   for room in any_timetable_in_turn(edit rng) {
     if room.start is some(start) { give(edit game, move_to(room.plot, 0, start)) }
   }
 
-  // It's while a crowd is out, or the pumps are still bringing back its water.
-  event = game.station.events()[rng.below(3)]
-  when = min(event.start + rng.below(event.activity.minutes + hour), 23 * hour + 56)
+  // Nobody goes out in the first twin, and each of the others lacks one event.
+  events = game.station.events()
+  var twins = [twin_without(game, events.map(event => event.plot))]
+    + events.map(event => twin_without(game, [event.plot]))
+
+  // It comes down while a crowd is out, or the pumps are still bringing back its water.
+  during = events[rng.below(3)]
+  when = min(during.start + rng.below(during.activity.minutes + hour), 23 * hour + 56)
   while game.station.time.minute < when {
     game.tick()
-    twin.tick()
+    for edit twin in twins { twin.tick() }
   }
 
   for order in any_take_down(edit rng) {
     game.obey(order) catch _ { continue }
-    order.carry_out(edit twin) catch _ {}
+    for edit twin in twins {
+      order.carry_out(edit twin) catch _ {}
+    }
   }
 
   while game.station.time.day == 1 {
-    difference = game.station.imbalance().minus(twin.imbalance())
-    if difference.length() <= twin.imbalance().length() / 2 {
-      expect game.trace.present_cause(game.station) is not some(:event(_, _))
+    named = game.trace.present_cause(game.station)
+    if events.find_where(event => cause_of(event) == named) is some(at) {
+      // Earlier events may have left the water where it does good, and then this one can undo that.
+      expect not (is_near(game.station, twins[0]) and is_near(game.station, twins[at + 1]))
     }
 
     game.tick()
-    twin.tick()
+    for edit twin in twins { twin.tick() }
   }
+}
+
+fn is_near(station: Station, twin: Station) -> Bool {
+  station.imbalance().minus(twin.imbalance()).length() <= twin.imbalance().length() / 2
 }
