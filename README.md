@@ -41,11 +41,12 @@ isn't saved.
   canteen at 4 o'clock, `V` is shut valves, and `L` is the layout. Above the dotted line, teacups
   rattle and break. If two canteens share an hour, the Cause and Worst lines give the deck too.
 - **Who gets the blame.** An event's share of the wobble is what its crowd has added since setting
-  out, less what the pumps have made up for. The layout's is what there would be if nobody had gone
-  out. Where several share a rattle, the trace names the one that pulls hardest the way the ring is
-  off, passing over crowds that cancel each other. The limit is that it names only one, and doesn't
-  try the day without it. So moving that event may leave some of the rattle, or all of it if the
-  same people would have walked that way for another event.
+  out, less what the pumps have made up for. The layout's is what your same orders would leave if
+  nobody had gone out. Where several share a rattle, the trace names the one that pulls hardest the
+  way the ring is off, passing over crowds that cancel each other. No event is named unless the
+  events together pull harder that way than the layout. The limit is that it names only one, and
+  doesn't try the day without it. So moving that event may leave some of the rattle, or all of it if
+  the same people would have walked that way for another event.
 - **Shut valves** are named in place of the layout if the pumps, with everybody held where they are,
   could still the cups with every valve open, but not with the valves as they are. The name stays,
   even once you open them, until the cups are still, an event is named, or open valves would no

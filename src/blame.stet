@@ -89,7 +89,7 @@ pub fn Blame.follow(edit self, station: Station) -> Cause {
 
   // Once no event answers for any of it, the water as it stands is part of the layout.
   if @moments().all((cause, _) => cause is :layout) { @start_afresh() }
-  culprit(@shares(imbalance), imbalance)
+  @cause(imbalance)
 }
 
 // Call this after an order about a tank, with the tanks as they were before it. It returns the
@@ -107,8 +107,7 @@ pub fn Blame.follow_adjustment(
 
   water = @compare_water(station.tanks, quiet_tanks)
   @share_out(water, station)
-  imbalance = station.imbalance()
-  culprit(@shares(imbalance), imbalance)
+  @cause(station.imbalance())
 }
 
 // Runs the pumps for a tick as if nobody had gone out, to see which casks the crowds have
@@ -261,6 +260,15 @@ fn Blame.shares(self, imbalance: Vector) -> List<Share> {
   events.retain((cause, _) => cause is not :layout)
   for _, moment in events { rest = rest.minus(moment) }
   [Share { cause: :layout, moment: rest }] + events.map((cause, moment) => Share { cause, moment })
+}
+
+// The layout is first weighed against all of the events together, since a crowd that uncovers a
+// rattle that another was hiding didn't make it.
+fn Blame.cause(self, imbalance: Vector) -> Cause {
+  var quiet = imbalance
+  for _, moment in @moments() { quiet = quiet.minus(moment) }
+  if quiet.dot(imbalance) >= imbalance.minus(quiet).dot(imbalance) { return :layout }
+  culprit(@shares(imbalance), imbalance)
 }
 
 // Two big crowds that cancel each other aren't to blame for a third. So this looks first for a

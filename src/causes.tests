@@ -597,6 +597,10 @@ test "nor does lunch, when its crowd leaves a harvest that was hiding that rattl
   expect_no_event_is_named_for_a_tank(2499)
 }
 
+test "nor does a concert, when water behind a shut valve was hiding it" {
+  expect_no_event_is_named_for_a_tank(9140)
+}
+
 fn expect_no_event_is_named_for_a_tank(seed: u64) {
   var game = Settlement.new(seed), rng = random.new(seed)
   for room in any_timetable_in_turn(edit rng) {
