@@ -105,8 +105,10 @@ pub fn Blame.follow_adjustment(
   var quiet_tanks = before.without(@displaced)
   quiet_tanks.adjust(sector, adjustment) catch _ {}
 
+  // Any difference that this makes comes of the water that was already displaced.
   water = @compare_water(station.tanks, quiet_tanks)
-  @share_out(water, station)
+  owners = @pumped.map((cause, moment) => Share { cause, moment })
+  @divide(@unclaimed(water), owners, sizes_of(owners))
   @cause(station.imbalance())
 }
 
@@ -222,8 +224,7 @@ fn has_moved_on(resident: Resident, minute: Minute) -> Bool {
 
 // Of the displaced `water`, divides what nobody answers for among the shares that pull against it.
 fn Blame.share_out(edit self, water: Vector, station: Station) {
-  var shift = water
-  for _, moment in @pumped { shift = shift.minus(moment) }
+  shift = @unclaimed(water)
   if shift == Vector {} { return }
 
   // The layout's stranded water can't come back. If its share wore down, an event would inherit it.
@@ -233,7 +234,19 @@ fn Blame.share_out(edit self, water: Vector, station: Station) {
   // If none of them pulls against it, it goes by size, which spares a crowd that has just set out.
   length = shift.length()
   pulls = shares.map(share => max(-share.moment.dot(shift) / length, 0))
-  weights = if pulls.sum() > 0 { pulls } else { shares.map(share => share.moment.length() + 1) }
+  @divide(shift, shares, if pulls.sum() > 0 { pulls } else { sizes_of(shares) })
+}
+
+fn Blame.unclaimed(self, water: Vector) -> Vector {
+  var rest = water
+  for _, moment in @pumped { rest = rest.minus(moment) }
+  rest
+}
+
+// None is zero, so they can always be used as weights.
+fn sizes_of(shares: [Share]) -> List<Int> { shares.map(share => share.moment.length() + 1) }
+
+fn Blame.divide(edit self, shift: Vector, shares: [Share], weights: [Int]) {
   total = weights.sum()
   for at, share in shares {
     add_to(edit @pumped, share.cause, shift.times(weights[at]).divided_by(total))

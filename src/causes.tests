@@ -399,6 +399,10 @@ test "nor if its room is built while another crowd has the tanks full" {
   expect_crowd_is_named_for_its_steps(14_243, moves_tanks: false)
 }
 
+test "nor if a tank comes down with another crowd's water in it" {
+  expect_crowd_is_named_for_its_steps(9550, moves_tanks: true)
+}
+
 fn expect_crowd_is_named_for_its_steps(seed: u64, moves_tanks: Bool) {
   var rng = random.new(seed), trace = Trace.new()
   var rooms = any_rooms(edit rng)
