@@ -813,3 +813,40 @@ test "the harvest isn't blamed for a tank that's taken down, even before time mo
   screen = game.press_at(3, each("x", "dx"))
   expect screen.contains("Wobble 113 mg") and screen.contains("Cause  The layout")
 }
+
+// Returns the screen just after the hands' farm is moved, while they're on their way to it.
+fn Game.move_farm(edit self, first_keys: Str) -> Text {
+  _ = @press_in(8, "]")
+  _ = @play_to(7, 44)
+  _ = @press(first_keys + "x")
+  @press_in(5, "f")
+}
+
+test "the walk to a new farm is its own harvest's, though that started first" {
+  var game = paused_at(6)
+  expect game.move_farm("").contains("Harvest 07:00")
+  for minutes in 0..=50 by 2 {
+    expect game.play_to(8, minutes).contains("Cause  Harvest at 5 o'clock")
+    if minutes == 10 { expect game.screen().contains("Wobble  73 mg") }
+  }
+
+  expect peak_tag(game.screen()) == "F@5" and not game.play_to(23, 58).contains("F@8")
+}
+
+test "and the board foresees that the farm that's gone won't be named" {
+  var game = paused_at(6)
+  screen = game.move_farm("d")
+  expect peak_tag(screen) == "F@5" and not screen.contains("F@8")
+  expect sides_of(game.press("r"), "Worst") == ["Lunch at 4 o'clock", "Harvest at 5 o'clock"]
+}
+
+test "a canteen that nobody reaches isn't blamed for the crowd at a new one" {
+  var game = paused_at(6)
+  _ = game.press_in(4, "]")
+  _ = game.play_to(12, 44)
+  expect game.press_in(9, "c[").contains("Lunch 12:00")
+  game.expect_rattle(13, 0, 42, "Lunch at 9 o'clock")
+  game.expect_rattle(13, 10, 49, "Lunch at 9 o'clock")
+  game.expect_rattle(13, 20, 38, "Lunch at 9 o'clock")
+  expect game.play_to(23).contains("Worst  Lunch at 9 o'clock")
+}
