@@ -1,3 +1,4 @@
+import random
 import ./clock { Minute, hour }
 import ./geometry { Sector }
 import ./orders { Order }
@@ -185,6 +186,43 @@ test "an event is never blamed before it has begun" (events: [(Sector, u8); 3]) 
     station.tick()
     if blame.follow(station) is :event(_, plot) {
       expect station.room_at(plot)?.start is some(start) and start <= station.time.minute
+    }
+  }
+}
+
+// From noon on, about three times an hour, builds a room, takes one down or moves its event.
+fn rearrange(edit station: Station, edit rng: random.Rng) {
+  if station.time.minute < 12 * hour or rng.below(10) > 0 { return }
+  plot = Plot { sector: 2 * rng.below(6), deck: :middle }
+  if station.room_at(plot) is none {
+    station.build(plot, venue_for(Activity.all[rng.below(3)]))
+  } else if rng.below(2) == 0 {
+    return station.take_down(plot)
+  }
+
+  start = station.room_at(plot)?.start else panic("it has an event")
+  station.reschedule(plot, 11 * hour + 30 * rng.below(9) - start)
+}
+
+test "a step toward a room counts for its event, unless it's the way back there" (seed: u64) {
+  var station = settled([venue(2, :farm, 11 * hour), venue(8, :canteen, 12 * hour)])
+  var rng = random.new(seed), blame = Blame.new()
+
+  // For each resident, the events that they've left for another while they were still due there.
+  var interrupted = List.filled(station.residents.size, Set<Cause>())
+  while station.time.minute < 18 * hour {
+    rearrange(edit station, edit rng)
+    outings = station.residents.map(resident => resident.outing.map(event => cause_of(event)))
+    station.tick()
+    _ = blame.follow(station)
+    for at, resident in station.residents {
+      goal = cause_of(resident.engagement(station.time.minute) else continue)
+      for due in resident.engagements(station.time.minute).map(event => cause_of(event)) {
+        if due == outings[at] and due != goal { interrupted[at].add(due) }
+      }
+
+      if interrupted[at].has(goal) { continue }
+      expect blame.trips[at].event.map(event => cause_of(event)) == goal
     }
   }
 }

@@ -5,10 +5,10 @@ import ./clock { Time, hour, hours_and_minutes, tick_minutes }
 import ./first_station { at_tank, build_homes, canteen, farm, give, hall, move_to, shut_valves }
 import ./geometry { Deck, Plot }
 import ./orders { Order }
-import ./rooms { Kind, Room, activity_in }
+import ./rooms { Kind, Room, activity_in, venue_for }
 import ./settlement { Settlement }
 import ./station { Station }
-import ./timetable { Event, slot_minutes }
+import ./timetable { Activity, Event, slot_minutes }
 import ./wobble { Trace, rattle_limit }
 
 // From 06:02 to 23:58.
@@ -645,4 +645,44 @@ fn expect_no_event_is_named_for_a_tank(seed: u64) {
 
 fn is_near(station: Station, twin: Station) -> Bool {
   station.imbalance().minus(twin.imbalance()).length() <= twin.imbalance().length() / 2
+}
+
+// A crowd has been out for a while, when its room makes way for one of any kind, whose event is
+// `next` and is already on.
+type Turn { station: Station, trace: Trace = Trace.new(), next: Event }
+
+fn Turn.tick(edit self) {
+  @station.tick()
+  @trace.record(@station)
+}
+
+fn any_turn(seed: u64, slots_earlier: Int) -> Turn {
+  var rng = random.new(seed)
+  homes = any_paired_rooms(edit rng).filter(room => room.kind is :home)
+  plots = [Deck.middle, Deck.inner].map(deck => Plot { sector: rng.below(12), deck })
+  left = Event { activity: Activity.all[rng.below(3)], plot: plots[0], start: 13 * hour }
+  next = Event {
+    activity: Activity.all[rng.below(3)],
+    plot: plots[1],
+    start: left.start - slots_earlier * slot_minutes,
+  }
+
+  venue = Room { plot: left.plot, kind: venue_for(left.activity), start: left.start }
+  var turn = Turn { station: before_dawn(homes + [venue], seed), next }
+  when = left.start + 14 + rng.below(20)
+  while turn.station.time.minute < when { turn.tick() }
+  turn.station.take_down(left.plot)
+  turn.station.build(next.plot, venue_for(next.activity))
+  turn.station.reschedule(next.plot, next.start - next.activity.usual)
+  turn
+}
+
+test "when a crowd turns to a new room, it doesn't matter which event started first" (seed: u64) {
+  var earlier = any_turn(seed, slots_earlier: 1), level = any_turn(seed, slots_earlier: 0)
+  while earlier.next.is_on(earlier.station.time.next().minute) {
+    earlier.tick()
+    level.tick()
+    expect earlier.station.imbalance() == level.station.imbalance()
+    expect earlier.trace.cause == level.trace.cause
+  }
 }
