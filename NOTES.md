@@ -17,6 +17,7 @@ None.
      lunch and the concert is over, and then it's lunch's.
    - Taking down a tank doesn't put the blame on an event for wobble that there would be with nobody
      out.
+   - When a crowd turns toward a new room, that walk isn't blamed on the event that it turned from.
 6. An order that is refused changes nothing, and I can't spend credits that I don't have.
 7. Everybody has a bed, and no room gives out more beds or bookings than it has places. Somebody who
    walks through a room takes no place in it, though its sign counts them.
@@ -53,8 +54,10 @@ None.
   starts afresh at 06:00.
 - When people go from one event to another, the imbalance that they've made so far stays with the
   first. It passes to the second when the pumps rest, if the cups are still, or if they've arrived
-  and the first is over. The walk back to an event that was interrupted counts for the one that
-  interrupted it.
+  and the first is over.
+- The walk to a room counts for that room's event, whichever started first. But the walk back to an
+  event that was interrupted counts for the one that interrupted it. An event is interrupted for
+  somebody who set out for it, left it for a later one, and has been due there ever since.
 - The layout answers for the imbalance that my same orders would leave if nobody had gone out, even
   while a crowd hides it. That takes in rooms built, casks carried and tanks taken down during an
   event. If a crowd keeps the pumps from making up for the layout, the difference is the crowd's.

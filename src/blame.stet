@@ -43,6 +43,8 @@ type Trip {
   spot: Spot,
   // The event whose share their steps go to.
   event: Event? = none,
+  // The event that they last set out for, and any earlier one at which they're still due.
+  unfinished: List<Cause> = [],
   // The moment that their steps have added to each event's share.
   walked: Map<Cause, Vector> = Map(),
 }
@@ -68,7 +70,7 @@ pub fn Blame.follow(edit self, station: Station) -> Cause {
   @trips.truncate(station.residents.size)
   for at, resident in station.residents {
     if at == @trips.size { @trips.push(Trip { spot: resident.home.spot() }) }
-    @trips[at].follow(resident)
+    @trips[at].follow(resident, station.time.minute)
     if resident.outing is none { @end_trip(at) }
   }
 
@@ -146,12 +148,18 @@ fn Blame.is_water_stranded(self, station: Station) -> Bool {
   station.tanks.all.any(tank => not tank.is_open and @displaced[tank.sector] != 0)
 }
 
-fn Trip.follow(edit self, resident: Resident) {
+fn Trip.follow(edit self, resident: Resident, minute: Minute) {
   if resident.outing is some(next) {
     // The way back to an event that was interrupted is the doing of the one that interrupted it.
-    is_going_back =
-      @event is some(last) and next.start < last.start and resident.spot != next.plot.spot()
+    is_going_back = @unfinished.has(cause_of(next))
+      and @event is some(last)
+      and next.start < last.start
+      and resident.spot != next.plot.spot()
     if not is_going_back { @event = next }
+
+    due = resident.engagements(minute)
+    @unfinished.retain(cause => due.any(event => cause_of(event) == cause))
+    @unfinished.push_unique(cause_of(next))
   }
 
   if @event is some(event) {
