@@ -850,3 +850,29 @@ test "a canteen that nobody reaches isn't blamed for the crowd at a new one" {
   game.expect_rattle(13, 20, 38, "Lunch at 9 o'clock")
   expect game.play_to(23).contains("Worst  Lunch at 9 o'clock")
 }
+
+const open_the_valves = "The pumps can't reach the water. Open the valves."
+
+test "the steward asks for the valves while the harvest is named, until they're opened" {
+  var game = paused_at(8)
+  _ = game.press(shut_every_valve)
+  screen = game.play_to(9)
+  expect not screen.contains("Cause  ") and not screen.contains(open_the_valves)
+  for hours in [11, 15, 18] {
+    game.expect_rattle(hours, 0, 58, "Harvest at 8 o'clock")
+    expect game.screen().contains(open_the_valves)
+  }
+
+  expect not game.press(shut_every_valve).contains(open_the_valves)
+  expect game.press(shut_every_valve).contains(open_the_valves)
+}
+
+test "the steward doesn't ask for a valve that the pumps can do without" {
+  var game = paused_at(8)
+  _ = game.press_at(9, "v")
+  for minutes in 8 * 60..24 * 60 by 2 {
+    screen = game.play_to(0, minutes)
+    expect not screen.contains(open_the_valves)
+    if minutes == 12 * 60 + 30 { expect screen.contains("Wobble  48 mg") }
+  }
+}
