@@ -3,18 +3,23 @@ import ./blame { cause_of }
 import ./geometry { hour_of }
 import ./rooms { wanted_gravity }
 import ./settlement { Settlement }
+import ./station { Station }
 import ./tally { meals_per_hand }
 
 const poor_comfort = 70
 const too_many_cups = 5
+const open_the_valves = "The pumps can't reach the water. Open the valves."
 
 pub fn for_player(settlement: Settlement) -> Text {
+  // By day, when only opening the valves would let the pumps still the cups, the steward says so.
+  claim if are_valves_only_cure(settlement.station) { result == open_the_valves }
+
   station = settlement.station
   people = station.residents.size
   report = settlement.yesterday?.report
 
   if station.tanks.is_any_shut() and settlement.trace.present_cause(station) is some(:shut_valves) {
-    return "The pumps can't reach the water. Open the valves."
+    return open_the_valves
   }
 
   if station.places_in(:farm) * meals_per_hand < people and settlement.meals < 2 * people {
@@ -48,4 +53,11 @@ pub fn for_player(settlement: Settlement) -> Text {
   }
 
   "Rooms that face each other across the hub balance."
+}
+
+spec fn are_valves_only_cure(station: Station) -> Bool {
+  station.time.minute >= 6 * 60
+    and station.wobble() > 15
+    and station.wobble_at_rest(station.tanks) > 15
+    and station.wobble_at_rest(station.tanks.with_valves_open()) <= 15
 }

@@ -19,7 +19,8 @@ fn expect_cause_until(edit game: Settlement, hours: Int, minutes: Int, title: St
   is_any_shut = game.station.tanks.all.any(tank => not tank.is_open)
   loop {
     expect game.station.wobble() > 15 and game.trace.cause.title() == title
-    expect is_asked_to_open(game) == (title == "Shut valves" and is_any_shut)
+    expect is_asked_to_open(game)
+      == (is_only_cure(game.station) or (title == "Shut valves" and is_any_shut))
     if game.station.time.minute == hours * hour + minutes { return }
     game.tick()
   }
@@ -123,6 +124,14 @@ fn wobble_at_rest(station: Station, opens_valves: Bool) -> Int {
   station.spin.gravity_at(load.plus(tanks.moment()).divided_by(kilograms).length())
 }
 
+// By day, the cups rattle, and the pumps could still them only if the valves were opened.
+fn is_only_cure(station: Station) -> Bool {
+  not station.time.is_night()
+    and station.wobble() > 15
+    and wobble_at_rest(station, opens_valves: false) > 15
+    and wobble_at_rest(station, opens_valves: true) <= 15
+}
+
 test "open valves are the cure if they'd leave 15 mg, and not if they'd leave 16" {
   homes = [11, 0].map(sector => Order.build(Plot { sector, deck: :middle }, :home))
   var game = game_with(shut_valves() + build_homes([1]) + homes), seen = Set<Int>()
@@ -182,11 +191,12 @@ fn expect_valves_are_named_as_cure(seed: u64) {
     expect (game.trace.cause.title() == "Shut valves") == is_named
 
     is_any_shut = station.tanks.all.any(tank => not tank.is_open)
-    expect is_asked_to_open(game) == (is_named and is_any_shut and not station.time.is_night())
+    expect is_asked_to_open(game)
+      == (is_only_cure(station) or (is_named and is_any_shut and not station.time.is_night()))
   }
 }
 
-test "the steward never asks for valves that wouldn't help, even just after an order" (seed: u64) {
+test "the steward asks for valves if they're needed, and not in vain, even in a pause" (seed: u64) {
   var game = Settlement.new(seed), rng = random.new(seed)
   give(edit game, shut_valves() + build_homes([1]))
   while game.station.time.day == 1 {
@@ -194,6 +204,8 @@ test "the steward never asks for valves that wouldn't help, even just after an o
     meddle(edit game, edit rng)
     if is_asked_to_open(game) {
       expect wobble_at_rest(game.station, opens_valves: true) <= 15 < game.station.wobble()
+    } else {
+      expect not is_only_cure(game.station)
     }
   }
 }
