@@ -33,6 +33,7 @@ None.
     refused with "The other tanks have no room for its water.", and no cask moves and nothing is
     paid. The details still give its price, and if that's too much, the refusal is "You can't afford
     that yet."
+15. By day, when only opening the valves would let the pumps still the cups, the steward says so.
 
 ## Other rules that a player would notice
 - An available transfer goes from one tank to any other, both with their valves open. It's of one
@@ -68,7 +69,7 @@ None.
 - Causes are named at each tick. But if an order leaves more than open valves can mend, the Cause
   line goes from "Shut valves" to "The layout" at once, even in a pause. So it does from an event,
   if a tank is taken down and the rattle is then the layout's.
-- The steward asks for the valves ahead of any other advice, while the Cause line shows "Shut
+- The steward also asks for the valves, ahead of any other advice, while the Cause line shows "Shut
   valves" and one is shut. There's no Cause line at night.
 - The night, from midnight to 06:00, passes six times as fast. It isn't on the trace, and no cup
   breaks in it. The more residents there are, the more cups a given wobble breaks.

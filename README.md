@@ -52,8 +52,10 @@ isn't saved.
   even once you open them, until the cups are still, an event is named, or open valves would no
   longer do. One limit remains: the layout may be named wrongly for a while after a change in
   mid-event.
-- **The steward** gives one piece of advice, below the picture. That includes opening the valves,
-  and any event that three or more people missed yesterday because it clashed with another.
+- **The steward** gives one piece of advice, below the picture. That includes any event that three
+  or more people missed yesterday because it clashed with another. Opening the valves comes first,
+  whenever the cups rattle by day and only that would let the pumps still them, with everybody held
+  where they are. That's whatever the Cause line names, and even in a pause.
 - **Each midnight** the shuttle brings newcomers if there are beds and the mood is good, or takes
   people away if it's bad. Then one room, marked `*`, gets the next day's headline event, and draws
   up to twice its usual crowd.
@@ -104,6 +106,9 @@ and that the screen shows the right names, prices and figures, are only tested.
 - **Shut valves** are blamed only at a moment when the cups rattle, and a trial run of the pumps
   with every valve open stills them. That trial itself, and that they're blamed whenever they should
   be, are only tested.
+- **The steward asks for the valves** whenever the cups rattle by day, and that trial stills them
+  with every valve open, but not with the valves as they are. When else the steward asks for them is
+  only tested.
 - **Clashes.** Finding who missed an event by a clash is only tested. From those people, the game
   picks the event that the most missed, and counts them. It picks none if that's fewer than three.
   Moving an event or taking a room down clears that warning, and no other order does. Which of two
@@ -121,9 +126,9 @@ tick just as the real game does, and that the real clock stays stopped meanwhile
 
 ## What's only tested
 Everything else: gravity, spin and wobble, broken cups, which event gets the blame, the daily tally
-and the mood, the steward's advice, the picture, the rest of the screen and the keys. Tests also
-play whole games, to see that care wins and a lopsided station doesn't. Colors and the stars have no
-test. Arithmetic that overflows is caught as the game runs.
+and the mood, the steward's other advice, the picture, the rest of the screen and the keys. Tests
+also play whole games, to see that care wins and a lopsided station doesn't. Colors and the stars
+have no test. Arithmetic that overflows is caught as the game runs.
 
 Blame is tested on random stations too: an event isn't named after its crowd has gone and the ring
 has been at rest, or while its crowd is on the way and has barely added to a rattle, or for a layout

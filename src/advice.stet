@@ -5,6 +5,7 @@ import ./rooms { wanted_gravity }
 import ./settlement { Settlement }
 import ./station { Station }
 import ./tally { meals_per_hand }
+import ./wobble { needs_open_valves }
 
 const poor_comfort = 70
 const too_many_cups = 5
@@ -18,6 +19,7 @@ pub fn for_player(settlement: Settlement) -> Text {
   people = station.residents.size
   report = settlement.yesterday?.report
 
+  if not station.time.is_night() and needs_open_valves(station) { return open_the_valves }
   if station.tanks.is_any_shut() and settlement.trace.present_cause(station) is some(:shut_valves) {
     return open_the_valves
   }

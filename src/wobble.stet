@@ -80,9 +80,14 @@ pub fn Trace.record_order(edit self, order: Order, before: Tanks, station: Stati
 
 // Once they're named, the valves keep the rattle while the pumps work it off.
 fn Trace.blames_valves(self, station: Station) -> Bool {
-  if station.wobble() <= rattle_limit { return false }
-  if @cause is :shut_valves { return would_open_valves_still(station) }
+  if @cause is not :shut_valves { return needs_open_valves(station) }
+  station.wobble() > rattle_limit and would_open_valves_still(station)
+}
+
+// Whether there's a rattle that the pumps could still with every valve open, but not as they are.
+pub fn needs_open_valves(station: Station) -> Bool {
   station.tanks.is_any_shut()
+    and station.wobble() > rattle_limit
     and station.wobble_at_rest(station.tanks) > rattle_limit
     and would_open_valves_still(station)
 }
