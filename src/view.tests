@@ -263,10 +263,6 @@ test "the game opens with all of its help, and waits" {
   expect game.press("?").contains("Grow the settlement")
 }
 
-test "the help says how many the headline event draws" {
-  expect screen_after("?").contains("room marked * draws up to twice its usual crowd today.")
-}
-
 test "the help explains the tag V" { expect screen_after("?").contains("V is shut valves") }
 
 test "the help tells of the drawing board" {
@@ -875,4 +871,27 @@ test "the steward doesn't ask for a valve that the pumps can do without" {
     expect not screen.contains(open_the_valves)
     if minutes == 12 * 60 + 30 { expect screen.contains("Wobble  48 mg") }
   }
+}
+
+// Returns what the help says about the headline event, which is the last of its sentences.
+fn headline_help(screen: Str) -> Text {
+  text = screen.lines().filter_map(line => line.split_text("│").get(1)?.trim()).join(" ")
+  (_, some(rest)) = text.cut_text("The room marked * ") else panic("the help tells of it")
+  rest.cut_text("  ").0
+}
+
+test "the help doesn't promise twice the crowd, since a farm with 6 hands may draw all 16" {
+  var game = paused_at(6)
+  _ = game.press_in(5, "f")
+  _ = game.play_to(0)
+  screen = game.play_to(9)
+  expect screen.contains("* Strawberry picking, F@5") and screen.contains("16 of 20 places taken")
+
+  help = game.press("?")
+  expect not headline_help(help).contains("crowd") and not help.contains("…")
+  for part in ["╭ Keep the Ring Turning", "Grow the settlement", "the drawing board", "╰──"] {
+    expect help.contains(part)
+  }
+
+  expect help.contains("take back an order on the board") and help.contains("enter play")
 }
