@@ -1,6 +1,9 @@
 // A Session runs the view with no terminal.
+import random
 import ./first_station { game_with, give, hall, look_alike, move_to, run_to, shut_valves }
 import ./geometry { Deck, Plot, hour_of }
+import ./rooms { Room }
+import ./station { Station }
 
 const up = "\x1b[A"
 const down = "\x1b[B"
@@ -894,4 +897,21 @@ test "the help doesn't promise twice the crowd, since a farm with 6 hands may dr
   }
 
   expect help.contains("take back an order on the board") and help.contains("enter play")
+}
+
+test "all that the help says of the headline event is true on any station" (seed: u64) {
+  expect headline_help(screen_after("?"))
+    == "has twice its usual places today, and people choose it ahead of a nearer one."
+
+  var rng = random.new(seed)
+  var plots = List.filled_by(36, at => Plot { sector: at % 12, deck: Deck.all[at / 12] })
+  rng.shuffle(edit plots)
+  kind = [Kind.farm, :canteen, :hall][rng.below(3)]
+  homes = plots[3..4 + rng.below(12)].map(plot => Room(plot, :home))
+  var station = Station.new(plots[..3].map(plot => Room(plot, kind)) + homes)
+  while station.admit(70, 0) {}
+
+  // Nobody goes to another room until all of those places are taken.
+  station.announce(station.events().first())
+  expect station.places_taken(plots[0]) == min(station.residents.size, 2 * kind.places)
 }
