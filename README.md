@@ -57,8 +57,8 @@ isn't saved.
   whenever the cups rattle by day and only that would let the pumps still them, with everybody held
   where they are. That's whatever the Cause line names, and even in a pause.
 - **Each midnight** the shuttle brings newcomers if there are beds and the mood is good, or takes
-  people away if it's bad. Then one room, marked `*`, gets the next day's headline event, and draws
-  up to twice its usual crowd.
+  people away if it's bad. Then one room, marked `*`, gets the next day's headline event. It has
+  twice its usual places, and people choose it ahead of a nearer one.
 - **The drawing board** lets you try orders while time stands still. It shows the station with your
   plan, and how the day will end if you give no more orders: the trace at midnight, any clash, and
   the broken cups, the mood and the shuttle, each without the plan and then with it. There, `r`

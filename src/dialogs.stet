@@ -76,7 +76,7 @@ fn help() {
     "Grow the settlement to {goal_residents} people. Newcomers land at midnight if there are beds and the mood is good. That takes lunch, music, the right gravity in each room, and teacups in one piece. Press d to try a plan on the drawing board, and see how the day would end."
   )
   ui.text(
-    "Every crowd drags the center of mass ◆ off the hub, and the pumps are slow to follow. Above {rattle_limit} mg the cups rattle. The trace names the culprit: C@4 is the canteen at 4 o'clock, V is shut valves, and L is the layout. The room marked * draws up to twice its usual crowd today."
+    "Every crowd drags the center of mass ◆ off the hub, and the pumps are slow to follow. Above {rattle_limit} mg the cups rattle. The trace names the culprit: C@4 is the canteen at 4 o'clock, V is shut valves, and L is the layout. The room marked * has twice its usual places today, and people choose it ahead of a nearer one."
   )
   ui.column(() => {
     for (keys, action, more_keys, more_action) in key_list {
