@@ -450,10 +450,6 @@ test "a rattle that's mostly there with every event called off is the layout's" 
     station.tick()
     twin.tick()
     trace.record(station)
-
-    // If one crowd hides that rattle and another brings it back, no one answer is right.
-    is_all_over = station.transfer is none and station.residents.all(one => one.outing is none)
-    if station.events().size > 1 and not is_all_over { continue }
     difference = station.imbalance().minus(twin.imbalance())
     if is_rattling(twin) and difference.length() <= twin.imbalance().length() * 3 / 4 {
       expect trace.cause is :layout | :shut_valves
