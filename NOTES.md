@@ -1,7 +1,9 @@
 # Notes
 
 ## Open questions about the spec
-None.
+- Who's to blame when a crowd more than cancels the layout, and tips the ring another way? I take
+  that rattle to be the event's, even after a tank has come down and there would be a worse one with
+  nobody out, since the layout isn't pulling the way that the ring is off.
 
 ## Rules that must always hold
 1. Water moves in whole casks, and none is ever made or lost. No tank overflows or goes below empty.

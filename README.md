@@ -137,6 +137,10 @@ named for a rattle that the events made. The name is also compared with what hap
 called off. Shut valves are checked against a plain trial of the pumps through days of random
 orders, and clashes and flat concerts against a plain count of who was where.
 
+Tanks are taken down at random moments of an event, and no event is named for a rattle that's much
+the same both with nobody out and without that event. Crowds are turned toward new rooms, and get
+the same names whichever event started first.
+
 Random plans on the drawing board, at any hour, are compared for two days with games that are played
 without it. A script times the board's keys on a full station, and taking back the last of 20,000
 orders.
