@@ -1,10 +1,5 @@
 # Notes
 
-## Open questions about the spec
-- Who's to blame when a crowd more than cancels the layout, and tips the ring another way? I take
-  that rattle to be the event's, even after a tank has come down and there would be a worse one with
-  nobody out, since the layout isn't pulling the way that the ring is off.
-
 ## Rules that must always hold
 1. Water moves in whole casks, and none is ever made or lost. No tank overflows or goes below empty.
 2. The pumps make the available transfer that most reduces the present imbalance, and rest if none
@@ -18,7 +13,9 @@
      that the pumps can't mend goes on with the crowd: it's the concert's until they've arrived at
      lunch and the concert is over, and then it's lunch's.
    - Taking down a tank doesn't put the blame on an event for wobble that there would be with nobody
-     out.
+     out. The layout is weighed against all of the events together, by how hard each side pulls the
+     way that the ring is off. So when a crowd more than cancels the layout and tips the ring another
+     way, its event is named, even if the wobble would be worse with nobody out.
    - When a crowd turns toward a new room, that walk isn't blamed on the event that it turned from.
 6. An order that is refused changes nothing, and I can't spend credits that I don't have.
 7. Everybody has a bed, and no room gives out more beds or bookings than it has places. Somebody who

@@ -46,7 +46,9 @@ isn't saved.
   way the ring is off, passing over crowds that cancel each other. No event is named unless the
   events together pull harder that way than the layout. The limit is that it names only one, and
   doesn't try the day without it. So moving that event may leave some of the rattle, or all of it if
-  the same people would have walked that way for another event.
+  the same people would have walked that way for another event. When a crowd more than cancels the
+  layout and tips the ring another way, its event is named, even if the wobble would be worse with
+  nobody out.
 - **Shut valves** are named in place of the layout if the pumps, with everybody held where they are,
   could still the cups with every valve open, but not with the valves as they are. The name stays,
   even once you open them, until the cups are still, an event is named, or open valves would no
