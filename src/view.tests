@@ -108,6 +108,30 @@ test "brackets move an event by half an hour" {
   expect screen_after(right.repeat(4) + down + "]][").contains("Lunch 12:30-14:00")
 }
 
+test "the keys for the spin, the timetable and the help each have a second key" {
+  var game = paused_at(6)
+  expect game.press("==_").contains("set to 3.35")
+  expect game.press_in(4, "..,").contains("Lunch 12:30-14:00")
+  expect game.press("/").contains("Grow the settlement")
+}
+
+test "a harvest and a concert stop at their earliest and latest times, and say why" {
+  (to_room, presses, earliest, latest) = each(
+    (to_farm, 2, "Harvest 06:00-09:00", "Harvest 18:00-21:00"),
+    (to_hall, 18, "Concert 09:00-11:00", "Concert 21:00-23:00"),
+  )
+  var game = paused_at(6)
+  first = game.press(to_room + "[".repeat(presses))
+  expect first.contains(earliest) and not first.contains("Nobody would come")
+  too_early = game.press("[")
+  expect too_early.contains(earliest) and too_early.contains("Nobody would come any earlier.")
+
+  last = game.press("]".repeat(24))
+  expect last.contains(latest) and not last.contains("Nobody would come")
+  too_late = game.press("]")
+  expect too_late.contains(latest) and too_late.contains("Nobody would come any later.")
+}
+
 test "a refusal is shown for a while" {
   var game = Game.new()
   expect game.press("x").contains("nowhere to sleep")
@@ -249,6 +273,18 @@ test "the screen can be drawn at any size" {
   expect game.wait(2).contains("Wobble") == (columns >= 80 and rows >= 24)
 }
 
+test "the trace and the timetable widen from 36 columns to 54 in a window of 120" {
+  (columns, width, harvest) = each((119, 36, "··F━━━━━"), (120, 54, "···F━━━━━━━━"))
+  var game = paused_at(6)
+  game.session.resize((columns, 24))
+  lines = game.screen().lines()
+  harvest_row = harvest + "·".repeat(width - harvest.char_count())
+  expect lines.any(line => line.ends_with(" {harvest_row}"))
+
+  // The mark for 06:00 is in the trace's first column.
+  expect lines[5].char_list().find('▾') == columns - width
+}
+
 test "the second morning brings news of the shuttle, a headline event and advice" {
   var game = Game.new()
   screen = game.wait(570)
@@ -310,6 +346,13 @@ test "an abandoned station offers a new game" {
   expect game.press("\r").contains("Everybody has left")
   screen = game.press("n")
   expect screen.contains("Day 1 06:00") and screen.contains("12/80 people")
+}
+
+test "a new game takes the next seed" {
+  var game = paused_at(6)
+  _ = game.press("qn")
+  expect game.state.seed == 8 and game.tanks() == [(12, 3), (3, 49), (6, 39), (9, 29)]
+  expect game.press("d").contains("cups 5 → 5, mood 85 → 85, shuttle +4 → +4")
 }
 
 test "the mark for the center of mass leaves the hub when a crowd moves" {
@@ -511,6 +554,14 @@ test "at night the board foresees the coming day's clash, and leaves yesterday's
   expect game.press(escape).contains("Concert at 6 o'clock: a clash made 12 miss it.")
 }
 
+test "at night the board's gauges are yesterday's, and its forecast is the coming day's" {
+  var game = paused_at(1)
+  screen = game.press("d")
+  expect screen.contains("Day 2 01:00") and screen.contains(" 3 broken")
+  expect screen.contains("Worst  Lunch at 4 o'clock")
+  expect screen.contains("cups 11 → 11, mood 71 → 71, shuttle 0 → 0")
+}
+
 test "the figures, a clash and a refusal are seen together" {
   var game = game_at(6)
   _ = game.press("d" + to_farm)
@@ -699,6 +750,15 @@ test "x on one of the last three tanks is refused, and changes nothing" {
   expect look_alike(game.state.shown(), before)
 }
 
+test "one of the last three tanks still shows its price, and is refused first for that" {
+  var game = paused_at(6)
+  expect game.press_at(9, "px").contains(" 21 cr\n")
+  expect game.press_at(12).contains("x Take down, 32 credits")
+  screen = game.press("x")
+  expect screen.contains("You can't afford that yet.")
+  expect screen.contains("Tank: 32 of 50 casks") and screen.contains(" 21 cr\n")
+}
+
 test "while the pumps run, or after other orders, x costs what was on the screen" {
   var game = game_at(12, 10)
   _ = game.press_at(each(3, 9))
@@ -763,6 +823,13 @@ test "a new canteen takes the latest lunch's time and moves no other, on the boa
   }
 }
 
+test "a canteen that replaces the only one has lunch at the usual time" {
+  var game = paused_at(6)
+  expect game.press_in(4, "]]]]").contains("Lunch 14:00-15:30")
+  screen = game.press("xc")
+  expect screen.contains("Lunch 12:00-13:30") and screen.contains(" 125 cr\n")
+}
+
 fn Game.expect_rattle(edit self, hours: Int, minutes: Int, wobble: Int, cause: Str) {
   screen = @play_to(hours, minutes)
   expect screen.contains("Wobble  {wobble} mg") and screen.contains("Cause  {cause}\n")
@@ -811,6 +878,13 @@ test "the harvest isn't blamed for a tank that's taken down, even before time mo
   var game = paused_at(9)
   screen = game.press_at(3, each("x", "dx"))
   expect screen.contains("Wobble 113 mg") and screen.contains("Cause  The layout")
+}
+
+test "a concert that tips the ring another way is named, though it has lessened the wobble" {
+  var game = paused_at(6)
+  _ = game.press_at(9, "x")
+  game.expect_rattle(17, 0, 39, "The layout")
+  game.expect_rattle(18, 24, 27, "Concert at 6 o'clock")
 }
 
 // Returns the screen just after the hands' farm is moved, while they're on their way to it.
