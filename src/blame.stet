@@ -11,7 +11,6 @@ import ./rooms { venue_for }
 import ./station { Station }
 import ./tanks { Adjustment, Tanks }
 import ./timetable { Activity, Event }
-import ./wobble { rattle_limit }
 
 // `layout` is the rooms, the people at home, and water that no event accounts for. `shut_valves`
 // has no share of its own. The trace names it in place of the layout, where they're the cure.
@@ -77,7 +76,7 @@ pub fn Blame.follow(edit self, station: Station) -> Cause {
   water = @follow_water(station)
   @share_out(water, station)
 
-  is_still = station.wobble() <= rattle_limit
+  is_still = not station.is_rattling()
   if station.transfer is none {
     // Only at a rest, so that no event takes on a rattle that the pumps are still working off.
     for at, resident in station.residents {

@@ -70,7 +70,7 @@ test "the few who go on to another event don't take the whole crowd's water with
     cause = blame.follow(station)
   }
 
-  expect station.wobble() > rattle_limit and cause.title() == "Concert at 3 o'clock"
+  expect station.is_rattling() and cause.title() == "Concert at 3 o'clock"
 }
 
 fn rim(sector: Sector) -> Plot { Plot { sector, deck: :rim } }

@@ -8,13 +8,12 @@ import ./orders { Order }
 import ./rooms { Kind, Room, activity_in, venue_for }
 import ./settlement { Settlement }
 import ./station { Station }
+import ./teacups { rattle_limit }
 import ./timetable { Activity, Event, slot_minutes }
-import ./wobble { Trace, rattle_limit }
+import ./wobble { Trace }
 
 // From 06:02 to 23:58.
 const ticks_by_day = 18 * hour / tick_minutes - 1
-
-fn is_rattling(station: Station) -> Bool { station.wobble() > rattle_limit }
 
 // A stretch of time through which the cups rattled and one cause was named.
 type Rattle { from: Int, to: Int, cause: Cause }
@@ -39,7 +38,7 @@ fn watch(edit game: Settlement, ticks: Int, later: [Later] = []) -> Day {
   for _ in 0..ticks {
     game.tick()
     (now, cause) = (game.station.time.minute, game.trace.cause)
-    if is_rattling(game.station) {
+    if game.station.is_rattling() {
       goes_on =
         rattles.last() is some(last) and last.to == now - tick_minutes and last.cause == cause
       if not goes_on { rattles.push(Rattle { from: now, to: now, cause }) }
@@ -258,7 +257,7 @@ test "people who are moving house at dawn don't bring that rattle to the harvest
     trace.record(station)
   }
 
-  expect is_rattling(station) and trace.cause is :shut_valves
+  expect station.is_rattling() and trace.cause is :shut_valves
 }
 
 // The rest draw their stations at random. The layout's share may be named as shut valves, and
@@ -361,7 +360,7 @@ test "once its crowd is elsewhere and the ring has been at rest, an event isn't 
     if moves_tanks { move_tanks(edit station, edit trace, edit rng) }
     station.tick()
     trace.record(station)
-    if station.transfer is none and not is_rattling(station) { suspects.clear() }
+    if station.transfer is none and not station.is_rattling() { suspects.clear() }
     for at, resident in station.residents {
       engagement = resident.engagement(station.time.minute)
       if resident.spot == (engagement?.plot else resident.home).spot() { errands[at].clear() }
@@ -383,7 +382,7 @@ test "of events in turn, the only one whose calling off would help is the one na
     station.tick()
     trace.record(station)
     for edit twin in twins { twin.tick() }
-    if not is_rattling(station) { continue }
+    if not station.is_rattling() { continue }
     if twins.count(twin => not is_much_the_same(station, twin)) > 1 { continue }
     if twins.find_where(twin => twin.wobble() <= station.wobble() / 2) is some(at) {
       expect trace.cause == cause_of(events[at])
@@ -430,7 +429,7 @@ fn expect_crowd_is_named_for_its_steps(seed: u64, moves_tanks: Bool) {
       }
     }
 
-    if not is_rattling(station) { moved.clear() }
+    if not station.is_rattling() { moved.clear() }
     if moved.get(trace.cause) is some(total) { expect total >= station.imbalance().length() / 4 }
   }
 }
@@ -451,7 +450,7 @@ test "a rattle that's mostly there with every event called off is the layout's" 
     twin.tick()
     trace.record(station)
     difference = station.imbalance().minus(twin.imbalance())
-    if is_rattling(twin) and difference.length() <= twin.imbalance().length() * 3 / 4 {
+    if twin.is_rattling() and difference.length() <= twin.imbalance().length() * 3 / 4 {
       expect trace.cause is :layout | :shut_valves
     }
   }
@@ -491,7 +490,7 @@ fn expect_layout_keeps_its_rattle(seed: u64) {
     twin.tick()
     trace.record(station)
     is_all_over = station.transfer is none and station.residents.all(one => one.outing is none)
-    if was_stuck and is_all_over and is_rattling(twin) and is_much_the_same(station, twin) {
+    if was_stuck and is_all_over and twin.is_rattling() and is_much_the_same(station, twin) {
       expect trace.cause is :layout | :shut_valves
     }
   }
@@ -523,7 +522,7 @@ test "the layout isn't named for a rattle that's hardly there without the events
     station.tick()
     twin.tick()
     trace.record(station)
-    if is_rattling(station) and trace.cause is :layout | :shut_valves {
+    if station.is_rattling() and trace.cause is :layout | :shut_valves {
       expect twin.wobble() >= station.wobble() / causes
     }
   }
@@ -556,7 +555,7 @@ test "no event is left with a rattle that the player made while its crowd was ou
     twin.tick()
     trace.record(station)
     is_all_over = station.transfer is none and station.residents.all(one => one.outing is none)
-    if is_all_over and is_rattling(twin) and is_much_the_same(station, twin) {
+    if is_all_over and twin.is_rattling() and is_much_the_same(station, twin) {
       expect trace.cause is :layout | :shut_valves
     }
   }

@@ -9,7 +9,7 @@ import ./panels { shuttle_news, with_sign }
 import ./settlement { Settlement, goal_residents }
 import ./station { Station }
 import ./tally { mood_per_cup, mood_to_attract, mood_to_stay }
-import ./wobble { rattle_limit }
+import ./teacups { rattle_limit }
 
 const key_list = [
   ("← →", "go round the ring", "h f c m", "home, farm, canteen, music hall"),

@@ -7,7 +7,6 @@ import ./geometry { Deck, Plot, Vector, sector_count }
 import ./palette
 import ./station { Station }
 import ./tanks { Tank, tank_casks }
-import ./wobble { rattle_limit }
 
 const rim_centimeters = 10_000
 
@@ -73,7 +72,7 @@ pub fn draw(edit frame: Frame, state: App) {
 fn draw_center_of_mass(edit frame: Frame, camera: Camera, station: Station) {
   magnified = station.center_of_mass().times(mark_magnification)
   length = max(magnified.length(), mark_max_centimeters)
-  style = if station.wobble() > rattle_limit { palette.danger } else { palette.good }
+  style = if station.is_rattling() { palette.danger } else { palette.good }
   camera.label(edit frame, magnified.times(mark_max_centimeters).divided_by(length), "◆", style)
 }
 

@@ -13,6 +13,7 @@ import ./spin { Spin }
 import ./tanks {
   Adjustment, Tanks, Transfer, cask_kilograms, is_pump_rule_kept, total_casks, water_x, water_y,
 }
+import ./teacups
 import ./timetable { Event }
 
 // The bare hull is in perfect balance.
@@ -164,6 +165,8 @@ pub fn Station.comfort_in(self, room: Room) -> Percent {
 
 // The gravity at the hub, which would be none if the ring ran true.
 pub fn Station.wobble(self) -> Int { @spin.gravity_at(@center_of_mass().length()) }
+
+pub fn Station.is_rattling(self) -> Bool { teacups.rattle_at(@wobble()) }
 
 // The wobble that would be left if the pumps worked on these tanks until they rested, with
 // everybody held where they are.

@@ -7,8 +7,9 @@ import ./clock { dawn, day_minutes, hour }
 import ./geometry { hour_of }
 import ./palette
 import ./rooms { venue_for }
+import ./teacups { rattle_limit }
 import ./timetable { Activity }
-import ./wobble { Reading, Trace, rattle_limit, reading_count }
+import ./wobble { Reading, Trace, reading_count }
 
 // The culprits, the hours, and a row for each activity.
 const rows_below_bars = 5
@@ -63,7 +64,7 @@ fn draw_bars(edit frame: Frame, peaks: [Reading?], rows: Int, today: Int) {
   )
   for column, peak in peaks {
     reading = peak else continue
-    color = if reading.wobble > rattle_limit { style_of(reading.cause) } else { palette.muted }
+    color = if teacups.rattle_at(reading.wobble) { style_of(reading.cause) } else { palette.muted }
     eighths = max(reading.wobble * rows * 8 / full_scale, 1)
     for level in 0..eighths.ceil_div(8) {
       bar = bars[min(eighths - level * 8, 8)]
@@ -77,7 +78,9 @@ fn draw_bars(edit frame: Frame, peaks: [Reading?], rows: Int, today: Int) {
 fn draw_culprits(edit frame: Frame, peaks: [Reading?], row: Int) {
   var rattles = List<(Int, Reading)>(), is_taken = List.filled(peaks.size, false)
   for column, peak in peaks {
-    if peak is some(reading) and reading.wobble > rattle_limit { rattles.push((column, reading)) }
+    if peak is some(reading) and teacups.rattle_at(reading.wobble) {
+      rattles.push((column, reading))
+    }
   }
 
   for (column, reading) in rattles.sorted_by(((_, reading)) => -reading.wobble) {

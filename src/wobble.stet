@@ -5,9 +5,7 @@ import ./clock { dawn, day_minutes }
 import ./orders { Order }
 import ./station { Station }
 import ./tanks { Tanks }
-
-// Any wobble above this, in thousandths of a g, rattles the teacups.
-pub const rattle_limit = 15
+import ./teacups { rattle_limit }
 
 // Each tick, the wobble above that limit strains every resident's cup. This much in all breaks one.
 const strain_per_cup = 3000
@@ -64,7 +62,7 @@ pub fn Trace.record(edit self, station: Station) {
   is_outdone =
     kept is some(earlier) and earlier.day == reading.day and earlier.wobble >= reading.wobble
   if not is_outdone { kept = reading }
-  if reading.wobble > rattle_limit {
+  if teacups.rattle_at(reading.wobble) {
     @strain.get_or_insert(@cause, 0) += (reading.wobble - rattle_limit) * station.residents.size
   }
 }
@@ -81,19 +79,19 @@ pub fn Trace.record_order(edit self, order: Order, before: Tanks, station: Stati
 // Once they're named, the valves keep the rattle while the pumps work it off.
 fn Trace.blames_valves(self, station: Station) -> Bool {
   if @cause is not :shut_valves { return needs_open_valves(station) }
-  station.wobble() > rattle_limit and would_open_valves_still(station)
+  station.is_rattling() and would_open_valves_still(station)
 }
 
 // Whether there's a rattle that the pumps could still with every valve open, but not as they are.
 pub fn needs_open_valves(station: Station) -> Bool {
   station.tanks.is_any_shut()
-    and station.wobble() > rattle_limit
-    and station.wobble_at_rest(station.tanks) > rattle_limit
+    and station.is_rattling()
+    and teacups.rattle_at(station.wobble_at_rest(station.tanks))
     and would_open_valves_still(station)
 }
 
 fn would_open_valves_still(station: Station) -> Bool {
-  station.wobble_at_rest(station.tanks.with_valves_open()) <= rattle_limit
+  not teacups.rattle_at(station.wobble_at_rest(station.tanks.with_valves_open()))
 }
 
 // Returns what's rattling the teacups now, if anything is.
@@ -102,7 +100,7 @@ pub fn Trace.present_cause(self, station: Station) -> Cause? {
     station.wobble_at_rest(station.tanks.with_valves_open()) <= 15 < station.wobble()
   }
 
-  if station.wobble() <= rattle_limit or station.time.is_night() { return none }
+  if not station.is_rattling() or station.time.is_night() { return none }
 
   // An order since the last tick may have left more than open valves can mend.
   if @cause is :shut_valves and not would_open_valves_still(station) { return :layout }
