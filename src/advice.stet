@@ -1,5 +1,5 @@
 // The steward's advice: the one thing that the settlement needs most.
-import ./blame { cause_of }
+import ./cause { cause_of }
 import ./geometry { hour_of }
 import ./rooms { wanted_gravity }
 import ./settlement { Settlement }

@@ -4,36 +4,13 @@
 // An event's share is what its crowd has added by walking there and home again, plus the water that
 // the pumps have moved to make up for it. So an event that has ended is still to blame until that
 // water is back.
+import ./cause { Cause, cause_of }
 import ./clock { Minute }
-import ./geometry { Plot, Sector, Spot, Vector, hour_of, sector_count }
+import ./geometry { Sector, Spot, Vector, sector_count }
 import ./residents { Resident }
-import ./rooms { venue_for }
 import ./station { Station }
 import ./tanks { Adjustment, Tanks }
-import ./timetable { Activity, Event }
-
-// `layout` is the rooms, the people at home, and water that no event accounts for. `shut_valves`
-// has no share of its own. The trace names it in place of the layout, where they're the cure.
-pub type Cause = event(Activity, Plot) | layout | shut_valves
-
-pub fn Cause.title(self) -> Text {
-  match self {
-    :event(activity, plot) => "{activity.title} at {hour_of(plot.sector)} o'clock"
-    :layout => "The layout"
-    :shut_valves => "Shut valves"
-  }
-}
-
-// Adds the deck where the hour isn't enough.
-pub fn Cause.title_on(self, station: Station) -> Text {
-  if self is :event(activity, plot) and station.has_namesake(plot, venue_for(activity)) {
-    return "{@title()}, {plot.deck.name}"
-  }
-
-  @title()
-}
-
-pub fn cause_of(event: Event) -> Cause { :event(event.activity, event.plot) }
+import ./timetable { Event }
 
 type Share { cause: Cause, moment: Vector }
 

@@ -1,8 +1,9 @@
 import random
 import ./clock { Minute, hour }
-import ./geometry { Sector }
+import ./geometry { Plot, Sector }
 import ./orders { Order }
-import ./rooms { Room }
+import ./rooms { Room, venue_for }
+import ./timetable { Activity }
 
 fn outer(sector: Sector) -> Plot { Plot { sector, deck: :outer } }
 

@@ -1,6 +1,6 @@
 // What the trace names over whole days, judged only by what a player could see or try.
 import random { Rng }
-import ./blame { Cause }
+import ./cause { Cause }
 import ./clock { Time, hour, hours_and_minutes, tick_minutes }
 import ./first_station { at_tank, build_homes, canteen, farm, give, hall, move_to, shut_valves }
 import ./geometry { Deck, Plot }

@@ -2,8 +2,8 @@
 import extra/term_ui as ui
 import ./advice
 import ./app { App }
-import ./blame { cause_of }
 import ./board { Board }
+import ./cause { cause_of }
 import ./clock { hours_and_minutes, tick_minutes }
 import ./geometry { Sector, hour_of }
 import ./orders { adjustment_price, pump_price, room_price }

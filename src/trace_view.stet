@@ -2,7 +2,7 @@
 // trace as it will stand at midnight.
 import extra/tui { Frame, Style }
 import ./app { App }
-import ./blame { Cause }
+import ./cause { Cause }
 import ./clock { dawn, day_minutes, hour }
 import ./geometry { hour_of }
 import ./palette

@@ -1,6 +1,7 @@
 // The record of the wobble, and what it does to the teacups. They're put away at night, so only the
 // waking hours count.
-import ./blame { Blame, Cause }
+import ./blame { Blame }
+import ./cause { Cause }
 import ./clock { dawn, day_minutes }
 import ./orders { Order }
 import ./station { Station }
