@@ -6,13 +6,13 @@
 // water is back.
 import ./cause { Cause, cause_of }
 import ./clock { Minute }
+import ./culprit { Breakdown }
 import ./geometry { Sector, Spot, Vector, sector_count }
 import ./residents { Resident }
+import ./shares { Share, Shares }
 import ./station { Station }
 import ./tanks { Adjustment, Tanks }
 import ./timetable { Event }
-
-type Share { cause: Cause, moment: Vector }
 
 // One resident's round trip from home, which may take in several events.
 type Trip {
@@ -22,14 +22,14 @@ type Trip {
   // The event that they last set out for, and any earlier one at which they're still due.
   unfinished: List<Cause> = [],
   // The moment that their steps have added to each event's share.
-  walked: Map<Cause, Vector> = Map(),
+  walked: Shares = Shares {},
 }
 
 pub type Blame {
   // By sector, how many more casks a tank holds than it would if nobody had gone out.
   displaced: [Int; sector_count] = [0; sector_count],
   // The moment of those casks, divided among the causes that answer for them.
-  pumped: Map<Cause, Vector> = Map(),
+  pumped: Shares = Shares {},
   // By position in the list of residents.
   trips: List<Trip> = [],
 }
@@ -66,8 +66,8 @@ pub fn Blame.follow(edit self, station: Station) -> Cause {
   @share_out(water, station)  // This passes on what the finished events have let go of.
 
   // Once no event answers for any of it, the water as it stands is part of the layout.
-  if @moments().all((cause, _) => cause is :layout) { @start_afresh() }
-  @cause(imbalance)
+  if @added().by_cause.all((cause, _) => cause is :layout) { @start_afresh() }
+  @breakdown(station).culprit()
 }
 
 // Call this after an order about a tank, with the tanks as they were before it. It returns the
@@ -85,9 +85,9 @@ pub fn Blame.follow_adjustment(
 
   // Any difference that this makes comes of the water that was already displaced.
   water = @compare_water(station.tanks, quiet_tanks)
-  owners = @pumped.map((cause, moment) => Share { cause, moment })
-  @divide(@unclaimed(water), owners, sizes_of(owners))
-  @cause(station.imbalance())
+  owners = @pumped.list()
+  @divide(water.minus(@pumped.total()), owners, sizes_of(owners))
+  @breakdown(station).culprit()
 }
 
 // Runs the pumps for a tick as if nobody had gone out, to see which casks the crowds have
@@ -100,9 +100,7 @@ fn Blame.follow_water(edit self, station: Station) -> Vector {
   }
 
   var load_at_home = station.imbalance().minus(tanks.moment())
-  for trip in @trips {
-    for _, steps in trip.walked { load_at_home = load_at_home.minus(steps) }
-  }
+  for trip in @trips { load_at_home = load_at_home.minus(trip.walked.total()) }
 
   var quiet_tanks = tanks.without(@displaced)
   _ = quiet_tanks.pump(load_at_home)
@@ -140,7 +138,7 @@ fn Trip.follow(edit self, resident: Resident, minute: Minute) {
 
   if @event is some(event) {
     step = resident.spot.position().minus(@spot.position())
-    add_to(edit @walked, cause_of(event), step.times(resident.kilograms))
+    @walked.add(cause_of(event), step.times(resident.kilograms))
   }
 
   @spot = resident.spot
@@ -156,24 +154,21 @@ fn Blame.end_trip(edit self, at: Size) {
 // those, to the share of their latest event.
 fn Blame.hand_over(edit self, at: Size) {
   latest = cause_of(@trips[at].event else return)
-  for earlier, steps in copy @trips[at].walked {
+  for earlier, steps in copy @trips[at].walked.by_cause {
     if earlier == latest { continue }
     water = @water_for(earlier, steps)
-    add_to(edit @pumped, earlier, water.times(-1))
-    add_to(edit @pumped, latest, water)
-    @trips[at].walked.swap_remove(earlier)
-    add_to(edit @trips[at].walked, latest, steps)
+    @pumped.add(earlier, water.times(-1))
+    @pumped.add(latest, water)
+    @trips[at].walked.pass_on(earlier, latest)
   }
 }
 
 // Returns the water that makes up for one resident's steps, as far as the pumps have made up for
 // the whole crowd's. Any more than that was pumped for people who have gone home.
 fn Blame.water_for(self, cause: Cause, steps: Vector) -> Vector {
-  water = @pumped.get(cause) else return Vector {}
+  water = @pumped.by_cause.get(cause) else return Vector {}
   var crowd = Vector {}
-  for trip in @trips {
-    if trip.walked.get(cause) is some(walked) { crowd = crowd.plus(walked) }
-  }
+  for trip in @trips { crowd = crowd.plus(trip.walked.of(cause)) }
 
   needed = crowd.length()
   if needed == 0 { return Vector {} }
@@ -186,16 +181,15 @@ fn Blame.water_for(self, cause: Cause, steps: Vector) -> Vector {
 fn Blame.clear_finished(edit self, station: Station, imbalance: Vector, is_still: Bool) {
   is_resting = station.transfer is none
   is_stranded = @is_water_stranded(station)
-  for cause, water in copy @pumped {
-    if @trips.any(trip => trip.walked.has(cause)) { continue }
+  for cause, water in copy @pumped.by_cause {
+    if @trips.any(trip => trip.walked.by_cause.has(cause)) { continue }
 
     if not is_stranded and (is_resting or water.dot(imbalance) < 0) {
       // Water that's free to come back, but does good where it is, now makes up for somebody else.
-      @pumped.swap_remove(cause)
+      @pumped.by_cause.swap_remove(cause)
     } else if is_resting and is_still and cause is not :layout {
       // The event can't be named again, and a crowd that's hiding its water didn't strand it.
-      @pumped.swap_remove(cause)
-      add_to(edit @pumped, :layout, water)
+      @pumped.pass_on(cause, :layout)
     }
   }
 }
@@ -208,11 +202,11 @@ fn has_moved_on(resident: Resident, minute: Minute) -> Bool {
 
 // Of the displaced `water`, divides what nobody answers for among the shares that pull against it.
 fn Blame.share_out(edit self, water: Vector, station: Station) {
-  shift = @unclaimed(water)
+  shift = water.minus(@pumped.total())
   if shift == Vector {} { return }
 
   // The layout's stranded water can't come back. If its share wore down, an event would inherit it.
-  var shares = @moments().map((cause, moment) => Share { cause, moment })
+  var shares = @added().list()
   if @is_water_stranded(station) { shares.retain(share => share.cause is not :layout) }
 
   // If none of them pulls against it, it goes by size, which spares a crowd that has just set out.
@@ -221,62 +215,24 @@ fn Blame.share_out(edit self, water: Vector, station: Station) {
   @divide(shift, shares, if pulls.sum() > 0 { pulls } else { sizes_of(shares) })
 }
 
-fn Blame.unclaimed(self, water: Vector) -> Vector {
-  var rest = water
-  for _, moment in @pumped { rest = rest.minus(moment) }
-  rest
-}
-
 // None is zero, so they can always be used as weights.
 fn sizes_of(shares: [Share]) -> List<Int> { shares.map(share => share.moment.length() + 1) }
 
 fn Blame.divide(edit self, shift: Vector, shares: [Share], weights: [Int]) {
   total = weights.sum()
   for at, share in shares {
-    add_to(edit @pumped, share.cause, shift.times(weights[at]).divided_by(total))
+    @pumped.add(share.cause, shift.times(weights[at]).divided_by(total))
   }
-}
-
-fn add_to(edit moments: Map<Cause, Vector>, cause: Cause, moment: Vector) {
-  edit total = moments.get_or_insert(cause, Vector {})
-  total = total.plus(moment)
 }
 
 // The steps and the water that each cause answers for.
-fn Blame.moments(self) -> Map<Cause, Vector> {
-  var moments = copy @pumped
+fn Blame.added(self) -> Shares {
+  var added = copy @pumped
   for trip in @trips {
-    for cause, steps in trip.walked { add_to(edit moments, cause, steps) }
+    for cause, steps in trip.walked.by_cause { added.add(cause, steps) }
   }
 
-  moments
+  added
 }
 
-fn Blame.shares(self, imbalance: Vector) -> List<Share> {
-  var events = @moments(), rest = imbalance
-  events.retain((cause, _) => cause is not :layout)
-  for _, moment in events { rest = rest.minus(moment) }
-  [Share { cause: :layout, moment: rest }] + events.map((cause, moment) => Share { cause, moment })
-}
-
-// The layout is first weighed against all of the events together, since a crowd that uncovers a
-// rattle that another was hiding didn't make it.
-fn Blame.cause(self, imbalance: Vector) -> Cause {
-  var quiet = imbalance
-  for _, moment in @moments() { quiet = quiet.minus(moment) }
-  if quiet.dot(imbalance) >= imbalance.minus(quiet).dot(imbalance) { return :layout }
-  culprit(@shares(imbalance), imbalance)
-}
-
-// Two big crowds that cancel each other aren't to blame for a third. So this looks first for a
-// share without which the imbalance would be much less, and only then for the hardest pull.
-fn culprit(shares: [Share], imbalance: Vector) -> Cause {
-  decisive = shares.min_by(share => imbalance.minus(share.moment).squared_length())
-  if decisive is some(share)
-      and 2 * imbalance.minus(share.moment).squared_length() <= imbalance.squared_length() {
-    return share.cause
-  }
-
-  hardest = shares.max_by(share => share.moment.dot(imbalance)) else panic("the layout has a share")
-  hardest.cause
-}
+fn Blame.breakdown(self, station: Station) -> Breakdown { Breakdown(station.imbalance(), @added()) }

@@ -116,7 +116,7 @@ test "the layout's share is the imbalance with nobody out, whatever is changed d
     station.tick()
     twin.tick()
     _ = blame.follow(station)
-    expect blame.shares(station.imbalance())[0]
+    expect blame.breakdown(station).shares()[0]
       == Share { cause: :layout, moment: twin.imbalance() }
   }
 }
@@ -144,7 +144,7 @@ test "and so it is when an order moves water that was pumped for lunch" {
     station.tick()
     twin.tick()
     _ = blame.follow(station)
-    expect blame.shares(station.imbalance())[0]
+    expect blame.breakdown(station).shares()[0]
       == Share { cause: :layout, moment: twin.imbalance() }
   }
 }
@@ -156,23 +156,9 @@ test "a fresh start forgets what the crowds have displaced" {
     _ = blame.follow(station)
   }
 
-  expect blame.displaced.any(casks => casks != 0) and not blame.pumped.is_empty()
+  expect blame.displaced.any(casks => casks != 0) and not blame.pumped.by_cause.is_empty()
   blame.start_afresh()
-  expect blame.displaced.all(casks => casks == 0) and blame.moments().is_empty()
-}
-
-fn share(sector: Sector, x: Int) -> Share {
-  Share { cause: :event(:lunch, outer(sector)), moment: Vector { x } }
-}
-
-test "big crowds that cancel aren't blamed for a small one" {
-  expect culprit([share(1, 900), share(2, -900), share(3, 100)], Vector { x: 100 })
-    is :event(_, Plot { sector: 3, .. })
-}
-
-test "of big crowds that nearly cancel, the bigger is blamed" {
-  expect culprit([share(1, 900), share(2, -700), share(3, 10)], Vector { x: 210 })
-    is :event(_, Plot { sector: 1, .. })
+  expect blame.displaced.all(casks => casks == 0) and blame.added().by_cause.is_empty()
 }
 
 test "an event is never blamed before it has begun" (events: [(Sector, u8); 3]) {
