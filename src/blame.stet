@@ -4,65 +4,37 @@
 // An event's share is what its crowd has added by walking there and home again, plus the water that
 // the pumps have moved to make up for it. So an event that has ended is still to blame until that
 // water is back.
-import ./cause { Cause, cause_of }
-import ./clock { Minute }
+import ./cause { Cause }
 import ./culprit { Breakdown }
-import ./geometry { Sector, Spot, Vector, sector_count }
-import ./residents { Resident }
+import ./geometry { Sector, Vector, sector_count }
 import ./shares { Share, Shares }
 import ./station { Station }
 import ./tanks { Adjustment, Tanks }
-import ./timetable { Event }
-
-// One resident's round trip from home, which may take in several events.
-type Trip {
-  spot: Spot,
-  // The event whose share their steps go to.
-  event: Event? = none,
-  // The event that they last set out for, and any earlier one at which they're still due.
-  unfinished: List<Cause> = [],
-  // The moment that their steps have added to each event's share.
-  walked: Shares = Shares {},
-}
+import ./trips { Handover, Trips }
 
 pub type Blame {
   // By sector, how many more casks a tank holds than it would if nobody had gone out.
   displaced: [Int; sector_count] = [0; sector_count],
   // The moment of those casks, divided among the causes that answer for them.
   pumped: Shares = Shares {},
-  // By position in the list of residents.
-  trips: List<Trip> = [],
+  trips: Trips = Trips.new(),
 }
 
 pub fn Blame.new() -> Blame { Blame {} }
 
-// Forgets all but where everybody is, since somebody who is moving house doesn't set out from home.
 pub fn Blame.start_afresh(edit self) {
-  self = Blame { trips: @trips.map(trip => Trip { spot: trip.spot }) }
+  @trips.start_afresh()
+  (@displaced, @pumped) = ([0; sector_count], Shares {})
 }
 
 // Call this after each tick. It returns the cause of the imbalance.
 pub fn Blame.follow(edit self, station: Station) -> Cause {
-  @trips.truncate(station.residents.size)
-  for at, resident in station.residents {
-    if at == @trips.size { @trips.push(Trip { spot: resident.home.spot() }) }
-    @trips[at].follow(resident, station.time.minute)
-    if resident.outing is none { @end_trip(at) }
-  }
-
+  @hand_over(@trips.follow(station))
   water = @follow_water(station)
   @share_out(water, station)
 
-  is_still = not station.is_rattling()
-  if station.transfer is none {
-    // Only at a rest, so that no event takes on a rattle that the pumps are still working off.
-    for at, resident in station.residents {
-      if is_still or has_moved_on(resident, station.time.minute) { @hand_over(at) }
-    }
-  }
-
-  imbalance = station.imbalance()
-  @clear_finished(station, imbalance, is_still)
+  @hand_over(@trips.move_on(station))
+  @clear_finished(station, station.imbalance(), not station.is_rattling())
   @share_out(water, station)  // This passes on what the finished events have let go of.
 
   // Once no event answers for any of it, the water as it stands is part of the layout.
@@ -99,9 +71,7 @@ fn Blame.follow_water(edit self, station: Station) -> Vector {
     @displaced[tanks.all[made.to].sector] += made.casks
   }
 
-  var load_at_home = station.imbalance().minus(tanks.moment())
-  for trip in @trips { load_at_home = load_at_home.minus(trip.walked.total()) }
-
+  load_at_home = station.imbalance().minus(tanks.moment()).minus(@trips.steps().total())
   var quiet_tanks = tanks.without(@displaced)
   _ = quiet_tanks.pump(load_at_home)
   @compare_water(tanks, quiet_tanks)
@@ -122,58 +92,22 @@ fn Blame.is_water_stranded(self, station: Station) -> Bool {
   station.tanks.all.any(tank => not tank.is_open and @displaced[tank.sector] != 0)
 }
 
-fn Trip.follow(edit self, resident: Resident, minute: Minute) {
-  if resident.outing is some(next) {
-    // The way back to an event that was interrupted is the doing of the one that interrupted it.
-    is_going_back = @unfinished.has(cause_of(next))
-      and @event is some(last)
-      and next.start < last.start
-      and resident.spot != next.plot.spot()
-    if not is_going_back { @event = next }
-
-    due = resident.engagements(minute)
-    @unfinished.retain(cause => due.any(event => cause_of(event) == cause))
-    @unfinished.push_unique(cause_of(next))
-  }
-
-  if @event is some(event) {
-    step = resident.spot.position().minus(@spot.position())
-    @walked.add(cause_of(event), step.times(resident.kilograms))
-  }
-
-  @spot = resident.spot
-}
-
-// Their steps have led back home and so add up to nothing, which leaves only the water.
-fn Blame.end_trip(edit self, at: Size) {
-  @hand_over(at)
-  @trips[at] = Trip { spot: @trips[at].spot }
-}
-
-// Moves one resident's steps for earlier events, and their part of the water that was pumped for
-// those, to the share of their latest event.
-fn Blame.hand_over(edit self, at: Size) {
-  latest = cause_of(@trips[at].event else return)
-  for earlier, steps in copy @trips[at].walked.by_cause {
-    if earlier == latest { continue }
-    water = @water_for(earlier, steps)
-    @pumped.add(earlier, water.times(-1))
-    @pumped.add(latest, water)
-    @trips[at].walked.pass_on(earlier, latest)
+// When steps pass to another event, so does the water that was pumped for them.
+fn Blame.hand_over(edit self, handovers: [Handover]) {
+  for handover in handovers {
+    water = @water_for(handover)
+    @pumped.add(handover.from, water.times(-1))
+    @pumped.add(handover.to, water)
   }
 }
 
 // Returns the water that makes up for one resident's steps, as far as the pumps have made up for
 // the whole crowd's. Any more than that was pumped for people who have gone home.
-fn Blame.water_for(self, cause: Cause, steps: Vector) -> Vector {
-  water = @pumped.by_cause.get(cause) else return Vector {}
-  var crowd = Vector {}
-  for trip in @trips { crowd = crowd.plus(trip.walked.of(cause)) }
-
-  needed = crowd.length()
+fn Blame.water_for(self, handover: Handover) -> Vector {
+  needed = handover.crowd.length()
   if needed == 0 { return Vector {} }
-  made_up = (-water.dot(crowd) / needed).clamp(0, needed)
-  steps.times(-made_up).divided_by(needed)
+  made_up = (-@pumped.of(handover.from).dot(handover.crowd) / needed).clamp(0, needed)
+  handover.steps.times(-made_up).divided_by(needed)
 }
 
 // An event that its crowd has left answers only for its water, and only until the pumps have had
@@ -181,8 +115,9 @@ fn Blame.water_for(self, cause: Cause, steps: Vector) -> Vector {
 fn Blame.clear_finished(edit self, station: Station, imbalance: Vector, is_still: Bool) {
   is_resting = station.transfer is none
   is_stranded = @is_water_stranded(station)
+  steps = @trips.steps()
   for cause, water in copy @pumped.by_cause {
-    if @trips.any(trip => trip.walked.by_cause.has(cause)) { continue }
+    if steps.by_cause.has(cause) { continue }
 
     if not is_stranded and (is_resting or water.dot(imbalance) < 0) {
       // Water that's free to come back, but does good where it is, now makes up for somebody else.
@@ -192,12 +127,6 @@ fn Blame.clear_finished(edit self, station: Station, imbalance: Vector, is_still
       @pumped.pass_on(cause, :layout)
     }
   }
-}
-
-// Whether they've arrived at an event, and have no other that they'd be at without it.
-fn has_moved_on(resident: Resident, minute: Minute) -> Bool {
-  engagements = resident.engagements(minute)
-  engagements is [only] and resident.spot == only.plot.spot()
 }
 
 // Of the displaced `water`, divides what nobody answers for among the shares that pull against it.
@@ -226,13 +155,6 @@ fn Blame.divide(edit self, shift: Vector, shares: [Share], weights: [Int]) {
 }
 
 // The steps and the water that each cause answers for.
-fn Blame.added(self) -> Shares {
-  var added = copy @pumped
-  for trip in @trips {
-    for cause, steps in trip.walked.by_cause { added.add(cause, steps) }
-  }
-
-  added
-}
+fn Blame.added(self) -> Shares { @pumped.plus(@trips.steps()) }
 
 fn Blame.breakdown(self, station: Station) -> Breakdown { Breakdown(station.imbalance(), @added()) }

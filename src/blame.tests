@@ -1,4 +1,5 @@
 import random
+import ./cause { cause_of }
 import ./clock { Minute, hour }
 import ./geometry { Plot, Sector }
 import ./orders { Order }
@@ -209,7 +210,7 @@ test "a step toward a room counts for its event, unless it's the way back there"
       }
 
       if interrupted[at].has(goal) { continue }
-      expect blame.trips[at].event.map(event => cause_of(event)) == goal
+      expect blame.trips.all[at].event.map(event => cause_of(event)) == goal
     }
   }
 }

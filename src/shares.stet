@@ -24,6 +24,15 @@ pub fn Shares.add(edit self, cause: Cause, moment: Vector) {
   share = share.plus(moment)
 }
 
+pub fn Shares.add_all(edit self, other: Shares) {
+  for cause, moment in other.by_cause { @add(cause, moment) }
+}
+
+pub fn Shares.plus(take self, other: Shares) -> Shares {
+  @add_all(other)
+  self
+}
+
 // Gives all of one cause's share to another.
 pub fn Shares.pass_on(edit self, from: Cause, to: Cause) {
   if @by_cause.swap_remove(from) is some(moment) { @add(to, moment) }
