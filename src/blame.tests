@@ -4,6 +4,7 @@ import ./clock { Minute, hour }
 import ./geometry { Plot, Sector }
 import ./orders { Order }
 import ./rooms { Room, venue_for }
+import ./shares { Share }
 import ./timetable { Activity }
 
 fn outer(sector: Sector) -> Plot { Plot { sector, deck: :outer } }
@@ -157,9 +158,11 @@ test "a fresh start forgets what the crowds have displaced" {
     _ = blame.follow(station)
   }
 
-  expect blame.displaced.any(casks => casks != 0) and not blame.pumped.by_cause.is_empty()
+  expect blame.water.displaced.casks.any(casks => casks != 0)
+  expect not blame.water.shares.by_cause.is_empty()
   blame.start_afresh()
-  expect blame.displaced.all(casks => casks == 0) and blame.added().by_cause.is_empty()
+  expect blame.water.displaced.casks.all(casks => casks == 0)
+  expect blame.water.shares.plus(blame.trips.steps()).by_cause.is_empty()
 }
 
 test "an event is never blamed before it has begun" (events: [(Sector, u8); 3]) {

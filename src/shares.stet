@@ -9,6 +9,8 @@ pub data Shares { by_cause: Map<Cause, Vector> = Map() }
 // It's zero for a cause that has no share.
 pub fn Shares.of(self, cause: Cause) -> Vector { @by_cause.get(cause) else Vector {} }
 
+pub fn Shares.has_event(self) -> Bool { @by_cause.any((cause, _) => cause is :event(_, _)) }
+
 pub fn Shares.list(self) -> List<Share> {
   @by_cause.map((cause, moment) => Share { cause, moment })
 }
@@ -35,5 +37,6 @@ pub fn Shares.plus(take self, other: Shares) -> Shares {
 
 // Gives all of one cause's share to another.
 pub fn Shares.pass_on(edit self, from: Cause, to: Cause) {
+  if from == to { return }
   if @by_cause.swap_remove(from) is some(moment) { @add(to, moment) }
 }
