@@ -5,7 +5,7 @@ import ./rooms { wanted_gravity }
 import ./settlement { Settlement }
 import ./station { Station }
 import ./tally { meals_per_hand }
-import ./wobble { needs_open_valves }
+import ./valves
 
 const poor_comfort = 70
 const too_many_cups = 5
@@ -19,11 +19,7 @@ pub fn for_player(settlement: Settlement) -> Text {
   people = station.residents.size
   report = settlement.yesterday?.report
 
-  if not station.time.is_night() and needs_open_valves(station) { return open_the_valves }
-  if station.tanks.is_any_shut() and settlement.trace.present_cause(station) is some(:shut_valves) {
-    return open_the_valves
-  }
-
+  if valves.should_be_opened(station, settlement.trace.cause) { return open_the_valves }
   if station.places_in(:farm) * meals_per_hand < people and settlement.meals < 2 * people {
     return "Food is running out. Build a farm."
   }

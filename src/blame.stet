@@ -8,6 +8,7 @@
 // - water_account: who answers for those casks.
 // - stranding: for how long they do, which depends on whether the water can go back.
 // - culprit: which of the shares is named.
+// - valves: when the trace names shut valves in place of the layout.
 import ./cause { Cause }
 import ./culprit { Breakdown }
 import ./geometry { Sector }

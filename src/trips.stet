@@ -1,5 +1,4 @@
-// Follows each resident from home and back again, to say which event each of their steps counts
-// for.
+// Follows each resident from home and back again, to say which event each step counts for.
 import ./cause { Cause, cause_of }
 import ./clock { Minute }
 import ./geometry { Spot, Vector }

@@ -8,7 +8,6 @@ import ./first_station {
 import ./geometry { Deck, Plot }
 import ./orders { Order }
 import ./settlement { Settlement }
-import ./station { Station }
 
 const open_them = "The pumps can't reach the water. Open the valves."
 

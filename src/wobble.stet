@@ -7,6 +7,7 @@ import ./orders { Order }
 import ./station { Station }
 import ./tanks { Tanks }
 import ./teacups { rattle_limit }
+import ./valves
 
 // Each tick, the wobble above that limit strains every resident's cup. This much in all breaks one.
 const strain_per_cup = 3000
@@ -53,7 +54,7 @@ pub fn Trace.record(edit self, station: Station) {
 
   @cause = match @blame.follow(station) {
     :event(activity, plot) => :event(activity, plot)
-    else => if @blames_valves(station) { :shut_valves } else { :layout }
+    else => if valves.are_to_blame(station, @cause) { :shut_valves } else { :layout }
   }
 
   if station.time.is_night() { return }
@@ -77,24 +78,6 @@ pub fn Trace.record_order(edit self, order: Order, before: Tanks, station: Stati
   if adjustment is :take_down and cause is :layout and @cause is :event(_, _) { @cause = :layout }
 }
 
-// Once they're named, the valves keep the rattle while the pumps work it off.
-fn Trace.blames_valves(self, station: Station) -> Bool {
-  if @cause is not :shut_valves { return needs_open_valves(station) }
-  station.is_rattling() and would_open_valves_still(station)
-}
-
-// Whether there's a rattle that the pumps could still with every valve open, but not as they are.
-pub fn needs_open_valves(station: Station) -> Bool {
-  station.tanks.is_any_shut()
-    and station.is_rattling()
-    and teacups.rattle_at(station.wobble_at_rest(station.tanks))
-    and would_open_valves_still(station)
-}
-
-fn would_open_valves_still(station: Station) -> Bool {
-  not teacups.rattle_at(station.wobble_at_rest(station.tanks.with_valves_open()))
-}
-
 // Returns what's rattling the teacups now, if anything is.
 pub fn Trace.present_cause(self, station: Station) -> Cause? {
   claim if result is some(:shut_valves) {
@@ -104,7 +87,7 @@ pub fn Trace.present_cause(self, station: Station) -> Cause? {
   if not station.is_rattling() or station.time.is_night() { return none }
 
   // An order since the last tick may have left more than open valves can mend.
-  if @cause is :shut_valves and not would_open_valves_still(station) { return :layout }
+  if @cause is :shut_valves and not valves.are_to_blame(station, @cause) { return :layout }
   @cause
 }
 
