@@ -87,6 +87,14 @@ test "an order that leaves more than open valves can mend takes their name away 
   expect game.trace.present_cause(game.station) is some(:layout) and not is_asked_to_open(game)
 }
 
+test "the valves get their name back if the order that took it away is undone in the same pause" {
+  var game = game_with(shut_valves() + build_homes([1]))
+  game.tick()
+  give(edit game, build_homes([9, 10]))
+  give(edit game, [9, 10].map(sector => Order.take_down(Plot { sector, deck: :outer })))
+  expect game.trace.present_cause(game.station) is some(:shut_valves) and is_asked_to_open(game)
+}
+
 test "the valves come ahead of the food" {
   var game = game_with([:take_down(farm)])
   run_to(edit game, 16)

@@ -21,8 +21,10 @@ pub data Reading { day: Int, wobble: Int, cause: Cause }
 pub type Trace {
   // From dawn to midnight. Today's replace yesterday's as the day goes on.
   pub readonly readings: List<Reading?> = List.filled(reading_count, none),
-  // What was behind the wobble in the last tick, or since a tank was taken down.
+  // What was behind the wobble in the last tick. `present_cause` allows for the orders since.
   pub readonly cause: Cause = :layout,
+  // Whether a tank has come down since the last tick, and left the wobble to the layout.
+  has_tank_upset_layout: Bool = false,
   // Today's strain on the teacups.
   strain: Map<Cause, Int> = Map(),
   blame: Blame = Blame.new(),
@@ -52,6 +54,7 @@ pub fn Trace.record(edit self, station: Station) {
     @strain = Map()
   }
 
+  @has_tank_upset_layout = false
   @cause = match @blame.follow(station) {
     :event(activity, plot) => :event(activity, plot)
     else => if valves.are_to_blame(station, @cause) { :shut_valves } else { :layout }
@@ -73,9 +76,7 @@ pub fn Trace.record(edit self, station: Station) {
 pub fn Trace.record_order(edit self, order: Order, before: Tanks, station: Station) {
   :adjust_tank(plot, adjustment) = order else return
   cause = @blame.follow_adjustment(plot.sector, adjustment, before, station)
-
-  // A whole tank's water moves at once, and the last tick's event mustn't be shown for that.
-  if adjustment is :take_down and cause is :layout and @cause is :event(_, _) { @cause = :layout }
+  if adjustment is :take_down and cause is :layout { @has_tank_upset_layout = true }
 }
 
 // Returns what's rattling the teacups now, if anything is.
@@ -85,10 +86,19 @@ pub fn Trace.present_cause(self, station: Station) -> Cause? {
   }
 
   if not station.is_rattling() or station.time.is_night() { return none }
+  if @is_cause_stale(station) { :layout } else { @cause }
+}
 
-  // An order since the last tick may have left more than open valves can mend.
-  if @cause is :shut_valves and not valves.are_to_blame(station, @cause) { return :layout }
-  @cause
+// Whether orders since the last tick have taken the rattle from its cause. They don't change
+// `cause` itself, since the next tick needs to know whether the valves were named.
+fn Trace.is_cause_stale(self, station: Station) -> Bool {
+  match @cause {
+    // A whole tank's water moves at once, and an event mustn't be shown for that.
+    :event(_, _) => @has_tank_upset_layout
+    // There may now be more than open valves can mend.
+    :shut_valves => not valves.are_to_blame(station, @cause)
+    :layout => false
+  }
 }
 
 pub fn Trace.cups_broken(self) -> Int { @strain.values().sum() / strain_per_cup }
