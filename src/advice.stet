@@ -1,5 +1,4 @@
 // The steward's advice: the one thing that the settlement needs most.
-import ./cause { cause_of }
 import ./geometry { hour_of }
 import ./rooms { wanted_gravity }
 import ./settlement { Settlement }
@@ -25,10 +24,7 @@ pub fn for_player(settlement: Settlement) -> Text {
   }
 
   if station.places_in(:canteen) < people { return "Some find no seat at lunch. Build a canteen." }
-  if settlement.clash is some(clash) {
-    return "{cause_of(clash.event).title_on(station)}: a clash made {clash.missed_by} miss it."
-  }
-
+  if settlement.clash is some(clash) { return clash.sentence(station, "made") }
   if (report?.cups else 0) >= too_many_cups {
     return "Teacups broke. Balance that crowd, or buy pumps."
   }

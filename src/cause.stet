@@ -25,4 +25,13 @@ pub fn Cause.title_on(self, station: Station) -> Text {
   @title()
 }
 
+// An event goes by its room's letter and hour, as in C@4.
+pub fn Cause.tag(self) -> Text {
+  match self {
+    :event(activity, plot) => "{venue_for(activity).letter}@{hour_of(plot.sector)}"
+    :layout => "L"
+    :shut_valves => "V"
+  }
+}
+
 pub fn cause_of(event: Event) -> Cause { :event(event.activity, event.plot) }

@@ -1,5 +1,6 @@
 // Clashes in the timetable. One has made somebody miss an event if that didn't count for them, but
 // would have if they'd had no other event to go to.
+import ./cause { cause_of }
 import ./clock { tick_minutes }
 import ./geometry { Spot }
 import ./rooms { Room, venue_for }
@@ -46,6 +47,11 @@ pub fn Chances.record(edit self, station: Station) {
 }
 
 pub data Clash { event: Event, missed_by: Size }
+
+// `verb` says when, and is "made" or "will make".
+pub fn Clash.sentence(self, station: Station, verb: Str) -> Text {
+  "{cause_of(@event).title_on(station)}: a clash {verb} {@missed_by} miss it."
+}
 
 // `missed` has an event once for everybody who missed it. One that was moved during the day is
 // still the same event.

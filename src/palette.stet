@@ -15,6 +15,9 @@ pub const cursor = Style { reverse: true, bold: true }
 pub const warning = Style { color: :numbered(214), bold: true }
 pub const danger = Style { color: :numbered(196), bold: true }
 
+// A cell that's filled from the bottom, by how many eighths are full.
+pub const bars = [" ", "▁", "▂", "▃", "▄", "▅", "▆", "▇", "█"]
+
 pub table of_room(kind: Kind) -> Style {
   :home    => Style { color: :numbered(180) }
   :farm    => Style { color: :numbered(77) }

@@ -66,8 +66,7 @@ fn forecast(board: Board, refusal: Refusal?) {
   ui.label("Tonight: {cups}, {mood}, {shuttle}", style: palette.heading)
 
   if after.clash is some(clash) {
-    event = cause_of(clash.event).title_on(board.plan.settlement.station)
-    ui.label("{event}: a clash will make {clash.missed_by} miss it.")
+    ui.label(clash.sentence(board.plan.settlement.station, "will make"))
   }
 
   if refusal is some(reason) { ui.label(reason.message, style: palette.warning) }
@@ -95,7 +94,7 @@ expect [2, 0, -3].map(growth => shuttle_news(growth)) == ["2 arrived", "nobody c
 pub fn headline(station: Station) {
   event = station.headline_event() else return ui.label("")
   kind = venue_for(event.activity)
-  place = "{kind.letter}@{hour_of(event.plot.sector)} {hours_and_minutes(event.start)}"
+  place = "{cause_of(event).tag()} {hours_and_minutes(event.start)}"
   ui.label("* {headline_title(event.activity)}, {place}", style: palette.of_room(kind))
 }
 

@@ -16,7 +16,6 @@ const mark_magnification = 6
 const mark_max_centimeters = 2800
 
 const star_count = 90
-const water_levels = [" ", "▁", "▂", "▃", "▄", "▅", "▆", "▇", "█"]
 
 // Maps the station onto a frame. The hub is in the cell at `column` and `row`.
 type Camera { column: Int, row: Int, rim_rows: Int }
@@ -144,6 +143,6 @@ fn sign_on(station: Station, plot: Plot) -> (Text, Style)? {
 
 fn tank_sign(tank: Tank) -> (Text, Style) {
   if not tank.is_open { return ("×{tank.casks.zero_pad(2)}", palette.muted) }
-  level = water_levels[(tank.casks * 8).ceil_div(tank_casks)]
+  level = palette.bars[(tank.casks * 8).ceil_div(tank_casks)]
   ("{level}{tank.casks.zero_pad(2)}", palette.tank)
 }

@@ -4,7 +4,6 @@ import extra/tui { Frame, Style }
 import ./app { App }
 import ./cause { Cause }
 import ./clock { dawn, day_minutes, hour }
-import ./geometry { hour_of }
 import ./palette
 import ./rooms { venue_for }
 import ./teacups { rattle_limit }
@@ -15,7 +14,6 @@ import ./wobble { Reading, Trace, reading_count }
 const rows_below_bars = 5
 const min_full_scale = 3 * rattle_limit
 const limit_marks = ["⡀", "⠄", "⠂", "⠁"]
-const bars = [" ", "▁", "▂", "▃", "▄", "▅", "▆", "▇", "█"]
 
 pub fn draw(edit frame: Frame, state: App) {
   bar_rows = frame.rows - rows_below_bars
@@ -67,14 +65,13 @@ fn draw_bars(edit frame: Frame, peaks: [Reading?], rows: Int, today: Int) {
     color = if teacups.rattle_at(reading.wobble) { style_of(reading.cause) } else { palette.muted }
     eighths = max(reading.wobble * rows * 8 / full_scale, 1)
     for level in 0..eighths.ceil_div(8) {
-      bar = bars[min(eighths - level * 8, 8)]
+      bar = palette.bars[min(eighths - level * 8, 8)]
       frame.put(column, rows - 1 - level, bar, Style { ..color, dim: reading.day < today })
     }
   }
 }
 
-// Names the room behind each rattle by its letter and hour, as in C@4. The worst get the space
-// first.
+// Tags each rattle with its cause. The worst get the space first.
 fn draw_culprits(edit frame: Frame, peaks: [Reading?], row: Int) {
   var rattles = List<(Int, Reading)>(), is_taken = List.filled(peaks.size, false)
   for column, peak in peaks {
@@ -84,12 +81,7 @@ fn draw_culprits(edit frame: Frame, peaks: [Reading?], row: Int) {
   }
 
   for (column, reading) in rattles.sorted_by(((_, reading)) => -reading.wobble) {
-    tag = match reading.cause {
-      :event(activity, plot) => "{venue_for(activity).letter}@{hour_of(plot.sector)}"
-      :layout => "L"
-      :shut_valves => "V"
-    }
-
+    tag = reading.cause.tag()
     start = max(min(column, peaks.size - tag.size), 0)
     end = min(start + tag.size + 1, peaks.size)
     if is_taken[start..end].has(true) { continue }
