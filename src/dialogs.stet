@@ -8,7 +8,7 @@ import ./palette
 import ./panels { shuttle_news, with_sign }
 import ./settlement { Settlement, goal_residents }
 import ./station { Station }
-import ./tally { mood_per_cup, mood_to_attract, mood_to_stay }
+import ./tally { Report, mood_per_cup, mood_to_attract, mood_to_stay }
 import ./teacups { rattle_limit }
 
 const key_list = [
@@ -39,7 +39,7 @@ pub fn show(edit state: App, dialog: Dialog) {
       :report => if state.board is some(board) {
         tonight(board, state.settlement.station)
       } else {
-        report(state.settlement)
+        yesterday(state.settlement)
       }
       :won => ui.text(
         "{goal_residents} people call the ring home, and there are still teacups to go round. You did it in {state.settlement.station.time.day - 1} days."
@@ -90,64 +90,81 @@ fn help() {
   })
 }
 
-fn report(settlement: Settlement) {
-  yesterday = settlement.yesterday else return ui.text("The first report comes at midnight.")
-  day = yesterday.report
-  ui.column(() => {
-    for (title, percent) in [("Homes", day.homes), ("Lunch", day.lunch), ("Concert", day.concert)] {
-      ui.label("{title.pad_end(9)}{percent}%", style: palette.of_percent(percent))
-    }
+// An entry in a day's report. Where space is short, each of its phrases gets a line.
+type Figure { title: Text = "", phrases: List<Text>, style: Style = palette.plain }
 
-    ui.label("Teacups  {day.cups} broken, which cost {day.cups * mood_per_cup} in mood")
-    ui.label("Mood     {day.mood()}", style: palette.of_percent(day.mood()))
-  })
+fn mood_figures(day: Report) -> List<Figure> {
+  [
+    Figure { title: "Homes", phrases: ["{day.homes}%"], style: palette.of_percent(day.homes) },
+    Figure { title: "Lunch", phrases: ["{day.lunch}%"], style: palette.of_percent(day.lunch) },
+    Figure {
+      title: "Concert",
+      phrases: ["{day.concert}%"],
+      style: palette.of_percent(day.concert),
+    },
+    Figure {
+      title: "Teacups",
+      phrases: ["{day.cups} broken,", "which cost {day.cups * mood_per_cup} in mood"],
+    },
+    Figure { title: "Mood", phrases: ["{day.mood()}"], style: palette.of_percent(day.mood()) },
+  ]
+}
 
-  ui.column(() => {
-    ui.label("Shuttle  {shuttle_news(yesterday.growth)}")
-    ui.label("Income   {day.rent()} in rent, {day.tickets} in tickets")
-    ui.label("Harvest  {day.crop} meals, for {day.residents} people")
-  })
+fn midnight_figures(day: Report, shuttle: Str) -> List<Figure> {
+  [
+    Figure { title: "Shuttle", phrases: [shuttle] },
+    Figure { title: "Income", phrases: ["{day.rent()} in rent, {day.tickets} in tickets"] },
+    Figure { title: "Harvest", phrases: ["{day.crop} meals, for {day.residents} people"] },
+  ]
+}
 
+fn yesterday(settlement: Settlement) {
+  ended = settlement.yesterday else return ui.text("The first report comes at midnight.")
+  list_figures(mood_figures(ended.report))
+  list_figures(midnight_figures(ended.report, shuttle_news(ended.growth)))
   explain_shuttle()
+}
+
+fn list_figures(figures: [Figure]) {
+  ui.column(() => {
+    for figure in figures {
+      ui.label(figure.title.pad_end(9) + figure.phrases.join(" "), style: figure.style)
+    }
+  })
 }
 
 // `station` is the one without the plan.
 fn tonight(board: Board, station: Station) {
-  before = figures("Without the plan", board.without_plan, station)
-  after = figures("With the plan", board.with_plan, board.plan.settlement.station)
+  before = forecast_figures("Without the plan", board.without_plan, station)
+  after = forecast_figures("With the plan", board.with_plan, board.plan.settlement.station)
   ui.column(() => {
-    for at, figure in before {
-      ui.row(() => {
-        ui.label(figure.title.pad_end(9))
-        ui.label(figure.text.pad_end(31), style: figure.style)
-        ui.label(after[at].text, style: after[at].style)
-      })
-    }
+    for at, figure in before { side_by_side(figure, after[at]) }
   })
 
   explain_shuttle()
 }
 
-// A line on one side of tonight's report.
-type Figure { title: Text = "", text: Text = "", style: Style = palette.plain }
+fn side_by_side(left: Figure, right: Figure) {
+  for at, phrase in left.phrases {
+    title: Str = if at == 0 { left.title } else { "" }
+    ui.row(() => {
+      ui.label(title.pad_end(9))
+      ui.label(phrase.pad_end(31), style: left.style)
+      ui.label(right.phrases[at], style: right.style)
+    })
+  }
+}
 
-fn figures(heading: Str, forecast: Forecast, station: Station) -> List<Figure> {
-  day = forecast.report
-  [
-    Figure { text: heading, style: palette.heading },
-    Figure { title: "Homes", text: "{day.homes}%", style: palette.of_percent(day.homes) },
-    Figure { title: "Lunch", text: "{day.lunch}%", style: palette.of_percent(day.lunch) },
-    Figure { title: "Concert", text: "{day.concert}%", style: palette.of_percent(day.concert) },
-    Figure { title: "Teacups", text: "{day.cups} broken," },
-    Figure { text: "which cost {day.cups * mood_per_cup} in mood" },
-    Figure { title: "Mood", text: "{day.mood()}", style: palette.of_percent(day.mood()) },
-    Figure {},
-    Figure { title: "Shuttle", text: with_sign(forecast.growth) },
-    Figure { title: "Income", text: "{day.rent()} in rent, {day.tickets} in tickets" },
-    Figure { title: "Harvest", text: "{day.crop} meals, for {day.residents} people" },
-    Figure { title: "Worst", text: forecast.trace.worst_cause()?.title_on(station) else "None" },
-    Figure { title: "Credits", text: "{forecast.credits} after midnight" },
-  ]
+fn forecast_figures(heading: Str, forecast: Forecast, station: Station) -> List<Figure> {
+  worst = forecast.trace.worst_cause()?.title_on(station) else "None"
+  [Figure { phrases: [heading], style: palette.heading }]
+    + mood_figures(forecast.report)
+    + [Figure { phrases: [""] }]
+    + midnight_figures(forecast.report, with_sign(forecast.growth))
+    + [
+      Figure { title: "Worst", phrases: [worst] },
+      Figure { title: "Credits", phrases: ["{forecast.credits} after midnight"] },
+    ]
 }
 
 fn explain_shuttle() {
