@@ -1,16 +1,15 @@
 import random
 import ./cause { cause_of }
 import ./clock { Minute, hour }
-import ./geometry { Plot, Sector }
+import ./geometry { Sector }
 import ./orders { Order }
+import ./plots { inner, middle, outer, rim }
 import ./rooms { Room, venue_for }
 import ./shares { Share }
 import ./timetable { Activity }
 
-fn outer(sector: Sector) -> Plot { Plot { sector, deck: :outer } }
-
 fn venue(sector: Sector, kind: rooms.Kind, start: Minute) -> Room {
-  Room { plot: Plot { sector, deck: :middle }, kind, start }
+  Room { plot: middle(sector), kind, start }
 }
 
 // Fills two homes that face each other, so that the station is in balance at night.
@@ -57,16 +56,14 @@ test "but each is blamed in its turn if they're hours apart" {
 }
 
 test "the few who go on to another event don't take the whole crowd's water with them" {
-  homes = [0, 6].map(sector => Room(Plot { sector, deck: :middle }, :home))
+  homes = [0, 6].map(sector => Room(middle(sector), :home))
   var station = settled(homes + [venue(3, :hall, 9 * hour), venue(9, :farm, 11 * hour)])
   while station.admit(100, 0) {}
 
   var blame = Blame.new(), cause = Cause.layout
   while station.time.minute < 16 * hour {
     if station.time.minute == 10 * hour + 50 {
-      for sector in [3, 9] {
-        station.adjust_tank(Plot { sector, deck: :rim }, :turn_valve)
-      }
+      for sector in [3, 9] { station.adjust_tank(rim(sector), :turn_valve) }
     }
 
     station.tick()
@@ -75,8 +72,6 @@ test "the few who go on to another event don't take the whole crowd's water with
 
   expect station.is_rattling() and cause.title() == "Concert at 3 o'clock"
 }
-
-fn rim(sector: Sector) -> Plot { Plot { sector, deck: :rim } }
 
 fn obey(order: Order, edit station: Station, edit blame: Blame) {
   tanks_before = station.tanks
@@ -88,7 +83,7 @@ fn obey(order: Order, edit station: Station, edit blame: Blame) {
 
 // It's all on one side, and with the valves shut the pumps can do nothing about that.
 fn stuck_station(lunch: Minute?) -> Station {
-  canteen = Room { plot: Plot { sector: 0, deck: :inner }, kind: :canteen, start: lunch }
+  canteen = Room { plot: inner(0), kind: :canteen, start: lunch }
   var station =
     Station.new([Room(outer(9), :home), Room { ..Room(outer(6), :farm), start: none }, canteen])
   for sector in [0, 3, 6, 9] { station.adjust_tank(rim(sector), :turn_valve) }
@@ -168,7 +163,7 @@ test "a fresh start forgets what the crowds have displaced" {
 test "an event is never blamed before it has begun" (events: [(Sector, u8); 3]) {
   var station = settled([]), blame = Blame.new()
   for at, (sector, delay) in events {
-    plot = Plot { sector, deck: :middle }
+    plot = middle(sector)
     station.build(plot, rooms.venue_for(Activity.all[at])) catch :occupied { continue }
     for _ in 0..delay % 6 { station.reschedule(plot, 30) }
   }
@@ -184,7 +179,7 @@ test "an event is never blamed before it has begun" (events: [(Sector, u8); 3]) 
 // From noon on, about three times an hour, builds a room, takes one down or moves its event.
 fn rearrange(edit station: Station, edit rng: random.Rng) {
   if station.time.minute < 12 * hour or rng.below(10) > 0 { return }
-  plot = Plot { sector: 2 * rng.below(6), deck: :middle }
+  plot = middle(2 * rng.below(6))
   if station.room_at(plot) is none {
     station.build(plot, venue_for(Activity.all[rng.below(3)]))
   } else if rng.below(2) == 0 {

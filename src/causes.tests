@@ -5,6 +5,7 @@ import ./clock { Time, hour, hours_and_minutes, tick_minutes }
 import ./first_station { at_tank, build_homes, canteen, farm, give, hall, move_to, shut_valves }
 import ./geometry { Deck, Plot }
 import ./orders { Order }
+import ./plots { inner, middle, outer, rim, shuffled_plots }
 import ./rooms { Kind, Room, activity_in, venue_for }
 import ./settlement { Settlement }
 import ./station { Station }
@@ -157,7 +158,7 @@ test "a rattle that the pumps can't mend is still the layout's after crowds have
 }
 
 test "once the player has mended a stuck layout, stranded water is an event's again" {
-  homes = [1, 9, 10].map(sector => Order.take_down(Plot { sector, deck: :outer }))
+  homes = [1, 9, 10].map(sector => Order.take_down(outer(sector)))
   day = first_day(build_homes([1, 9, 10]), [at_time(11, 0, homes), at_time(12, 50, shut_valves())])
   expect day.rattles[2..4] == ["10:22-11:10 The layout", "12:16-18:22 Lunch at 4 o'clock"]
 }
@@ -183,7 +184,7 @@ test "homes that are built while a crowd hides them aren't its doing once it has
 }
 
 test "building a room doesn't make stranded water the layout's" {
-  home: List<Order> = [:build(Plot { sector: 10, deck: :inner }, :home)]
+  home: List<Order> = [:build(inner(10), :home)]
   day = first_day(move_to(canteen, 11), [at_time(12, 0, shut_valves()), at_time(15, 0, home)])
   expect day.rattles[2] == "12:44-18:22 Lunch at 4 o'clock"
 }
@@ -241,8 +242,8 @@ test "water that was stranded yesterday is the valves' from 06:00" {
 }
 
 test "people who are moving house at dawn don't bring that rattle to the harvest" {
-  (old_home, new_home) = (Plot { sector: 0, deck: :outer }, Plot { sector: 6, deck: :outer })
-  harvest = Room { plot: Plot { sector: 0, deck: :middle }, kind: :farm, start: 6 * hour }
+  (old_home, new_home) = (outer(0), outer(6))
+  harvest = Room { plot: middle(0), kind: :farm, start: 6 * hour }
   var station = Station.new([Room(old_home, :home), harvest], Time { minute: 0 })
   var trace = Trace.new()
   for _ in 0..8 { expect station.admit(100, 0) }
@@ -273,8 +274,7 @@ fn at_any_time(edit rng: Rng, plot: Plot, kind: Kind) -> Room {
 
 // Two to four homes and one to five events, anywhere and at any time.
 fn any_rooms(edit rng: Rng) -> List<Room> {
-  var plots = List.filled_by(36, at => Plot { sector: at % 12, deck: Deck.all[at / 12] })
-  rng.shuffle(edit plots)
+  plots = shuffled_plots(edit rng)
   venues: List<Kind> = [:farm, :canteen, :hall, :farm, :canteen]
   kinds = List.filled(2 + rng.below(3), Kind.home) + venues[..1 + rng.below(5)]
   List.filled_by(kinds.size, at => at_any_time(edit rng, plots[at], kinds[at]))
@@ -282,7 +282,7 @@ fn any_rooms(edit rng: Rng) -> List<Room> {
 
 // Two or three homes side by side, which is about where the tanks give out, and one or two events.
 fn any_lopsided_rooms(edit rng: Rng) -> List<Room> {
-  first = Plot { sector: rng.below(12), deck: :outer }
+  first = outer(rng.below(12))
   homes = List.filled_by(2 + rng.below(2), at => Room(first.turned(at), :home))
   venues =
     any_rooms(edit rng).filter(room => room.kind is not :home and room.plot.deck is not :outer)
@@ -328,7 +328,7 @@ fn obey(order: Order, edit station: Station, edit trace: Trace) {
 fn meddle(edit station: Station, edit trace: Trace, edit rng: Rng) {
   room = station.rooms[rng.below(station.rooms.size)]
   orders: List<Order> = [
-    :adjust_tank(Plot { sector: 3 * rng.below(4), deck: :rim }, :turn_valve),
+    :adjust_tank(rim(3 * rng.below(4)), :turn_valve),
     :reschedule(room.plot, :earlier),
     :reschedule(room.plot, :later),
     :build(room.plot.turned(1), room.kind),
@@ -475,7 +475,7 @@ fn expect_layout_keeps_its_rattle(seed: u64) {
     at_tank(sector, :turn_valve),
     at_tank(sector, :carry_out),
     at_tank(sector + 1, :put_up),
-    :build(Plot { sector, deck: :inner }, :home),
+    :build(inner(sector), :home),
   ]
   change = changes[rng.below(changes.size)]
   mid_event = station.events().first().map(event => event.start + 80)
@@ -498,7 +498,7 @@ fn expect_layout_keeps_its_rattle(seed: u64) {
 
 // Homes in facing pairs, which the pumps can nearly always make up for, and a busy timetable.
 fn any_paired_rooms(edit rng: Rng) -> List<Room> {
-  first = Plot { sector: rng.below(6), deck: :outer }
+  first = outer(rng.below(6))
   homes = [0, 1, 6, 7].map(sectors => Room(first.turned(sectors), :home))
   homes
     + any_rooms(edit rng).filter(room => room.kind is not :home and room.plot.deck is not :outer)
@@ -509,7 +509,7 @@ test "the layout isn't named for a rattle that's hardly there without the events
   rooms = if rng.below(2) == 0 { any_rooms(edit rng) } else { any_paired_rooms(edit rng) }
   var station = before_dawn(rooms, seed)
   var twin = before_dawn(without(rooms, rooms.map(room => room.plot)), seed)
-  home = Order.build(Plot { sector: rng.below(12), deck: :outer }, :home)
+  home = Order.build(outer(rng.below(12)), :home)
   for order in shut_valves() + [home] {
     if rng.below(4) > 0 { continue }
     order.carry_out(edit station) catch :occupied {}

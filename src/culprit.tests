@@ -1,7 +1,8 @@
 import ./geometry { Plot, Sector }
+import ./plots { outer }
 
 fn share(sector: Sector, x: Int) -> Share {
-  Share { cause: :event(:lunch, Plot { sector, deck: :outer }), moment: Vector { x } }
+  Share { cause: :event(:lunch, outer(sector)), moment: Vector { x } }
 }
 
 test "big crowds that cancel aren't blamed for a small one" {

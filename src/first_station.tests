@@ -2,13 +2,14 @@
 import ./clock { hour }
 import ./geometry { Plot, Sector }
 import ./orders { Order }
+import ./plots { inner, middle, outer, rim }
 import ./settlement { Settlement }
 import ./tanks { Adjustment }
 import ./timetable { slot_minutes }
 
-pub const farm = Plot { sector: 8, deck: :middle }
-pub const canteen = Plot { sector: 4, deck: :middle }
-pub const hall = Plot { sector: 6, deck: :inner }
+pub const farm = middle(8)
+pub const canteen = middle(4)
+pub const hall = inner(6)
 
 // Moves one of the first settlers' events from its usual time.
 pub fn move_to(plot: Plot, hours: Int, minutes: Int = 0) -> List<Order> {
@@ -18,15 +19,15 @@ pub fn move_to(plot: Plot, hours: Int, minutes: Int = 0) -> List<Order> {
 }
 
 pub fn build_homes(sectors: [Sector]) -> List<Order> {
-  sectors.map(sector => :build(Plot { sector, deck: :outer }, :home))
+  sectors.map(sector => :build(outer(sector), :home))
 }
 
 pub fn shut_valves() -> List<Order> {
-  [0, 3, 6, 9].map(sector => :adjust_tank(Plot { sector, deck: :rim }, :turn_valve))
+  [0, 3, 6, 9].map(sector => :adjust_tank(rim(sector), :turn_valve))
 }
 
 pub fn at_tank(sector: Sector, adjustment: Adjustment) -> Order {
-  :adjust_tank(Plot { sector, deck: :rim }, adjustment)
+  :adjust_tank(rim(sector), adjustment)
 }
 
 // Seed 7 at 06:00 on day 1, with these orders given.

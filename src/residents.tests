@@ -1,11 +1,9 @@
 import random
 import ./clock { hour }
-import ./geometry { Deck, Sector }
+import ./plots { inner, middle, outer, shuffled_plots }
 import ./rooms { Kind }
 
-const home = Plot { sector: 0, deck: :outer }
-
-fn middle(sector: Sector) -> Plot { Plot { sector, deck: :middle } }
+const home = outer(0)
 
 fn at_home() -> Resident {
   Resident { kilograms: 70, lateness: 0, home, spot: home.spot() }
@@ -37,7 +35,7 @@ test "of events that start together, a harvest comes before lunch, and lunch bef
 
 test "everybody is home by midnight, however late and far the event" {
   activity = each(Activity.all)
-  event = Event { activity, plot: Plot { sector: 6, deck: :inner }, start: activity.latest }
+  event = Event { activity, plot: inner(6), start: activity.latest }
   var resident = Resident { ..at_home(), lateness: 14, bookings: [event] }, has_been = false
   for minute in 0..clock.day_minutes by clock.tick_minutes {
     resident.walk(minute)
@@ -80,8 +78,7 @@ fn plain_place(resident: Resident, before: [Resident], venues: [Room], headline:
 
 test "everybody gets the nearest place that was free at their turn, of each kind" (seed: u64) {
   var rng = random.new(seed)
-  var plots = List.filled_by(36, at => Plot { sector: at % 12, deck: Deck.all[at / 12] })
-  rng.shuffle(edit plots)
+  plots = shuffled_plots(edit rng)
   built = plots[..rng.below(9)].map(plot => Room(plot, Kind.all[rng.below(4)]))
   headline = plots.get(rng.below(12))
   var residents =

@@ -1,13 +1,11 @@
 import extra/term_ui as ui
 import ./app { App }
 import ./clock { hour }
-import ./geometry { Deck, Sector }
+import ./first_station { canteen }
+import ./geometry { Deck }
+import ./plots { inner, middle, outer, rim }
 import ./rooms { Kind }
 import ./view
-
-const canteen = Plot { sector: 4, deck: :middle }
-
-fn plot(sector: Sector, deck: Deck) -> Plot { Plot { sector, deck } }
 
 fn Settlement.run_for(edit self, minutes: Int) {
   for _ in 0..minutes / clock.tick_minutes { @tick() }
@@ -15,26 +13,26 @@ fn Settlement.run_for(edit self, minutes: Int) {
 
 test "a room costs its price, and half comes back when it's taken down" {
   var settlement = Settlement.new(1)
-  settlement.obey(:build(plot(5, :outer), :home))
-  expect settlement.credits == 110 and settlement.station.room_at(plot(5, :outer))?.kind == :home
-  settlement.obey(:take_down(plot(5, :outer)))
-  expect settlement.credits == 130 and settlement.station.room_at(plot(5, :outer)) is none
+  settlement.obey(:build(outer(5), :home))
+  expect settlement.credits == 110 and settlement.station.room_at(outer(5))?.kind == :home
+  settlement.obey(:take_down(outer(5)))
+  expect settlement.credits == 130 and settlement.station.room_at(outer(5)) is none
 }
 
 test "each order has its price" {
-  (empty, rim) = (plot(5, :outer), plot(0, :rim))
+  (empty, tank) = (outer(5), rim(0))
   prices: List<(Order, Int)> = [
     (:build(empty, :home), 40),
     (:build(empty, :farm), 50),
     (:build(empty, :canteen), 50),
     (:build(empty, :hall), 80),
     (:take_down(canteen), -25),
-    (:take_down(plot(6, :inner)), -40),
-    (:adjust_tank(plot(1, :rim), :put_up), 20),
-    (:adjust_tank(rim, :carry_in), 1),
-    (:adjust_tank(rim, :carry_out), 1),
-    (:adjust_tank(rim, :turn_valve), 0),
-    (:adjust_tank(plot(3, :rim), :take_down), 50),
+    (:take_down(inner(6)), -40),
+    (:adjust_tank(rim(1), :put_up), 20),
+    (:adjust_tank(tank, :carry_in), 1),
+    (:adjust_tank(tank, :carry_out), 1),
+    (:adjust_tank(tank, :turn_valve), 0),
+    (:adjust_tank(rim(3), :take_down), 50),
     (:strengthen_pumps, 100),
     (:reschedule(canteen, :later), 0),
     (:spin_faster, 0),
@@ -47,38 +45,38 @@ test "each order has its price" {
 
 test "the last credit can be spent, and no more" {
   var settlement = Settlement { ..Settlement.new(1), credits: 40 }
-  expect settlement.obey(:build(plot(5, :middle), :farm)) fails :too_costly
-  settlement.obey(:build(plot(5, :outer), :home))
+  expect settlement.obey(:build(middle(5), :farm)) fails :too_costly
+  settlement.obey(:build(outer(5), :home))
   expect settlement.credits == 0
 }
 
 test "an order that makes no sense says why" {
   var settlement = Settlement.new(1)
   expect settlement.obey(:build(canteen, :farm)) fails :occupied
-  expect settlement.obey(:build(plot(1, :rim), :farm)) fails :room_on_rim
-  expect settlement.obey(:take_down(plot(1, :inner))) fails :nothing_here
-  expect settlement.obey(:reschedule(plot(0, :outer), :later)) fails :no_event
+  expect settlement.obey(:build(rim(1), :farm)) fails :room_on_rim
+  expect settlement.obey(:take_down(inner(1))) fails :nothing_here
+  expect settlement.obey(:reschedule(outer(0), :later)) fails :no_event
   for _ in 0..24 { settlement.obey(:spin_faster) }
   expect settlement.obey(:spin_faster) fails :dial_at_end
 }
 
 test "a home comes down only when its people can move" {
   var settlement = Settlement.new(1)
-  expect settlement.obey(:take_down(plot(0, :outer))) fails :no_other_beds
-  settlement.obey(:build(plot(5, :outer), :home))
-  settlement.obey(:take_down(plot(0, :outer)))
-  expect settlement.station.places_taken(plot(5, :outer)) == 6
+  expect settlement.obey(:take_down(outer(0))) fails :no_other_beds
+  settlement.obey(:build(outer(5), :home))
+  settlement.obey(:take_down(outer(0)))
+  expect settlement.station.places_taken(outer(5)) == 6
 }
 
 test "the people of a home that has come down walk to their new one" {
   var settlement = Settlement.new(1)
-  settlement.obey(:build(plot(5, :outer), :home))
-  settlement.obey(:take_down(plot(0, :outer)))
-  expect settlement.station.headcount(plot(0, :outer)) == 6
+  settlement.obey(:build(outer(5), :home))
+  settlement.obey(:take_down(outer(0)))
+  expect settlement.station.headcount(outer(0)) == 6
   settlement.run_for(28)
-  expect settlement.station.headcount(plot(5, :outer)) == 0
+  expect settlement.station.headcount(outer(5)) == 0
   settlement.run_for(2)
-  expect settlement.station.headcount(plot(5, :outer)) == 6
+  expect settlement.station.headcount(outer(5)) == 6
 }
 
 test "the latest to arrive are the first to leave" {
@@ -184,12 +182,12 @@ test "the most crowded station gets through its worst day" {
   var settlement = Settlement { ..Settlement.new(1), credits: 10_000 }
   for deck in [Deck.inner, Deck.middle, Deck.outer] {
     for sector in 0..12 {
-      settlement.obey(:build(plot(sector, deck), :home)) catch :occupied {}
+      settlement.obey(:build(Plot { sector, deck }, :home)) catch :occupied {}
     }
   }
 
   for sector in 0..12 {
-    settlement.obey(:adjust_tank(plot(sector, :rim), :put_up)) catch :occupied {}
+    settlement.obey(:adjust_tank(rim(sector), :put_up)) catch :occupied {}
   }
 
   for _ in 0..3 { settlement.obey(:strengthen_pumps) }
@@ -210,16 +208,18 @@ fn screen_of(edit state: App) -> Text {
 // This is here because only this file can hand out credits and people.
 test "the board has room for the longest names and the largest numbers" {
   var settlement = Settlement { ..Settlement.new(1), credits: 10_000_000, meals: 1_000_000 }
-  for taken in [canteen, plot(6, :inner), plot(8, :middle)] { settlement.obey(:take_down(taken)) }
+  for taken in [canteen, inner(6), middle(8)] { settlement.obey(:take_down(taken)) }
 
   // The headline concert has a namesake, rattles the cups most, and clashes with lunch.
-  for deck in [Deck.middle, Deck.inner] { settlement.obey(:build(plot(10, deck), :hall)) }
+  for deck in [Deck.middle, Deck.inner] {
+    settlement.obey(:build(Plot { sector: 10, deck }, :hall))
+  }
 
-  settlement.obey(:build(plot(4, :middle), :canteen))
-  for _ in 0..12 { settlement.obey(:reschedule(plot(10, :middle), :earlier)) }
+  settlement.obey(:build(middle(4), :canteen))
+  for _ in 0..12 { settlement.obey(:reschedule(middle(10), :earlier)) }
   for deck in [Deck.inner, Deck.middle, Deck.outer] {
     for sector in 0..12 {
-      settlement.obey(:build(plot(sector, deck), :home)) catch :occupied {}
+      settlement.obey(:build(Plot { sector, deck }, :home)) catch :occupied {}
     }
   }
 
@@ -227,9 +227,9 @@ test "the board has room for the longest names and the largest numbers" {
   _ = settlement.welcome(1000)
   settlement.station.announce(settlement.station.events().first())
 
-  var state = App { seed: 1, settlement, dialog: none, cursor: plot(10, :middle) }
+  var state = App { seed: 1, settlement, dialog: none, cursor: middle(10) }
   state.open_board()
-  state.give(:reschedule(plot(0, :rim), :later))
+  state.give(:reschedule(rim(0), :later))
   board = screen_of(edit state)
   expect board.contains("264/80 people  1000000 meals  9998640 cr") and not board.contains("…")
   expect board.contains("Concert at 10 o'clock, middle: a clash will make 20 miss it.\n")

@@ -1,8 +1,6 @@
 import random
-import ./geometry { Deck }
+import ./plots { inner, outer, shuffled_plots }
 import ./timetable { Activity, slot_minutes }
-
-fn outer(sector: geometry.Sector) -> Plot { Plot { sector, deck: :outer } }
 
 fn Station.run_for(edit self, minutes: Int) {
   for _ in 0..minutes / clock.tick_minutes { @tick() }
@@ -39,7 +37,7 @@ test "a resident's weight counts at home, halfway to lunch, and at the table" {
 }
 
 test "all day, the center of mass and the spin answer to where each resident is standing" {
-  hall = Room(Plot { sector: 4, deck: :inner }, :hall)
+  hall = Room(inner(4), :hall)
   var station = Station.new([Room(outer(1), :home), Room(outer(9), :canteen), hall])
   for at in 0..8 { expect station.admit(50 + 8 * at, 2 * at) }
   while station.time.day == 1 {
@@ -83,7 +81,7 @@ test "the heavy side is nearer the center of mass, so it has less gravity" {
 }
 
 test "a concert near the hub speeds the ring up, and going home slows it down" {
-  hall = Room(Plot { sector: 0, deck: :inner }, :hall)
+  hall = Room(inner(0), :hall)
   var station = Station.new([Room(outer(0), :home), hall])
   for _ in 0..8 { expect station.admit(100, 0) }
   station.run_for(12 * 60 - 2)
@@ -100,8 +98,7 @@ test "a room that's built before its kind's events begin keeps nobody away from 
   var rng = random.new(seed)
   activity = Activity.all[rng.below(3)]
   kind = rooms.venue_for(activity)
-  var plots = List.filled_by(36, at => Plot { sector: at % 12, deck: Deck.all[at / 12] })
-  rng.shuffle(edit plots)
+  plots = shuffled_plots(edit rng)
   slots = (activity.latest - activity.earliest) / slot_minutes
   venues = plots[4..5 + rng.below(3)].map(plot => Room {
     plot,

@@ -2,6 +2,7 @@
 import random
 import ./first_station { game_with, give, hall, look_alike, move_to, run_to, shut_valves }
 import ./geometry { Deck, Plot, hour_of }
+import ./plots { inner, shuffled_plots }
 import ./rooms { Room }
 import ./station { Station }
 
@@ -226,7 +227,7 @@ test "whatever is built beside it, the Cause line fits just one room, and isn't 
   (kind, sector) = (each(Kind.farm, Kind.canteen, Kind.hall), each(4, 8, 10))
 
   // Selling the first hall leaves enough for two new ones.
-  game.state.give(:take_down(Plot { sector: 6, deck: :inner }))
+  game.state.give(:take_down(inner(6)))
   for deck in [Deck.middle, Deck.outer] { game.state.give(:build(Plot { sector, deck }, kind)) }
 
   for _ in 0..530 {
@@ -978,8 +979,7 @@ test "all that the help says of the headline event is true on any station" (seed
     == "has twice its usual places today, and people choose it ahead of a nearer one."
 
   var rng = random.new(seed)
-  var plots = List.filled_by(36, at => Plot { sector: at % 12, deck: Deck.all[at / 12] })
-  rng.shuffle(edit plots)
+  plots = shuffled_plots(edit rng)
   kind = [Kind.farm, :canteen, :hall][rng.below(3)]
   homes = plots[3..4 + rng.below(12)].map(plot => Room(plot, :home))
   var station = Station.new(plots[..3].map(plot => Room(plot, kind)) + homes)
