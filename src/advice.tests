@@ -2,9 +2,10 @@ import random
 import ./first_station { build_homes, canteen, farm, game_with, give, hall, move_to, run_to }
 import ./geometry { Deck, Plot }
 import ./orders { Order }
+import ./waiting { run_for }
 
 fn after_hours(take settlement: Settlement, hours: Int) -> Text {
-  for _ in 0..hours * 30 { settlement.tick() }
+  run_for(edit settlement, hours * 60)
   for_player(settlement)
 }
 
@@ -81,7 +82,7 @@ test "broken teacups are brought up from five a day" {
   for clicks in 0..6 {
     var settlement = Settlement.new(1)
     for _ in 0..clicks { settlement.obey(:spin_faster) }
-    for _ in 0..20 * 30 { settlement.tick() }
+    run_for(edit settlement, 20 * 60)
     cups = settlement.yesterday?.report.cups else panic("a day has gone by")
     expect for_player(settlement).starts_with("Teacups broke") == (cups >= 5)
     seen.add(cups)

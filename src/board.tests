@@ -1,17 +1,12 @@
 // The board's two promises, checked against games that are played without it.
 import ./app { App }
 import ./first_station { at_tank, canteen, farm, hall, look_alike }
+import ./waiting { after_beats, play_to_midnight }
 
 // `sell`, `delay` and `scrap_tank` pick what's there, which a generated order would seldom hit.
 type Step = order(Order) | sell(u8) | delay(u8) | scrap_tank(u8) | take_back
 
 type Beats = Int where 0 <= it < 800
-
-fn after_beats(seed: u8, beats: Int) -> App {
-  var state = App { ..App.new(seed), dialog: none }
-  for _ in 0..beats { state.beat() }
-  state
-}
 
 // Takes the steps on the board. Returns the game of a player who gave just the orders that are
 // left.
@@ -42,13 +37,6 @@ fn try_steps(edit planner: App, steps: [Step]) -> App {
 
   expect planner.board?.plan.orders.size == players.size - 1
   players[players.size - 1]
-}
-
-fn play_to_midnight(edit state: App) {
-  today = state.settlement.station.time.day
-  while state.settlement.station.time.day == today and not state.settlement.is_abandoned() {
-    state.beat()
-  }
 }
 
 fn expect_as_forecast(game: Settlement, forecast: Forecast) {

@@ -4,6 +4,7 @@ import ./geometry { Deck, Plot, Sector }
 import ./orders { Order }
 import ./rooms { Kind }
 import ./settlement { Settlement }
+import ./waiting { run_for }
 
 fn build(kind: Kind, deck: Deck, sectors: [Sector]) -> List<Order> {
   sectors.map(sector => :build(Plot { sector, deck }, kind))
@@ -24,7 +25,7 @@ fn play(seed: Int, plan: [Order], days: Int) -> Settlement {
       done += 1
     }
 
-    for _ in 0..720 { game.tick() }
+    run_for(edit game, 24 * 60)
     if game.won_on is not none or game.is_abandoned() { break }
   }
 

@@ -6,10 +6,7 @@ import ./geometry { Deck }
 import ./plots { inner, middle, outer, rim }
 import ./rooms { Kind }
 import ./view
-
-fn Settlement.run_for(edit self, minutes: Int) {
-  for _ in 0..minutes / clock.tick_minutes { @tick() }
-}
+import ./waiting { run_for }
 
 test "a room costs its price, and half comes back when it's taken down" {
   var settlement = Settlement.new(1)
@@ -73,9 +70,9 @@ test "the people of a home that has come down walk to their new one" {
   settlement.obey(:build(outer(5), :home))
   settlement.obey(:take_down(outer(0)))
   expect settlement.station.headcount(outer(0)) == 6
-  settlement.run_for(28)
+  run_for(edit settlement, 28)
   expect settlement.station.headcount(outer(5)) == 0
-  settlement.run_for(2)
+  run_for(edit settlement, 2)
   expect settlement.station.headcount(outer(5)) == 6
 }
 
@@ -84,7 +81,7 @@ test "the latest to arrive are the first to leave" {
   weights = settlement.station.residents.map(resident => resident.kilograms)
   settlement.obey(:take_down(canteen))
   for _ in 0..26 { settlement.obey(:spin_slower) }
-  settlement.run_for(18 * hour)
+  run_for(edit settlement, 18 * hour)
   expect settlement.yesterday?.growth == -4
   expect settlement.station.residents.map(resident => resident.kilograms) == weights[..8]
 }
@@ -96,9 +93,9 @@ test "lunch can be moved between 11:00 and 15:00, and people come at the new tim
   for _ in 0..8 { settlement.obey(:reschedule(canteen, :later)) }
   expect settlement.obey(:reschedule(canteen, :later)) fails :too_late
 
-  settlement.run_for(7 * hour)
+  run_for(edit settlement, 7 * hour)
   expect settlement.station.headcount(canteen) == 0
-  settlement.run_for(3 * hour)
+  run_for(edit settlement, 3 * hour)
   expect settlement.station.headcount(canteen) == 12
 }
 
@@ -117,7 +114,7 @@ test "the game opens at dawn, with everybody home and the ring in trim" {
 
 test "midnight brings the rent, the crop and as many newcomers as there are beds" {
   var settlement = Settlement.new(1)
-  settlement.run_for(18 * hour)
+  run_for(edit settlement, 18 * hour)
   yesterday = settlement.yesterday else panic("a day has gone by")
   expect yesterday.report.applicants() > 4 and yesterday.growth == 4
   expect settlement.credits == 150 + yesterday.report.rent()
@@ -128,18 +125,18 @@ test "a station with no gravity to speak of and no lunch is abandoned, and time 
   var settlement = Settlement.new(1)
   settlement.obey(:take_down(canteen))
   for _ in 0..26 { settlement.obey(:spin_slower) }
-  settlement.run_for(10 * 24 * hour)
+  run_for(edit settlement, 10 * 24 * hour)
   expect settlement.is_abandoned() and settlement.station.time.day < 10
 }
 
 test "each midnight announces a headline event, which sells a ticket to everybody who stays" {
   var settlement = Settlement.new(1)
   expect settlement.station.headline is none
-  settlement.run_for(18 * hour)
+  run_for(edit settlement, 18 * hour)
   headline = settlement.station.headline_event() else panic("there's a headline")
   credits = settlement.credits
 
-  settlement.run_for(24 * hour)
+  run_for(edit settlement, 24 * hour)
   report = settlement.yesterday?.report else panic("a day has gone by")
   expect report.tickets == 16 and settlement.credits == credits + report.rent() + 16
   settlement.station.announce(headline)
@@ -171,7 +168,7 @@ test "whatever the player does, everybody has a bed and no room is overbooked" (
       }
       :welcome(count) => _ = settlement.welcome(count)
       :announce(at) => settlement.station.announce(settlement.station.events().get(at % 8))
-      :wait(minutes) => settlement.run_for(minutes)
+      :wait(minutes) => run_for(edit settlement, minutes)
     }
 
     expect_sound(settlement.station)
@@ -195,7 +192,7 @@ test "the most crowded station gets through its worst day" {
   expect settlement.welcome(1000) == 33 * 8 - 12
   settlement.station.announce(settlement.station.events().last())
 
-  settlement.run_for(24 * hour)
+  run_for(edit settlement, 24 * hour)
   expect settlement.yesterday?.report.mood() == 0
   expect_sound(settlement.station)
 }

@@ -1,18 +1,15 @@
 import random
 import ./plots { inner, outer, shuffled_plots }
 import ./timetable { Activity, slot_minutes }
-
-fn Station.run_for(edit self, minutes: Int) {
-  for _ in 0..minutes / clock.tick_minutes { @tick() }
-}
+import ./waiting { run_for }
 
 test "a lone room pulls the center of mass toward it, until the pumps make up for it" {
   var station = Station.new([Room(outer(3), :home)])
   expect station.center_of_mass() == Vector { x: 500 * 8000 / 15_500 }
 
-  station.run_for(14)
+  run_for(edit station, 14)
   expect station.center_of_mass().x > 0
-  station.run_for(2)
+  run_for(edit station, 2)
   expect station.center_of_mass() == Vector {} and station.transfer is not none
   station.tick()
   expect station.transfer is none
@@ -28,11 +25,11 @@ test "a resident's weight counts at home, halfway to lunch, and at the table" {
   var station = Station.new([Room(outer(0), :home), Room(outer(6), :canteen)])
   expect station.admit(100, 0) and station.load() == Vector {}
 
-  station.run_for(6 * 60 - 2)
+  run_for(edit station, 6 * 60 - 2)
   expect station.load() == Vector { y: 100 * 8000 }
-  station.run_for(18)
+  run_for(edit station, 18)
   expect station.load() == Vector { x: 100 * 8000 }
-  station.run_for(18)
+  run_for(edit station, 18)
   expect station.load() == Vector { y: -100 * 8000 } and station.headcount(outer(6)) == 1
 }
 
@@ -84,13 +81,13 @@ test "a concert near the hub speeds the ring up, and going home slows it down" {
   hall = Room(inner(0), :hall)
   var station = Station.new([Room(outer(0), :home), hall])
   for _ in 0..8 { expect station.admit(100, 0) }
-  station.run_for(12 * 60 - 2)
+  run_for(edit station, 12 * 60 - 2)
   expect station.spin.rate == 3300
-  station.run_for(8)
+  run_for(edit station, 8)
   expect station.spin.rate > 3400
-  station.run_for(112)
+  run_for(edit station, 112)
   expect station.spin.rate == 3300
-  station.run_for(8)
+  run_for(edit station, 8)
   expect station.spin.rate < 3200
 }
 
@@ -110,7 +107,7 @@ test "a room that's built before its kind's events begin keeps nobody away from 
   while station.admit(70, rng.below(15)) {}
 
   first = station.events().map(event => event.start).min() else panic("there's a venue")
-  station.run_for(rng.below(first - station.time.minute))
+  run_for(edit station, rng.below(first - station.time.minute))
   station.build(plots[3], kind)
 
   var arrived = Set<Int>()

@@ -1,12 +1,8 @@
-fn after_beats(beats: Int) -> App {
-  var state = App.new(7)
-  for _ in 0..beats { state.beat() }
-  state
-}
+import ./waiting { after_beats, play_to_midnight }
 
 test "a day's rattles stand over the events that made them, with their names" {
   var frame = Frame.new((36, 11))
-  draw(edit frame, after_beats(539))
+  draw(edit frame, after_beats(seed: 7, beats: 539))
   expect frame.text().lines() == [
     "            ▃▆           ▃         ▾",
     "            ██  ▄       ▆█",
@@ -24,7 +20,7 @@ test "a day's rattles stand over the events that made them, with their names" {
 
 test "a column shows the worst of its readings, and today's before yesterday's" {
   // At 12:04 on the second day, the crowd has barely set out. Yesterday's were rattling by 12:16.
-  trace = after_beats(570 + 182).settlement.trace
+  trace = after_beats(seed: 7, beats: 570 + 182).settlement.trace
   expect peak(trace, 12, 36) == trace.readings[36] and trace.readings[36]?.day == 2
   expect (trace.readings[37]?.wobble else 0) > (trace.readings[36]?.wobble else 0)
 
@@ -36,11 +32,11 @@ test "a column shows the worst of its readings, and today's before yesterday's" 
 }
 
 test "the board draws the trace as it will stand at midnight, and marks the present by day" {
-  var planner = after_beats(each(570 + 90, 545)), player = copy planner
+  var planner = after_beats(seed: 7, beats: each(570 + 90, 545)), player = copy planner
   planner.open_board()
   planner.give(:strengthen_pumps)
   player.give(:strengthen_pumps)
-  while player.settlement.station.time.day == 2 { player.beat() }
+  play_to_midnight(edit player)
 
   var planned = Frame.new((36, 11)), lived = Frame.new((36, 11))
   draw(edit planned, planner)

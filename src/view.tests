@@ -5,6 +5,7 @@ import ./geometry { Deck, Plot, hour_of }
 import ./plots { inner, shuffled_plots }
 import ./rooms { Room }
 import ./station { Station }
+import ./waiting { play_to_midnight }
 
 const up = "\x1b[A"
 const down = "\x1b[B"
@@ -464,15 +465,9 @@ const to_farm = left.repeat(4) + down
 const to_hall = right.repeat(6) + down.repeat(2)
 const shut_every_valve = up + ("v" + right.repeat(3)).repeat(4)
 
-fn Game.play_to_midnight(edit self) {
-  today = @state.settlement.station.time.day
-  expect @state.is_running()
-  while @state.settlement.station.time.day == today { @state.beat() }
-}
-
 // With no orders, the first day of seed 7 ends like this.
 fn Game.expect_usual_first_day(edit self) {
-  @play_to_midnight()
+  play_to_midnight(edit @state)
   screen = @screen()
   expect screen.contains("Mood 89, 4 arrived.") and screen.contains("194 cr")
   expect screen.contains(" 3 broken") and screen.contains("* The Coriolis Quartet, M@6")
@@ -515,7 +510,7 @@ test "a plan can't spend more than there is, and comes out as it was forecast" {
   expect refused.contains("cups 3 → 0, mood 89 → 96, shuttle +4 → +8")
 
   _ = game.press(enter)
-  game.play_to_midnight()
+  play_to_midnight(edit game.state)
   report = game.press("r")
   expect ["Homes    100%", "Lunch    93%", "Concert  97%", "8 arrived", " 56 cr"].all(
     figure => report.contains(figure)
@@ -578,13 +573,13 @@ test "the figures, a clash and a refusal are seen together" {
 test "a forecast in which everybody leaves doesn't end the game" {
   var game = game_at(6)
   _ = game.press("-".repeat(26) + right.repeat(4) + down + "x")
-  while game.state.settlement.station.residents.size > 4 { game.play_to_midnight() }
+  while game.state.settlement.station.residents.size > 4 { play_to_midnight(edit game.state) }
   people = game.state.settlement.station.residents.size
   screen = game.press("d")
   expect screen.contains("shuttle -{people} → -{people}") and screen.contains(" {people}/80 people")
   expect game.state.dialog is none
   _ = game.press(each(enter, escape))
-  game.play_to_midnight()
+  play_to_midnight(edit game.state)
   expect game.screen().contains("Everybody has left")
 }
 
@@ -695,7 +690,7 @@ test "of equally empty tanks, the oldest gets the cask" {
   for hour in [11, 1] { _ = game.press_at(hour, "t") }
   expect game.press_at(12, "x ").contains(" 107 cr\n")
   expect game.tanks() == [(3, 50), (6, 38), (9, 29), (11, 2), (1, 1)]
-  game.play_to_midnight()
+  play_to_midnight(edit game.state)
   screen = game.screen()
   expect screen.contains(" 2 broken") and screen.contains("Mood 92") and screen.contains(" 152 cr")
 }
