@@ -1,10 +1,8 @@
 // The board's two promises, checked against games that are played without it.
 import ./app { App }
-import ./first_station { at_tank, canteen, farm, hall, look_alike }
+import ./first_station { look_alike }
+import ./plan_steps { Step }
 import ./waiting { after_beats, play_to_midnight }
-
-// `sell`, `delay` and `scrap_tank` pick what's there, which a generated order would seldom hit.
-type Step = order(Order) | sell(u8) | delay(u8) | scrap_tank(u8) | take_back
 
 type Beats = Int where 0 <= it < 800
 
@@ -15,18 +13,10 @@ fn try_steps(edit planner: App, steps: [Step]) -> App {
   planner.open_board()
   for step in steps {
     var player = copy players[players.size - 1]
-    built = player.settlement.station.rooms
-    tanks = player.settlement.station.tanks.all
-    order: Order = match step {
-      :order(any_order) => any_order
-      :sell(at) => :take_down(built[at % built.size].plot)
-      :delay(at) => :reschedule([farm, canteen, hall][at % 3], :later)
-      :scrap_tank(at) => at_tank(tanks[at % tanks.size].sector, :take_down)
-      :take_back => {
-        planner.take_back()
-        if players.size > 1 { _ = players.pop() }
-        continue
-      }
+    order = step.order_on(player.settlement.station) else {
+      planner.take_back()
+      if players.size > 1 { _ = players.pop() }
+      continue
     }
 
     planner.give(order)

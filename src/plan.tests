@@ -1,7 +1,6 @@
-import ./first_station {
-  at_tank, build_homes, canteen, farm, game_with, give, hall, look_alike, run_to,
-}
+import ./first_station { at_tank, build_homes, farm, game_with, give, look_alike, run_to }
 import ./geometry { Plot }
+import ./plan_steps { Step }
 
 const home = Plot { sector: 0, deck: :outer }
 
@@ -43,23 +42,12 @@ test "a long plan can be taken back order by order, and go another way from any 
   }
 }
 
-// `sell` and `delay` pick a room that's there, which a generated order would seldom hit.
-type Step = order(Order) | sell(u8) | delay(u8) | take_back
-
 test "a plan's game is the one in which just its orders were given" (steps: List<Step>) {
   var start = game_with([])
   run_to(edit start, 12, 30)
   var plan = Plan(start), accepted = List<Order>(), expected = copy start
   for step in steps.first_items(30) {
-    built = expected.station.rooms
-    order: Order? = match step {
-      :order(any_order) => any_order
-      :sell(at) => :take_down(built[at % built.size].plot)
-      :delay(at) => :reschedule([farm, canteen, hall][at % 3], :later)
-      :take_back => none
-    }
-
-    if order is some(given) {
+    if step.order_on(expected.station) is some(given) {
       plan.add(given) catch _ {}
       {
         expected.obey(given)
