@@ -2,7 +2,7 @@
 import random { Rng }
 import ./cause { Cause }
 import ./clock { Time, hour, hours_and_minutes, tick_minutes }
-import ./first_station { at_tank, build_homes, canteen, farm, give, hall, move_to, shut_valves }
+import ./first_station { at_tank, build_homes, canteen, farm, give, hall, move_to, turn_valves }
 import ./geometry { Deck, Plot }
 import ./orders { Order }
 import ./plots { inner, middle, outer, rim, shuffled_plots }
@@ -75,13 +75,13 @@ test "new homes are the layout's doing, and the harvest after them isn't" {
 }
 
 test "with the valves shut, a crowd is named for as long as it sits there" {
-  day = first_day(shut_valves())
+  day = first_day(turn_valves())
   expect day.rattles[1..] == ["12:10-14:02 Lunch at 4 o'clock", "18:12-20:40 Concert at 6 o'clock"]
   expect day.cups == 42
 }
 
 test "an event is named after its crowd is home, while its water is behind a shut valve" {
-  day = first_day(move_to(canteen, 11), [at_time(12, 0, shut_valves())])
+  day = first_day(move_to(canteen, 11), [at_time(12, 0, turn_valves())])
   expect day.rattles[2] == "12:44-18:26 Lunch at 4 o'clock"
 }
 
@@ -109,13 +109,13 @@ test "a concert's rattle stays the concert's when the hands leave it for the har
 }
 
 test "with the valves shut, it stays the concert's until they'd have left the concert anyway" {
-  day = first_day(shut_valves() + move_to(hall, 17, 30) + move_to(farm, 18))
+  day = first_day(turn_valves() + move_to(hall, 17, 30) + move_to(farm, 18))
   expect day.rattles[1..]
     == ["17:42-19:42 Concert at 6 o'clock", "19:44-21:22 Harvest at 8 o'clock"]
 }
 
 test "with the valves shut, a crowd that has come from a concert and sits at lunch is lunch's" {
-  day = first_day(shut_valves() + move_to(hall, 10))
+  day = first_day(turn_valves() + move_to(hall, 10))
   expect day.rattles[1..] == ["10:18-12:20 Concert at 6 o'clock", "12:22-14:02 Lunch at 4 o'clock"]
 }
 
@@ -131,13 +131,13 @@ test "an event doesn't keep the water that has gone on with its crowd" {
 
 test "water that has gone on with a crowd, and is then stranded, isn't the layout's" {
   orders = move_to(hall, 9) + move_to(canteen, 11, 30) + move_to(farm, 12, 30)
-  expect first_day(orders, [at_time(13, 30, shut_valves())]).rattles
+  expect first_day(orders, [at_time(13, 30, turn_valves())]).rattles
     == ["09:20-09:46 Concert at 6 o'clock", "15:44-23:58 Harvest at 8 o'clock"]
 }
 
 test "nor is water that one crowd left behind, and that made up for the next" {
   orders = move_to(farm, 6, 30) + move_to(hall, 9, 30)
-  expect first_day(orders, [at_time(13, 30, shut_valves())]).rattles
+  expect first_day(orders, [at_time(13, 30, turn_valves())]).rattles
     == ["06:48-07:02 Harvest at 8 o'clock", "13:42-23:58 Lunch at 4 o'clock"]
 }
 
@@ -159,13 +159,13 @@ test "a rattle that the pumps can't mend is still the layout's after crowds have
 
 test "once the player has mended a stuck layout, stranded water is an event's again" {
   homes = [1, 9, 10].map(sector => Order.take_down(outer(sector)))
-  day = first_day(build_homes([1, 9, 10]), [at_time(11, 0, homes), at_time(12, 50, shut_valves())])
+  day = first_day(build_homes([1, 9, 10]), [at_time(11, 0, homes), at_time(12, 50, turn_valves())])
   expect day.rattles[2..4] == ["10:22-11:10 The layout", "12:16-18:22 Lunch at 4 o'clock"]
 }
 
 test "and so it is if they mended it by opening the valves" {
-  turns = [at_time(10, 50, shut_valves()), at_time(12, 50, shut_valves())]
-  day = first_day(shut_valves() + build_homes([1]), turns)
+  turns = [at_time(10, 50, turn_valves()), at_time(12, 50, turn_valves())]
+  day = first_day(turn_valves() + build_homes([1]), turns)
   expect day.rattles[2..4] == ["10:28-10:56 Shut valves", "12:18-18:22 Lunch at 4 o'clock"]
 }
 
@@ -185,7 +185,7 @@ test "homes that are built while a crowd hides them aren't its doing once it has
 
 test "building a room doesn't make stranded water the layout's" {
   home: List<Order> = [:build(inner(10), :home)]
-  day = first_day(move_to(canteen, 11), [at_time(12, 0, shut_valves()), at_time(15, 0, home)])
+  day = first_day(move_to(canteen, 11), [at_time(12, 0, turn_valves()), at_time(15, 0, home)])
   expect day.rattles[2] == "12:44-18:22 Lunch at 4 o'clock"
 }
 
@@ -224,7 +224,7 @@ test "a tank that's taken down during lunch leaves a rattle that isn't lunch's" 
 }
 
 test "stranded water is the valves' once a later crowd has hidden it and stilled the cups" {
-  day = first_day([], [at_time(8, 0, shut_valves())])
+  day = first_day([], [at_time(8, 0, turn_valves())])
   expect day.rattles[3..] == [
     "13:48-18:22 Harvest at 8 o'clock",
     "18:24-20:14 Concert at 6 o'clock",
@@ -235,7 +235,7 @@ test "stranded water is the valves' once a later crowd has hidden it and stilled
 test "water that was stranded yesterday is the valves' from 06:00" {
   var game = Settlement.new(7)
   for order in move_to(canteen, 11) { game.obey(order) }
-  day = watch(edit game, ticks_by_day, [at_time(12, 0, shut_valves())])
+  day = watch(edit game, ticks_by_day, [at_time(12, 0, turn_valves())])
   expect day.rattles.last() == "20:10-23:58 Lunch at 4 o'clock"
   expect watch(edit game, 7 * hour / tick_minutes).rattles
     == ["00:00-05:58 Lunch at 4 o'clock", "06:00-06:58 Shut valves"]
@@ -247,7 +247,7 @@ test "people who are moving house at dawn don't bring that rattle to the harvest
   var station = Station.new([Room(old_home, :home), harvest], Time { minute: 0 })
   var trace = Trace.new()
   for _ in 0..8 { expect station.admit(100, 0) }
-  for order in shut_valves() { order.carry_out(edit station) }
+  for order in turn_valves() { order.carry_out(edit station) }
   while station.time.minute < 6 * hour {
     if station.time.minute == 5 * hour + 56 {
       station.build(new_home, :home)
@@ -439,7 +439,7 @@ test "a rattle that's mostly there with every event called off is the layout's" 
   rooms = any_lopsided_rooms(edit rng)
   var station = before_dawn(rooms, seed)
   var twin = before_dawn(without(rooms, rooms.map(room => room.plot)), seed)
-  for order in shut_valves() {
+  for order in turn_valves() {
     if rng.below(3) > 0 { continue }
     order.carry_out(edit station)
     order.carry_out(edit twin)
@@ -510,7 +510,7 @@ test "the layout isn't named for a rattle that's hardly there without the events
   var station = before_dawn(rooms, seed)
   var twin = before_dawn(without(rooms, rooms.map(room => room.plot)), seed)
   home = Order.build(outer(rng.below(12)), :home)
-  for order in shut_valves() + [home] {
+  for order in turn_valves() + [home] {
     if rng.below(4) > 0 { continue }
     order.carry_out(edit station) catch :occupied {}
     order.carry_out(edit twin) catch :occupied {}

@@ -1,7 +1,7 @@
 import random { Rng }
 import ./advice
 import ./first_station {
-  at_tank, build_homes, canteen, farm, game_with, give, hall, move_to, run_to, shut_valves,
+  at_tank, build_homes, canteen, farm, game_with, give, hall, move_to, run_to, turn_valves,
 }
 import ./geometry { Plot, hour_of }
 import ./orders { Order }
@@ -74,7 +74,7 @@ test "a clash comes after the seats at lunch, and before the broken teacups" {
   orders = move_to(farm, 18)
   expect after_day(orders + [:take_down(canteen)]).starts_with("Some find no seat")
 
-  var game = game_with(orders + shut_valves())
+  var game = game_with(orders + turn_valves())
   expect at_midnight(edit game) == "Concert at 6 o'clock: a clash made 10 miss it."
   expect game.yesterday?.report.cups is some(cups) and cups >= 5
 }

@@ -22,13 +22,12 @@ pub fn build_homes(sectors: [Sector]) -> List<Order> {
   sectors.map(sector => :build(outer(sector), :home))
 }
 
-pub fn shut_valves() -> List<Order> {
-  [0, 3, 6, 9].map(sector => :adjust_tank(rim(sector), :turn_valve))
-}
-
 pub fn at_tank(sector: Sector, adjustment: Adjustment) -> Order {
   :adjust_tank(rim(sector), adjustment)
 }
+
+// Shuts each of the first four tanks that's open, and opens each that's shut.
+pub fn turn_valves() -> List<Order> { [0, 3, 6, 9].map(sector => at_tank(sector, :turn_valve)) }
 
 // Seed 7 at 06:00 on day 1, with these orders given.
 pub fn game_with(orders: [Order]) -> Settlement {

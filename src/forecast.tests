@@ -1,4 +1,4 @@
-import ./first_station { farm, game_with, give, hall, move_to, run_to, shut_valves }
+import ./first_station { farm, game_with, give, hall, move_to, run_to, turn_valves }
 
 fn figures(game: Settlement) -> (Int, Int, Int) {
   tonight = Forecast(game)
@@ -28,6 +28,6 @@ test "it foresees a clash, and people leaving" {
 
   var game = game_with([])
   run_to(edit game, 8)
-  give(edit game, shut_valves())
+  give(edit game, turn_valves())
   expect figures(game) == (63, 0, -5)
 }

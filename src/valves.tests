@@ -3,7 +3,7 @@ import random { Rng }
 import ./advice
 import ./clock { hour }
 import ./first_station {
-  at_tank, build_homes, canteen, farm, game_with, give, move_to, run_to, shut_valves,
+  at_tank, build_homes, canteen, farm, game_with, give, move_to, run_to, turn_valves,
 }
 import ./geometry { Deck, Plot }
 import ./orders { Order }
@@ -29,7 +29,7 @@ fn expect_cause_until(edit game: Settlement, hours: Int, minutes: Int, title: St
 fn stranded_until(hours: Int, minutes: Int = 0) -> Settlement {
   var game = game_with([])
   run_to(edit game, 8)
-  give(edit game, shut_valves())
+  give(edit game, turn_valves())
   run_to(edit game, hours, minutes)
   game
 }
@@ -50,7 +50,7 @@ test "the steward doesn't ask at night, when no cause is shown" {
 
 test "once they're opened the steward stops asking, but the name stays until the cups are still" {
   var game = stranded_until(22)
-  give(edit game, shut_valves())
+  give(edit game, turn_valves())
   expect_cause_until(edit game, 22, 30, "Shut valves")
   game.tick()
   expect game.station.wobble() <= 15
@@ -74,13 +74,13 @@ test "but not if they can do without it" {
 
 test "a layout that would rattle with the valves open is still the layout's" {
   homes = [11, 0].map(sector => Order.build(Plot { sector, deck: :middle }, :home))
-  var game = game_with(shut_valves() + build_homes([1]) + homes)
+  var game = game_with(turn_valves() + build_homes([1]) + homes)
   game.tick()
   expect_cause_until(edit game, 7, 12, "The layout")
 }
 
 test "an order that leaves more than open valves can mend takes their name away at once" {
-  var game = game_with(shut_valves() + build_homes([1]))
+  var game = game_with(turn_valves() + build_homes([1]))
   game.tick()
   expect game.trace.present_cause(game.station) is some(:shut_valves)
   give(edit game, build_homes([9, 10]))
@@ -88,7 +88,7 @@ test "an order that leaves more than open valves can mend takes their name away 
 }
 
 test "the valves get their name back if the order that took it away is undone in the same pause" {
-  var game = game_with(shut_valves() + build_homes([1]))
+  var game = game_with(turn_valves() + build_homes([1]))
   game.tick()
   give(edit game, build_homes([9, 10]))
   give(edit game, [9, 10].map(sector => Order.take_down(Plot { sector, deck: :outer })))
@@ -99,7 +99,7 @@ test "the valves come ahead of the food" {
   var game = game_with([:take_down(farm)])
   run_to(edit game, 16)
   expect advice.for_player(game).starts_with("Food is running out")
-  give(edit game, shut_valves() + build_homes([6]))
+  give(edit game, turn_valves() + build_homes([6]))
   game.tick()
   expect is_asked_to_open(game)
 }
@@ -107,7 +107,7 @@ test "the valves come ahead of the food" {
 test "shut valves and the layout count separately for the worst of the day" {
   var game = game_with(build_homes([2, 3]))
   run_to(edit game, 6, 10)
-  give(edit game, shut_valves())
+  give(edit game, turn_valves())
   game.tick()
   expect game.trace.cause.title() == "Shut valves"
   expect game.trace.worst_cause()?.title() == "The layout"
@@ -141,7 +141,7 @@ fn is_only_cure(station: Station) -> Bool {
 
 test "open valves are the cure if they'd leave 15 mg, and not if they'd leave 16" {
   homes = [11, 0].map(sector => Order.build(Plot { sector, deck: :middle }, :home))
-  var game = game_with(shut_valves() + build_homes([1]) + homes), seen = Set<Int>()
+  var game = game_with(turn_valves() + build_homes([1]) + homes), seen = Set<Int>()
 
   // Everybody stays home while the ring slows.
   give(edit game, move_to(farm, 15) + move_to(canteen, 15) + List.filled(26, Order.spin_slower))
@@ -162,7 +162,7 @@ fn meddle(edit game: Settlement, edit rng: Rng) {
   sector = game.station.tanks.all[rng.below(game.station.tanks.all.size)].sector
   choices: List<List<Order>> = [
     [at_tank(sector, :turn_valve)],
-    shut_valves(),
+    turn_valves(),
     List.filled(5, at_tank(sector, :carry_in)),
     [at_tank(plot.sector, :put_up)],
     [:build(plot, :home)],
@@ -205,7 +205,7 @@ fn expect_valves_are_named_as_cure(seed: u64) {
 
 test "the steward asks for valves if they're needed, and not in vain, even in a pause" (seed: u64) {
   var game = Settlement.new(seed), rng = random.new(seed)
-  give(edit game, shut_valves() + build_homes([1]))
+  give(edit game, turn_valves() + build_homes([1]))
   while game.station.time.day == 1 {
     game.tick()
     meddle(edit game, edit rng)

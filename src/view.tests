@@ -1,6 +1,6 @@
 // A Session runs the view with no terminal.
 import random
-import ./first_station { game_with, give, hall, look_alike, move_to, run_to, shut_valves }
+import ./first_station { game_with, give, hall, look_alike, move_to, run_to, turn_valves }
 import ./geometry { Deck, Plot, hour_of }
 import ./plots { inner, shuffled_plots }
 import ./rooms { Room }
@@ -254,7 +254,7 @@ test "Cause, the tags and the steward all point at shut valves" {
   var game = Game.new()
   game.state.settlement = game_with([])
   run_to(edit game.state.settlement, 8)
-  give(edit game.state.settlement, shut_valves())
+  give(edit game.state.settlement, turn_valves())
   run_to(edit game.state.settlement, 22)
   screen = game.screen()
   expect screen.contains("Cause  Shut valves") and screen.contains(" V\n")
@@ -463,7 +463,7 @@ test "from the board, q quits, and a new game drops the plan" {
 // From the first place of the cursor.
 const to_farm = left.repeat(4) + down
 const to_hall = right.repeat(6) + down.repeat(2)
-const shut_every_valve = up + ("v" + right.repeat(3)).repeat(4)
+const turn_every_valve = up + ("v" + right.repeat(3)).repeat(4)
 
 // With no orders, the first day of seed 7 ends like this.
 fn Game.expect_usual_first_day(edit self) {
@@ -529,7 +529,7 @@ test "u brings back a home with its people, and then the whole price of another"
 
 test "the board shows what shutting every valve would do, and Escape leaves them open" {
   var game = game_at(8)
-  screen = game.press("d" + shut_every_valve)
+  screen = game.press("d" + turn_every_valve)
   expect screen.contains("cups 3 → 63, mood 89 → 0, shuttle +4 → -5") and screen.contains(" V\n")
   expect game.press("r" + enter).contains("PLAN: 4 orders")
   expect not game.press(escape).contains("×")
@@ -924,7 +924,7 @@ const open_the_valves = "The pumps can't reach the water. Open the valves."
 
 test "the steward asks for the valves while the harvest is named, until they're opened" {
   var game = paused_at(8)
-  _ = game.press(shut_every_valve)
+  _ = game.press(turn_every_valve)
   screen = game.play_to(9)
   expect not screen.contains("Cause  ") and not screen.contains(open_the_valves)
   for hours in [11, 15, 18] {
@@ -932,8 +932,8 @@ test "the steward asks for the valves while the harvest is named, until they're 
     expect game.screen().contains(open_the_valves)
   }
 
-  expect not game.press(shut_every_valve).contains(open_the_valves)
-  expect game.press(shut_every_valve).contains(open_the_valves)
+  expect not game.press(turn_every_valve).contains(open_the_valves)
+  expect game.press(turn_every_valve).contains(open_the_valves)
 }
 
 test "the steward doesn't ask for a valve that the pumps can do without" {
