@@ -1,11 +1,10 @@
-import extra/term_ui as ui
 import ./app { App }
 import ./clock { hour }
 import ./first_station { canteen }
 import ./geometry { Deck }
 import ./plots { inner, middle, outer, rim }
 import ./rooms { Kind }
-import ./view
+import ./view_driver { Game }
 import ./waiting { run_for }
 
 test "a room costs its price, and half comes back when it's taken down" {
@@ -197,11 +196,6 @@ test "the most crowded station gets through its worst day" {
   expect_sound(settlement.station)
 }
 
-fn screen_of(edit state: App) -> Text {
-  var session = ui.Session.new((80, 24))
-  session.render((edit provider) => with ui.View = edit provider { view.show(edit state) }).text()
-}
-
 // This is here because only this file can hand out credits and people.
 test "the board has room for the longest names and the largest numbers" {
   var settlement = Settlement { ..Settlement.new(1), credits: 10_000_000, meals: 1_000_000 }
@@ -224,16 +218,16 @@ test "the board has room for the longest names and the largest numbers" {
   _ = settlement.welcome(1000)
   settlement.station.announce(settlement.station.events().first())
 
-  var state = App { seed: 1, settlement, dialog: none, cursor: middle(10) }
-  state.open_board()
-  state.give(:reschedule(rim(0), :later))
-  board = screen_of(edit state)
+  var game = Game { state: App { seed: 1, settlement, dialog: none, cursor: middle(10) } }
+  game.state.open_board()
+  game.state.give(:reschedule(rim(0), :later))
+  board = game.screen()
   expect board.contains("264/80 people  1000000 meals  9998640 cr") and not board.contains("…")
   expect board.contains("Concert at 10 o'clock, middle: a clash will make 20 miss it.\n")
   expect board.contains("a music hall to change its time.\n") and board.count(" H ") == 31
 
-  state.dialog = :report
-  report = screen_of(edit state)
+  game.state.dialog = :report
+  report = game.screen()
   expect report.count("Concert at 10 o'clock, middle ") == 2 and not report.contains("…")
   expect report.count("9998964 after midnight") == 2 and report.contains("╰──")
 }

@@ -1,51 +1,13 @@
-// A Session runs the view with no terminal.
 import random
-import ./first_station { game_with, give, hall, look_alike, move_to, run_to, turn_valves }
+import ./first_station { canteen, farm, game_with, hall, look_alike }
 import ./geometry { Deck, Plot, hour_of }
-import ./plots { inner, shuffled_plots }
+import ./plots { inner, middle, outer, rim, shuffled_plots }
 import ./rooms { Room }
 import ./station { Station }
+import ./view_driver {
+  Game, down, enter, escape, game_at, left, paused_at, right, screen_after, sides_of, up,
+}
 import ./waiting { play_to_midnight }
-
-const up = "\x1b[A"
-const down = "\x1b[B"
-const right = "\x1b[C"
-const left = "\x1b[D"
-const enter = "\r"
-const escape = "\x1b"
-
-type Game { state: App, session: ui.Session }
-
-// A game whose opening help has been closed.
-fn Game.new() -> Game {
-  Game { state: App { ..App.new(1), dialog: none }, session: ui.Session.new((80, 24)) }
-}
-
-fn Game.screen(edit self) -> Text {
-  @session.render((edit provider) => with ui.View = edit provider { show(edit @state) }).text()
-}
-
-// Returns the text on the screen after these keys are typed.
-fn Game.press(edit self, keys: Str) -> Text {
-  _ = @screen()
-  @session.send_keys(keys, uses_alt: false)
-  @screen()
-}
-
-// Lets this many beats of real time go by.
-fn Game.wait(edit self, beats: Int) -> Text {
-  for _ in 0..beats {
-    _ = @screen()
-    @session.advance(@state.pace.beat)
-  }
-
-  @screen()
-}
-
-fn screen_after(keys: Str) -> Text {
-  var game = Game.new()
-  game.press(keys)
-}
 
 test "the cursor goes round the ring, and stops at the rim and the inner deck" {
   expect screen_after("").contains("12 o'clock, outer deck")
@@ -55,13 +17,13 @@ test "the cursor goes round the ring, and stops at the rim and the inner deck" {
 }
 
 test "a small window says what it needs, and q still quits" {
-  var game = Game.new()
+  var game = game_at(6, seed: 1)
   game.session.resize((79, 24))
   expect game.press("q").contains("needs 80 columns and 24 rows") and game.session.has_quit()
 }
 
 test "the clock runs, and the pumps with it" {
-  var game = Game.new()
+  var game = game_at(6, seed: 1)
   expect game.screen().contains("Day 1 06:00")
   expect game.wait(1).contains("Day 1 06:02") and game.screen().contains("Pumps  resting")
 
@@ -70,7 +32,7 @@ test "the clock runs, and the pumps with it" {
 }
 
 test "Space pauses, and choosing a pace carries on" {
-  var game = Game.new()
+  var game = game_at(6, seed: 1)
   _ = game.press(" ")
   expect game.wait(5).contains("06:00  PAUSED")
   _ = game.press("3")
@@ -78,21 +40,21 @@ test "Space pauses, and choosing a pace carries on" {
 }
 
 test "time stands still while the window is too small" {
-  var game = Game.new()
+  var game = game_at(6, seed: 1)
   game.session.resize((80, 23))
   _ = game.wait(5)
   expect game.state.settlement.station.time.minute == 6 * 60
 }
 
 test "the signs count people as they go from home to lunch" {
-  var game = Game.new()
+  var game = game_at(6, seed: 1)
   expect game.wait(15).count("H6") == 2
   screen = game.wait(195)
   expect screen.contains("13:00") and screen.contains("C12") and not screen.contains("H6")
 }
 
 test "a slower spin leaves the homes too light" {
-  var game = Game.new()
+  var game = game_at(6, seed: 1)
   expect game.wait(25).contains("Wants 0.90-1.10 g: comfort 100%")
   expect game.press("+-------").contains("set to 3.00")
   screen = game.wait(120)
@@ -107,23 +69,24 @@ test "an empty plot offers each room, and its letter builds it" {
 }
 
 test "brackets move an event by half an hour" {
-  expect screen_after(right.repeat(4) + down + "]][").contains("Lunch 12:30-14:00")
+  var game = game_at(6, seed: 1)
+  expect game.press_at(canteen, "]][").contains("Lunch 12:30-14:00")
 }
 
 test "the keys for the spin, the timetable and the help each have a second key" {
   var game = paused_at(6)
   expect game.press("==_").contains("set to 3.35")
-  expect game.press_in(4, "..,").contains("Lunch 12:30-14:00")
+  expect game.press_at(canteen, "..,").contains("Lunch 12:30-14:00")
   expect game.press("/").contains("Grow the settlement")
 }
 
 test "a harvest and a concert stop at their earliest and latest times, and say why" {
-  (to_room, presses, earliest, latest) = each(
-    (to_farm, 2, "Harvest 06:00-09:00", "Harvest 18:00-21:00"),
-    (to_hall, 18, "Concert 09:00-11:00", "Concert 21:00-23:00"),
+  (room, presses, earliest, latest) = each(
+    (farm, 2, "Harvest 06:00-09:00", "Harvest 18:00-21:00"),
+    (hall, 18, "Concert 09:00-11:00", "Concert 21:00-23:00"),
   )
   var game = paused_at(6)
-  first = game.press(to_room + "[".repeat(presses))
+  first = game.press_at(room, "[".repeat(presses))
   expect first.contains(earliest) and not first.contains("Nobody would come")
   too_early = game.press("[")
   expect too_early.contains(earliest) and too_early.contains("Nobody would come any earlier.")
@@ -135,13 +98,13 @@ test "a harvest and a concert stop at their earliest and latest times, and say w
 }
 
 test "a refusal is shown for a while" {
-  var game = Game.new()
+  var game = game_at(6, seed: 1)
   expect game.press("x").contains("nowhere to sleep")
   expect not game.wait(41).contains("nowhere to sleep")
 }
 
 test "an order that's refused again says why again" {
-  var game = Game.new()
+  var game = game_at(6, seed: 1)
   _ = game.press("x")
   _ = game.wait(39)
   _ = game.press("x")
@@ -150,7 +113,7 @@ test "an order that's refused again says why again" {
 
 // Each step is one of three orders that a home refuses, and then up to five seconds of waiting.
 test "any refusal is on the screen for four seconds, whatever came before" (steps: [(u8, u8); 4]) {
-  var game = Game.new()
+  var game = game_at(6, seed: 1)
   _ = game.press(" ")
   for (choice, beats) in steps {
     (key, reason) =
@@ -165,9 +128,9 @@ test "a refusal goes at once when the next order is carried out" {
 }
 
 test "the pumps leave a shut tank alone, but water can be carried to it" {
-  var game = Game.new()
+  var game = game_at(6, seed: 1)
   expect game.screen().contains("▁03")
-  expect game.press(up + "viiio").contains("146 cr")
+  expect game.press_at(rim(0), "viiio").contains("146 cr")
   screen = game.wait(50)
   expect screen.contains("×05") and screen.contains("valve shut") and screen.contains("v Open it")
 }
@@ -180,22 +143,22 @@ test "a tank is built and taken down on the rim only" {
 }
 
 test "a tank can be taken down just after the pumps have emptied it" {
-  var game = Game.new()
-  _ = game.press(up + right + "t" + "i")
+  var game = game_at(6, seed: 1)
+  _ = game.press_at(rim(1), "ti")
   expect game.wait(1).contains("Pumps  1 cask, 1 → ")
   screen = game.press("x")
   expect screen.contains("t Empty tank") and screen.contains("Pumps  resting")
 }
 
 test "the trace names the lunch that rattles the teacups, and keeps its mark" {
-  var game = Game.new()
+  var game = game_at(6, seed: 1)
   expect game.wait(194).contains("Cause  Lunch at 4 o'clock")
   screen = game.wait(100)
   expect screen.contains("Worst  Lunch at 4 o'clock") and screen.contains(" C@4\n")
 }
 
 test "the gauge names a cause just when the wobble is over 15 mg" {
-  var game = Game.new(), seen = Set<Int>()
+  var game = game_at(6, seed: 1), seen = Set<Int>()
   for _ in 0..260 {
     screen = game.wait(1)
     wobble = game.state.settlement.station.wobble()
@@ -207,8 +170,8 @@ test "the gauge names a cause just when the wobble is over 15 mg" {
 }
 
 test "Cause, the tags and Worst all name lunch, and not the concert that led into it" {
-  var game = Game { ..Game.new(), state: App { ..App.new(7), dialog: none } }
-  expect game.press(right.repeat(6) + down.repeat(2) + "[".repeat(16)).contains("Concert 10:00")
+  var game = game_at(6)
+  expect game.press_at(hall, "[".repeat(16)).contains("Concert 10:00")
   expect game.wait(240).contains("Cause  Lunch at 4 o'clock")
   screen = game.wait(30)
   expect screen.contains("15:00") and screen.contains("Worst  Lunch at 4 o'clock")
@@ -217,18 +180,18 @@ test "Cause, the tags and Worst all name lunch, and not the concert that led int
 
 test "of two canteens at the same hour, Cause and Worst say which one it is" {
   // The new one is nearer the homes, so everybody has lunch there.
-  var game = Game.new()
-  _ = game.press(right.repeat(4) + "c")
+  var game = game_at(6, seed: 1)
+  _ = game.press_at(outer(4), "c")
   expect game.wait(194).contains("Cause  Lunch at 4 o'clock, outer")
   expect game.wait(100).contains("Worst  Lunch at 4 o'clock, outer")
 }
 
 test "whatever is built beside it, the Cause line fits just one room, and isn't cut short" {
-  var game = Game.new(), rattles = 0
+  var game = game_at(6, seed: 1), rattles = 0
   (kind, sector) = (each(Kind.farm, Kind.canteen, Kind.hall), each(4, 8, 10))
 
   // Selling the first hall leaves enough for two new ones.
-  game.state.give(:take_down(inner(6)))
+  game.state.give(:take_down(hall))
   for deck in [Deck.middle, Deck.outer] { game.state.give(:build(Plot { sector, deck }, kind)) }
 
   for _ in 0..530 {
@@ -251,25 +214,21 @@ test "whatever is built beside it, the Cause line fits just one room, and isn't 
 }
 
 test "Cause, the tags and the steward all point at shut valves" {
-  var game = Game.new()
-  game.state.settlement = game_with([])
-  run_to(edit game.state.settlement, 8)
-  give(edit game.state.settlement, turn_valves())
-  run_to(edit game.state.settlement, 22)
-  screen = game.screen()
+  var game = game_at(8)
+  _ = game.turn_valves()
+  screen = game.play_to(22)
   expect screen.contains("Cause  Shut valves") and screen.contains(" V\n")
   expect screen.contains("The pumps can't reach the water. Open the valves.")
 }
 
 test "news of a clash fits beside the mood" {
-  var game = Game.new()
-  game.state.settlement = game_with(move_to(hall, 12))
-  run_to(edit game.state.settlement, 0)
-  expect game.screen().contains("2 arrived. Concert at 6 o'clock: a clash made 12 miss it.\n")
+  var game = game_at(6)
+  _ = game.press_at(hall, "[".repeat(12))
+  expect game.play_to(0).contains("2 arrived. Concert at 6 o'clock: a clash made 12 miss it.\n")
 }
 
 test "the screen can be drawn at any size" {
-  var game = Game.new()
+  var game = game_at(6, seed: 1)
   (columns, rows) = (each(0, 1, 80, 81, 120, 400), each(0, 1, 24, 25, 150))
   game.session.resize((columns, rows))
   expect game.wait(2).contains("Wobble") == (columns >= 80 and rows >= 24)
@@ -288,7 +247,7 @@ test "the trace and the timetable widen from 36 columns to 54 in a window of 120
 }
 
 test "the second morning brings news of the shuttle, a headline event and advice" {
-  var game = Game.new()
+  var game = game_at(6, seed: 1)
   screen = game.wait(570)
   expect screen.contains("Day 2 06:00") and screen.contains("16/80 people")
   expect screen.contains(", 4 arrived. Every bed is taken.")
@@ -296,11 +255,11 @@ test "the second morning brings news of the shuttle, a headline event and advice
 }
 
 test "the game opens with all of its help, and waits" {
-  var game = Game { ..Game.new(), state: App.new(1) }
+  var game = Game { state: App.new(1) }
   screen = game.wait(5)
   expect screen.contains("Grow the settlement") and screen.contains("report, this help, quit")
   expect screen.contains("06:00") and not screen.contains("…")
-  expect not game.press("\r").contains("Grow the settlement")
+  expect not game.press(enter).contains("Grow the settlement")
   expect game.press("?").contains("Grow the settlement")
 }
 
@@ -312,19 +271,21 @@ test "the help tells of the drawing board" {
   expect screen.contains("╰──") and not screen.contains("…")
 }
 
-test "no order gets through a dialog" { expect screen_after(right + "rh\r").contains("150 cr") }
+test "no order gets through a dialog" {
+  expect screen_after(right + "rh" + enter).contains("150 cr")
+}
 
 test "it takes a second q to give up a game" {
-  var game = Game.new()
+  var game = game_at(6, seed: 1)
   _ = game.wait(1)
   expect game.press("q").contains("Leave the station?") and not game.session.has_quit()
-  expect game.press("\rq").contains("Leave the station?") and not game.session.has_quit()
+  expect game.press(enter + "q").contains("Leave the station?") and not game.session.has_quit()
   _ = game.press("q")
   expect game.session.has_quit()
 }
 
 test "q in the help quits at once before time has moved, and asks first afterward" {
-  var game = Game.new()
+  var game = game_at(6, seed: 1)
   beats = each(0, 1)
   _ = game.wait(beats)
   _ = game.press("?")
@@ -333,19 +294,19 @@ test "q in the help quits at once before time has moved, and asks first afterwar
 }
 
 test "the report explains yesterday's mood" {
-  var game = Game.new()
+  var game = game_at(6, seed: 1)
   expect game.press("r").contains("The first report comes at midnight.")
-  _ = game.press("\r")
+  _ = game.press(enter)
   _ = game.wait(540)
   screen = game.press("r")
   expect screen.contains("Homes    100%") and screen.contains("Shuttle  4 arrived")
 }
 
 test "an abandoned station offers a new game" {
-  var game = Game.new()
-  _ = game.press("-".repeat(26) + right.repeat(4) + down + "x")
+  var game = game_at(6, seed: 1)
+  _ = game.press_at(canteen, "-".repeat(26) + "x")
   for _ in 0..10_000 { game.state.beat() }
-  expect game.press("\r").contains("Everybody has left")
+  expect game.press(enter).contains("Everybody has left")
   screen = game.press("n")
   expect screen.contains("Day 1 06:00") and screen.contains("12/80 people")
 }
@@ -358,14 +319,14 @@ test "a new game takes the next seed" {
 }
 
 test "the mark for the center of mass leaves the hub when a crowd moves" {
-  var game = Game.new()
+  var game = game_at(6, seed: 1)
   expect not game.screen().lines()[11].contains("+")
   screen = game.wait(194)
   expect screen.lines()[11].contains("+") and screen.lines()[12..15].any(line => line.contains("◆"))
 }
 
 test "no run of keys breaks the game or loses water" (choices: List<u8>) {
-  var game = Game.new()
+  var game = game_at(6, seed: 1)
   _ = game.screen()
   for choice in choices.first_items(40) {
     events = game.session.active_events()
@@ -377,13 +338,6 @@ test "no run of keys breaks the game or loses water" (choices: List<u8>) {
 
     expect game.state.settlement.station.tanks.all.sum(tank => tank.casks) == 120
   }
-}
-
-// Seed 7, played from 06:00 on day 1 until the clock shows this time.
-fn game_at(hours: Int, minutes: Int = 0) -> Game {
-  var game = Game { ..Game.new(), state: App { ..App.new(7), dialog: none } }
-  run_to(edit game.state.settlement, hours, minutes)
-  game
 }
 
 test "the board opens with an empty plan, by day or night, and time stands still there" {
@@ -398,7 +352,7 @@ test "the board opens with an empty plan, by day or night, and time stands still
 
 test "the picture, the timetable, the credits and the details show the plan" {
   var game = game_at(6)
-  screen = game.press("d" + right + right + down + "f]]+")
+  screen = game.press_at(middle(2), "df]]+")
   expect screen.contains("PLAN: 4 orders") and screen.contains("100 cr")
   expect screen.count(" F ") == 2 and screen.contains("··F━F█████··")
   expect screen.contains("Harvest 08:00-11:00") and screen.contains("set to 3.35")
@@ -453,17 +407,12 @@ test "the board doesn't open through a dialog" {
 
 test "from the board, q quits, and a new game drops the plan" {
   var game = game_at(8)
-  screen = game.press("d" + right + "hqn")
+  screen = game.press_at(outer(1), "dhqn")
   expect screen.contains("Day 1 06:00  ▸") and screen.contains("150 cr")
   expect game.press("d").contains("PLAN: 0 orders")
   _ = game.press("qq")
   expect game.session.has_quit()
 }
-
-// From the first place of the cursor.
-const to_farm = left.repeat(4) + down
-const to_hall = right.repeat(6) + down.repeat(2)
-const turn_every_valve = up + ("v" + right.repeat(3)).repeat(4)
 
 // With no orders, the first day of seed 7 ends like this.
 fn Game.expect_usual_first_day(edit self) {
@@ -472,6 +421,14 @@ fn Game.expect_usual_first_day(edit self) {
   expect screen.contains("Mood 89, 4 arrived.") and screen.contains("194 cr")
   expect screen.contains(" 3 broken") and screen.contains("* The Coriolis Quartet, M@6")
   expect look_alike(@state.settlement, game_at(0).state.settlement)
+}
+
+// Plans a home, a canteen and a farm that face the first settlers'.
+fn Game.plan_facing_rooms(edit self) -> Text {
+  _ = @press("d")
+  _ = @press_at(outer(6), "h")
+  _ = @press_at(middle(10), "c")
+  @press_at(middle(2), "f")
 }
 
 test "an empty plan has the same forecast on both sides, and no news of the next headline" {
@@ -487,7 +444,7 @@ test "an empty plan has the same forecast on both sides, and no news of the next
 
 test "the board warns of a clash, which goes when the harvest is moved back" {
   var game = game_at(6)
-  clashing = game.press("d" + to_farm + "]".repeat(10))
+  clashing = game.press_at(farm, "d" + "]".repeat(10))
   expect clashing.contains("PLAN: 10 orders")
   expect clashing.contains("cups 3 → 1, mood 89 → 63, shuttle +4 → +1")
   expect clashing.contains("Lunch at 4 o'clock: a clash will make 10 miss it.")
@@ -499,13 +456,10 @@ test "the board warns of a clash, which goes when the harvest is moved back" {
   game.expect_usual_first_day()
 }
 
-const home_canteen_and_farm =
-  right.repeat(6) + "h" + right.repeat(4) + down + "c" + right.repeat(4) + "f"
-
 test "a plan can't spend more than there is, and comes out as it was forecast" {
   var game = game_at(6)
-  expect game.press("d" + home_canteen_and_farm).contains(" 10 cr")
-  refused = game.press(left + left + down + "m")
+  expect game.plan_facing_rooms().contains(" 10 cr")
+  refused = game.press_at(inner(0), "m")
   expect refused.contains("You can't afford that yet.") and refused.contains("PLAN: 3 orders")
   expect refused.contains("cups 3 → 0, mood 89 → 96, shuttle +4 → +8")
 
@@ -519,7 +473,8 @@ test "a plan can't spend more than there is, and comes out as it was forecast" {
 
 test "u brings back a home with its people, and then the whole price of another" {
   var game = game_at(6)
-  moved = game.press("d" + right.repeat(6) + "h" + right.repeat(6) + "x")
+  _ = game.press_at(outer(6), "dh")
+  moved = game.press_at(outer(0), "x")
   expect moved.contains("130 cr") and moved.contains("cups 3 → 2, mood 89 → 92, shuttle +4 → +4")
   back = game.press("u")
   expect back.contains("Home: 6 of 8 places") and back.contains("110 cr")
@@ -529,7 +484,8 @@ test "u brings back a home with its people, and then the whole price of another"
 
 test "the board shows what shutting every valve would do, and Escape leaves them open" {
   var game = game_at(8)
-  screen = game.press("d" + turn_every_valve)
+  _ = game.press("d")
+  screen = game.turn_valves()
   expect screen.contains("cups 3 → 63, mood 89 → 0, shuttle +4 → -5") and screen.contains(" V\n")
   expect game.press("r" + enter).contains("PLAN: 4 orders")
   expect not game.press(escape).contains("×")
@@ -538,8 +494,8 @@ test "the board shows what shutting every valve would do, and Escape leaves them
 
 test "at night the board foresees the coming day's clash, and leaves yesterday's to the steward" {
   var game = game_at(6)
-  _ = game.press(to_hall + "[".repeat(12))
-  run_to(edit game.state.settlement, 1)
+  _ = game.press_at(hall, "[".repeat(12))
+  _ = game.play_to(1)
   opened = game.press("d")
   expect opened.contains("cups 5 → 5, mood 59 → 59, shuttle 0 → 0") and not opened.contains("▾")
   expect opened.contains("Concert at 6 o'clock: a clash will make 14 miss it.")
@@ -560,7 +516,7 @@ test "at night the board's gauges are yesterday's, and its forecast is the comin
 
 test "the figures, a clash and a refusal are seen together" {
   var game = game_at(6)
-  _ = game.press("d" + to_farm)
+  _ = game.press_at(farm, "d")
   screen = game.press("]".repeat(10) + "h")
   expect screen.lines()[20..23] == [
     "Tonight: cups 3 → 1, mood 89 → 63, shuttle +4 → +1",
@@ -572,7 +528,7 @@ test "the figures, a clash and a refusal are seen together" {
 
 test "a forecast in which everybody leaves doesn't end the game" {
   var game = game_at(6)
-  _ = game.press("-".repeat(26) + right.repeat(4) + down + "x")
+  _ = game.press_at(canteen, "-".repeat(26) + "x")
   while game.state.settlement.station.residents.size > 4 { play_to_midnight(edit game.state) }
   people = game.state.settlement.station.residents.size
   screen = game.press("d")
@@ -583,15 +539,10 @@ test "a forecast in which everybody leaves doesn't end the game" {
   expect game.screen().contains("Everybody has left")
 }
 
-// The two sides of a line in tonight's report.
-fn sides_of(screen: Str, title: Str) -> List<Text> {
-  (_, some(rest)) = screen.cut_text("│ {title.pad_end(9)}") else panic("{title} is in the report")
-  rest.cut_text("│").0.split_text("  ").filter(side => not side.is_blank()).map(side => side.trim())
-}
-
 test "on the board, r gives tonight's report, without and with the plan" {
   var game = game_at(6)
-  screen = game.press("d" + home_canteen_and_farm + "r")
+  _ = game.plan_facing_rooms()
+  screen = game.press("r")
   expect screen.contains("╭ Tonight ") and not screen.contains("Yesterday")
   expect sides_of(screen, "") == ["Without the plan", "With the plan"]
   expect sides_of(screen, "Homes") == ["100%", "100%"]
@@ -625,7 +576,7 @@ test "an empty plan's report is the same on both sides" {
 
 test "each side names its worst cause as its own station would" {
   var game = game_at(6)
-  screen = game.press("d" + right.repeat(4) + "cr")
+  screen = game.press_at(outer(4), "dcr")
   expect sides_of(screen, "Worst") == ["Lunch at 4 o'clock", "Lunch at 4 o'clock, outer"]
 }
 
@@ -635,26 +586,10 @@ test "a day with no rattle has no worst cause, whatever yesterday had" {
   expect sides_of(screen, "Worst") == ["Lunch at 4 o'clock", "None"]
 }
 
-fn paused_at(hours: Int, minutes: Int = 0) -> Game {
-  var game = game_at(hours, minutes)
-  _ = game.press(" ")
-  game
-}
-
-// Moves to this hour on the rim, and then types the keys.
-fn Game.press_at(edit self, hour: Int, keys: Str = "") -> Text {
-  @press(up.repeat(3) + right.repeat((hour - @state.cursor.sector).floor_mod(12)) + keys)
-}
-
-// Each tank's hour and casks, from the oldest to the newest.
-fn Game.tanks(self) -> List<(Int, Int)> {
-  @state.shown().station.tanks.all.map(tank => (hour_of(tank.sector), Int(tank.casks)))
-}
-
 test "a tank's details are all there at 80 by 24, on the board and off it" {
   var game = paused_at(6)
   (keys, valve, turn) = each(("", "open", "Shut"), ("v", "shut", "Open"))
-  screen = game.press_at(3, each("", "d") + keys + each("", "t"))
+  screen = game.press_at(rim(3), each("", "d") + keys + each("", "t"))
   for line in [
     "Tank: 50 of 50 casks, valve {valve}",
     "v {turn} it  x Take down, 50 credits",
@@ -671,8 +606,8 @@ test "x takes down a tank at once, for the price in its details, whatever the va
   var game = paused_at(6)
   valve_key = each("", "v")
   expect game.tanks() == [(12, 3), (3, 50), (6, 38), (9, 29)]
-  _ = game.press_at(12, valve_key)
-  expect game.press_at(9, valve_key).contains("x Take down, 29 credits")
+  _ = game.press_at(rim(0), valve_key)
+  expect game.press_at(rim(9), valve_key).contains("x Take down, 29 credits")
   screen = game.press("x")
   expect game.tanks() == [(12, 32), (3, 50), (6, 38)]
   expect screen.contains(" 121 cr\n") and screen.contains("06:00  PAUSED")
@@ -681,14 +616,14 @@ test "x takes down a tank at once, for the price in its details, whatever the va
 
 test "each of its casks goes to the tank that's then the emptiest" {
   var game = paused_at(6)
-  expect game.press_at(6, "x").contains(" 112 cr\n")
+  expect game.press_at(rim(6), "x").contains(" 112 cr\n")
   expect game.tanks() == [(12, 35), (3, 50), (9, 35)]
 }
 
 test "of equally empty tanks, the oldest gets the cask" {
   var game = paused_at(6)
-  for hour in [11, 1] { _ = game.press_at(hour, "t") }
-  expect game.press_at(12, "x ").contains(" 107 cr\n")
+  for hour in [11, 1] { _ = game.press_at(rim(hour), "t") }
+  expect game.press_at(rim(0), "x ").contains(" 107 cr\n")
   expect game.tanks() == [(3, 50), (6, 38), (9, 29), (11, 2), (1, 1)]
   play_to_midnight(edit game.state)
   screen = game.screen()
@@ -697,22 +632,22 @@ test "of equally empty tanks, the oldest gets the cask" {
 
 test "a tank can be taken down with the last credit" {
   var game = paused_at(6)
-  expect game.press_at(3, "px").contains(" 0 cr\n")
+  expect game.press_at(rim(3), "px").contains(" 0 cr\n")
   expect game.tanks() == [(12, 40), (6, 40), (9, 40)]
 }
 
 test "with one credit too few, none of its casks is carried" {
   var game = paused_at(6)
-  _ = game.press_at(6, "po")
-  screen = game.press_at(3, "x")
+  _ = game.press_at(rim(6), "po")
+  screen = game.press_at(rim(3), "x")
   expect screen.contains("You can't afford that yet.") and screen.contains(" 49 cr\n")
   expect game.tanks() == [(12, 4), (3, 50), (6, 37), (9, 29)]
 }
 
 test "on the board, taking down a tank is one order, and one u takes it back" {
   var game = paused_at(6)
-  _ = game.press_at(4, "dt")
-  before = game.press_at(3)
+  _ = game.press_at(rim(4), "dt")
+  before = game.press_at(rim(3))
   screen = game.press("x")
   expect screen.contains("PLAN: 2 orders") and screen.contains(" 80 cr\n")
   expect screen.contains("cups 3 → 3, mood 89 → 90, shuttle +4 → +4")
@@ -726,30 +661,31 @@ test "on the board, taking down a tank is one order, and one u takes it back" {
 test "a tank's price follows the water that the pumps have moved" {
   var game = paused_at(12, 20)
   expect game.tanks() == [(12, 4), (3, 40), (6, 38), (9, 38)]
-  expect game.press_at(9).contains("x Take down, 38 credits")
-  expect game.press_at(6, "x").contains(" 112 cr\n")
+  expect game.press_at(rim(9)).contains("x Take down, 38 credits")
+  expect game.press_at(rim(6), "x").contains(" 112 cr\n")
   expect game.tanks() == [(12, 40), (3, 40), (9, 40)]
 }
 
 test "an empty tank comes down for nothing, and only once" {
   var game = paused_at(6)
-  expect game.press_at(1, "t").contains("x Take down, 0 credits")
+  expect game.press_at(rim(1), "t").contains("x Take down, 0 credits")
   expect game.press("x").contains(" 130 cr\n") and game.tanks().size == 4
   expect game.press("x").contains("There's no tank here.")
 }
 
 test "x on one of the last three tanks is refused, and changes nothing" {
   var game = paused_at(6)
-  _ = game.press_at(9, each("x", "dx"))
+  _ = game.press_at(rim(9), each("x", "dx"))
   before = copy game.state.shown()
-  expect game.press_at(each(12, 3, 6), "x").contains("The other tanks have no room for its water.")
+  expect game.press_at(rim(each(0, 3, 6)), "x")
+    .contains("The other tanks have no room for its water.")
   expect look_alike(game.state.shown(), before)
 }
 
 test "one of the last three tanks still shows its price, and is refused first for that" {
   var game = paused_at(6)
-  expect game.press_at(9, "px").contains(" 21 cr\n")
-  expect game.press_at(12).contains("x Take down, 32 credits")
+  expect game.press_at(rim(9), "px").contains(" 21 cr\n")
+  expect game.press_at(rim(0)).contains("x Take down, 32 credits")
   screen = game.press("x")
   expect screen.contains("You can't afford that yet.")
   expect screen.contains("Tank: 32 of 50 casks") and screen.contains(" 21 cr\n")
@@ -757,7 +693,7 @@ test "one of the last three tanks still shows its price, and is refused first fo
 
 test "while the pumps run, or after other orders, x costs what was on the screen" {
   var game = game_at(12, 10)
-  _ = game.press_at(each(3, 9))
+  _ = game.press_at(rim(each(3, 9)))
   _ = game.wait(each(0, 1, 7))
   shown = game.press(each("", "ooo", "dooo"))
   before = copy game.state.shown()
@@ -768,29 +704,18 @@ test "while the pumps run, or after other orders, x costs what was on the screen
 
 test "the pumps go on among the tanks that are left, though they were filling the one that's gone" {
   var game = game_at(12, 20)
-  expect game.press_at(12).contains("Pumps  1 cask, 3 → 12 o'clock")
+  expect game.press_at(rim(0)).contains("Pumps  1 cask, 3 → 12 o'clock")
   expect game.press("x").contains("Pumps  resting")
 
   // The ring is now heaviest toward six o'clock, and has no tank across from that.
   expect game.wait(1).contains("Pumps  1 cask, 6 → 9 o'clock")
 }
 
-// Moves to this hour on the middle deck, and then types the keys.
-fn Game.press_in(edit self, hour: Int, keys: Str = "") -> Text {
-  @press_at(hour, down + down + keys)
-}
-
-// Returns the screen when the clock next shows this time.
-fn Game.play_to(edit self, hours: Int, minutes: Int = 0) -> Text {
-  run_to(edit @state.settlement, hours, minutes)
-  @screen()
-}
-
 test "a canteen that's built just before a late lunch serves it" {
   var game = paused_at(6)
-  _ = game.press_in(4, "]]]]")
+  _ = game.press_at(canteen, "]]]]")
   _ = game.play_to(13, 40)
-  expect game.press_in(10, "c").contains("Lunch 14:00-15:30")
+  expect game.press_at(middle(10), "c").contains("Lunch 14:00-15:30")
   _ = game.play_to(0)
   report = game.press("r")
   for figure in ["Lunch    93%", "Teacups  1 broken", "Mood     94", "Shuttle  4 arrived"] {
@@ -800,35 +725,30 @@ test "a canteen that's built just before a late lunch serves it" {
 
 test "a farm that's built just before a late harvest is picked" {
   var game = paused_at(6)
-  _ = game.press_in(8, "]".repeat(16))
+  _ = game.press_at(farm, "]".repeat(16))
   _ = game.play_to(14, 40)
-  expect game.press_in(2, "f").contains("Harvest 15:00-18:00")
+  expect game.press_at(middle(2), "f").contains("Harvest 15:00-18:00")
   _ = game.play_to(0)
   expect game.press("r").contains("Harvest  24 meals")
 }
 
 test "a new canteen takes the latest lunch's time and moves no other, on the board and off it" {
   var game = paused_at(6)
-  _ = game.press_in(4, each("", "d") + "[[")
-  expect game.press_in(10, "c").contains("Lunch 11:00")
-  _ = game.press_in(4, "]]]]")
-  expect game.press_in(1, "c").contains("Lunch 13:00")
+  _ = game.press_at(canteen, each("", "d") + "[[")
+  expect game.press_at(middle(10), "c").contains("Lunch 11:00")
+  _ = game.press_at(canteen, "]]]]")
+  expect game.press_at(middle(1), "c").contains("Lunch 13:00")
   _ = game.press(each("", enter))
   for (hour, lunch) in [(4, "Lunch 13:00"), (10, "Lunch 11:00"), (1, "Lunch 13:00")] {
-    expect game.press_in(hour).contains(lunch)
+    expect game.press_at(middle(hour)).contains(lunch)
   }
 }
 
 test "a canteen that replaces the only one has lunch at the usual time" {
   var game = paused_at(6)
-  expect game.press_in(4, "]]]]").contains("Lunch 14:00-15:30")
+  expect game.press_at(canteen, "]]]]").contains("Lunch 14:00-15:30")
   screen = game.press("xc")
   expect screen.contains("Lunch 12:00-13:30") and screen.contains(" 125 cr\n")
-}
-
-fn Game.expect_rattle(edit self, hours: Int, minutes: Int, wobble: Int, cause: Str) {
-  screen = @play_to(hours, minutes)
-  expect screen.contains("Wobble  {wobble} mg") and screen.contains("Cause  {cause}\n")
 }
 
 // Returns the tag below the trace's tallest bar, which is the one that fills its top row.
@@ -847,7 +767,7 @@ fn peak_tag(screen: Str) -> Text {
 
 test "a tank that's replaced as lunch ends is the layout's doing" {
   var game = paused_at(13, 50)
-  _ = game.press_at(3, "xt")
+  _ = game.press_at(rim(3), "xt")
   game.expect_rattle(14, 0, 79, "The layout")
   game.expect_rattle(14, 30, 62, "The layout")
   game.expect_rattle(15, 0, 28, "The layout")
@@ -858,37 +778,37 @@ test "a tank that's replaced as lunch ends is the layout's doing" {
 
 test "and the board foresees that it will be" {
   var game = paused_at(13, 50)
-  expect peak_tag(game.press_at(3, "dxt")) == "L"
+  expect peak_tag(game.press_at(rim(3), "dxt")) == "L"
   expect sides_of(game.press("r"), "Worst") == ["Lunch at 4 o'clock", "The layout"]
 }
 
 test "a tank that's moved as the concert ends is the layout's doing" {
   var game = paused_at(20, 10)
-  _ = game.press_at(2, "t")
-  _ = game.press_at(3, "x")
+  _ = game.press_at(rim(2), "t")
+  _ = game.press_at(rim(3), "x")
   game.expect_rattle(20, 30, 43, "The layout")
   game.expect_rattle(21, 0, 29, "The layout")
 }
 
 test "the harvest isn't blamed for a tank that's taken down, even before time moves" {
   var game = paused_at(9)
-  screen = game.press_at(3, each("x", "dx"))
+  screen = game.press_at(rim(3), each("x", "dx"))
   expect screen.contains("Wobble 113 mg") and screen.contains("Cause  The layout")
 }
 
 test "a concert that tips the ring another way is named, though it has lessened the wobble" {
   var game = paused_at(6)
-  _ = game.press_at(9, "x")
+  _ = game.press_at(rim(9), "x")
   game.expect_rattle(17, 0, 39, "The layout")
   game.expect_rattle(18, 24, 27, "Concert at 6 o'clock")
 }
 
 // Returns the screen just after the hands' farm is moved, while they're on their way to it.
 fn Game.move_farm(edit self, first_keys: Str) -> Text {
-  _ = @press_in(8, "]")
+  _ = @press_at(farm, "]")
   _ = @play_to(7, 44)
   _ = @press(first_keys + "x")
-  @press_in(5, "f")
+  @press_at(middle(5), "f")
 }
 
 test "the walk to a new farm is its own harvest's, though that started first" {
@@ -911,9 +831,9 @@ test "and the board foresees that the farm that's gone won't be named" {
 
 test "a canteen that nobody reaches isn't blamed for the crowd at a new one" {
   var game = paused_at(6)
-  _ = game.press_in(4, "]")
+  _ = game.press_at(canteen, "]")
   _ = game.play_to(12, 44)
-  expect game.press_in(9, "c[").contains("Lunch 12:00")
+  expect game.press_at(middle(9), "c[").contains("Lunch 12:00")
   game.expect_rattle(13, 0, 42, "Lunch at 9 o'clock")
   game.expect_rattle(13, 10, 49, "Lunch at 9 o'clock")
   game.expect_rattle(13, 20, 38, "Lunch at 9 o'clock")
@@ -924,7 +844,7 @@ const open_the_valves = "The pumps can't reach the water. Open the valves."
 
 test "the steward asks for the valves while the harvest is named, until they're opened" {
   var game = paused_at(8)
-  _ = game.press(turn_every_valve)
+  _ = game.turn_valves()
   screen = game.play_to(9)
   expect not screen.contains("Cause  ") and not screen.contains(open_the_valves)
   for hours in [11, 15, 18] {
@@ -932,13 +852,13 @@ test "the steward asks for the valves while the harvest is named, until they're 
     expect game.screen().contains(open_the_valves)
   }
 
-  expect not game.press(turn_every_valve).contains(open_the_valves)
-  expect game.press(turn_every_valve).contains(open_the_valves)
+  expect not game.turn_valves().contains(open_the_valves)
+  expect game.turn_valves().contains(open_the_valves)
 }
 
 test "the steward doesn't ask for a valve that the pumps can do without" {
   var game = paused_at(8)
-  _ = game.press_at(9, "v")
+  _ = game.press_at(rim(9), "v")
   for minutes in 8 * 60..24 * 60 by 2 {
     screen = game.play_to(0, minutes)
     expect not screen.contains(open_the_valves)
@@ -955,7 +875,7 @@ fn headline_help(screen: Str) -> Text {
 
 test "the help doesn't promise twice the crowd, since a farm with 6 hands may draw all 16" {
   var game = paused_at(6)
-  _ = game.press_in(5, "f")
+  _ = game.press_at(middle(5), "f")
   _ = game.play_to(0)
   screen = game.play_to(9)
   expect screen.contains("* Strawberry picking, F@5") and screen.contains("16 of 20 places taken")
