@@ -1,12 +1,9 @@
 // The window, the cursor, the clock and the picture. Each view_*.tests file has another part of the
 // screen, and view_driver.tests has the helpers that they share.
-import random
 import ./first_station { canteen, farm, game_with, hall, look_alike }
-import ./plots { inner, middle, outer, rim, shuffled_plots }
-import ./rooms { Room }
-import ./station { Station }
+import ./plots { inner, middle, outer, rim }
 import ./view_driver {
-  Game, down, enter, escape, game_at, left, paused_at, right, screen_after, sides_of, up,
+  Game, down, enter, escape, game_at, left, paused_at, right, screen_after, up,
 }
 import ./waiting { play_to_midnight }
 
@@ -176,70 +173,6 @@ test "the second morning brings news of the shuttle, a headline event and advice
   expect screen.contains("* Dumpling day, C@4 12:00") and screen.contains("*C*")
 }
 
-test "the game opens with all of its help, and waits" {
-  var game = Game { state: App.new(1) }
-  screen = game.wait(5)
-  expect screen.contains("Grow the settlement") and screen.contains("report, this help, quit")
-  expect screen.contains("06:00") and not screen.contains("…")
-  expect not game.press(enter).contains("Grow the settlement")
-  expect game.press("?").contains("Grow the settlement")
-}
-
-test "the help explains the tag V" { expect screen_after("?").contains("V is shut valves") }
-
-test "the help tells of the drawing board" {
-  screen = screen_after(each("?", "d?"))
-  expect screen.contains("d      the drawing board") and screen.contains("how the day would end.")
-  expect screen.contains("╰──") and not screen.contains("…")
-}
-
-test "no order gets through a dialog" {
-  expect screen_after(right + "rh" + enter).contains("150 cr")
-}
-
-test "it takes a second q to give up a game" {
-  var game = game_at(6, seed: 1)
-  _ = game.wait(1)
-  expect game.press("q").contains("Leave the station?") and not game.session.has_quit()
-  expect game.press(enter + "q").contains("Leave the station?") and not game.session.has_quit()
-  _ = game.press("q")
-  expect game.session.has_quit()
-}
-
-test "q in the help quits at once before time has moved, and asks first afterward" {
-  var game = game_at(6, seed: 1)
-  beats = each(0, 1)
-  _ = game.wait(beats)
-  _ = game.press("?")
-  _ = game.press("q")
-  expect game.session.has_quit() == (beats == 0)
-}
-
-test "the report explains yesterday's mood" {
-  var game = game_at(6, seed: 1)
-  expect game.press("r").contains("The first report comes at midnight.")
-  _ = game.press(enter)
-  _ = game.wait(540)
-  screen = game.press("r")
-  expect screen.contains("Homes    100%") and screen.contains("Shuttle  4 arrived")
-}
-
-test "an abandoned station offers a new game" {
-  var game = game_at(6, seed: 1)
-  _ = game.press_at(canteen, "-".repeat(26) + "x")
-  for _ in 0..10_000 { game.state.beat() }
-  expect game.press(enter).contains("Everybody has left")
-  screen = game.press("n")
-  expect screen.contains("Day 1 06:00") and screen.contains("12/80 people")
-}
-
-test "a new game takes the next seed" {
-  var game = paused_at(6)
-  _ = game.press("qn")
-  expect game.state.seed == 8 and game.tanks() == [(12, 3), (3, 49), (6, 39), (9, 29)]
-  expect game.press("d").contains("cups 5 → 5, mood 85 → 85, shuttle +4 → +4")
-}
-
 test "the mark for the center of mass leaves the hub when a crowd moves" {
   var game = game_at(6, seed: 1)
   expect not game.screen().lines()[11].contains("+")
@@ -343,14 +276,6 @@ fn Game.expect_usual_first_day(edit self) {
   expect screen.contains("Mood 89, 4 arrived.") and screen.contains("194 cr")
   expect screen.contains(" 3 broken") and screen.contains("* The Coriolis Quartet, M@6")
   expect look_alike(@state.settlement, game_at(0).state.settlement)
-}
-
-// Plans a home, a canteen and a farm that face the first settlers'.
-fn Game.plan_facing_rooms(edit self) -> Text {
-  _ = @press("d")
-  _ = @press_at(outer(6), "h")
-  _ = @press_at(middle(10), "c")
-  @press_at(middle(2), "f")
 }
 
 test "an empty plan has the same forecast on both sides, and no news of the next headline" {
@@ -459,53 +384,6 @@ test "a forecast in which everybody leaves doesn't end the game" {
   _ = game.press(each(enter, escape))
   play_to_midnight(edit game.state)
   expect game.screen().contains("Everybody has left")
-}
-
-test "on the board, r gives tonight's report, without and with the plan" {
-  var game = game_at(6)
-  _ = game.plan_facing_rooms()
-  screen = game.press("r")
-  expect screen.contains("╭ Tonight ") and not screen.contains("Yesterday")
-  expect sides_of(screen, "") == ["Without the plan", "With the plan"]
-  expect sides_of(screen, "Homes") == ["100%", "100%"]
-  expect sides_of(screen, "Lunch") == ["91%", "93%"]
-  expect sides_of(screen, "Concert") == ["97%", "97%"]
-  expect sides_of(screen, "Teacups") == ["3 broken,", "0 broken,"]
-  expect screen.contains("which cost 6 in mood") and screen.contains("which cost 0 in mood")
-  expect sides_of(screen, "Mood") == ["89", "96"]
-  expect sides_of(screen, "Shuttle") == ["+4", "+8"]
-  expect sides_of(screen, "Income") == ["44 in rent, 0 in tickets", "46 in rent, 0 in tickets"]
-  expect sides_of(screen, "Harvest") == ["20 meals, for 12 people", "24 meals, for 12 people"]
-  expect sides_of(screen, "Worst") == ["Lunch at 4 o'clock", "Concert at 6 o'clock"]
-  expect sides_of(screen, "Credits") == ["194 after midnight", "56 after midnight"]
-  expect game.press(escape + escape + "r").contains("The first report comes at midnight.")
-}
-
-test "an empty plan's report is the same on both sides" {
-  (hours, minutes) = each((6, 0), (23, 58))
-  var game = game_at(hours, minutes)
-  screen = game.press("dr")
-  for (title, figure) in [
-    ("Homes", "100%"),
-    ("Lunch", "91%"),
-    ("Concert", "97%"),
-    ("Worst", "Lunch at 4 o'clock"),
-    ("Credits", "194 after midnight"),
-  ] {
-    expect sides_of(screen, title) == [figure, figure]
-  }
-}
-
-test "each side names its worst cause as its own station would" {
-  var game = game_at(6)
-  screen = game.press_at(outer(4), "dcr")
-  expect sides_of(screen, "Worst") == ["Lunch at 4 o'clock", "Lunch at 4 o'clock, outer"]
-}
-
-test "a day with no rattle has no worst cause, whatever yesterday had" {
-  var game = game_at(0)
-  screen = game.press("dp" + "-".repeat(26) + "r")
-  expect sides_of(screen, "Worst") == ["Lunch at 4 o'clock", "None"]
 }
 
 test "a tank's details are all there at 80 by 24, on the board and off it" {
@@ -671,43 +549,4 @@ test "a canteen that replaces the only one has lunch at the usual time" {
   expect game.press_at(canteen, "]]]]").contains("Lunch 14:00-15:30")
   screen = game.press("xc")
   expect screen.contains("Lunch 12:00-13:30") and screen.contains(" 125 cr\n")
-}
-
-// Returns what the help says about the headline event, which is the last of its sentences.
-fn headline_help(screen: Str) -> Text {
-  text = screen.lines().filter_map(line => line.split_text("│").get(1)?.trim()).join(" ")
-  (_, some(rest)) = text.cut_text("The room marked * ") else panic("the help tells of it")
-  rest.cut_text("  ").0
-}
-
-test "the help doesn't promise twice the crowd, since a farm with 6 hands may draw all 16" {
-  var game = paused_at(6)
-  _ = game.press_at(middle(5), "f")
-  _ = game.play_to(0)
-  screen = game.play_to(9)
-  expect screen.contains("* Strawberry picking, F@5") and screen.contains("16 of 20 places taken")
-
-  help = game.press("?")
-  expect not headline_help(help).contains("crowd") and not help.contains("…")
-  for part in ["╭ Keep the Ring Turning", "Grow the settlement", "the drawing board", "╰──"] {
-    expect help.contains(part)
-  }
-
-  expect help.contains("take back an order on the board") and help.contains("enter play")
-}
-
-test "all that the help says of the headline event is true on any station" (seed: u64) {
-  expect headline_help(screen_after("?"))
-    == "has twice its usual places today, and people choose it ahead of a nearer one."
-
-  var rng = random.new(seed)
-  plots = shuffled_plots(edit rng)
-  kind = [Kind.farm, :canteen, :hall][rng.below(3)]
-  homes = plots[3..4 + rng.below(12)].map(plot => Room(plot, :home))
-  var station = Station.new(plots[..3].map(plot => Room(plot, kind)) + homes)
-  while station.admit(70, 0) {}
-
-  // Nobody goes to another room until all of those places are taken.
-  station.announce(station.events().first())
-  expect station.places_taken(plots[0]) == min(station.residents.size, 2 * kind.places)
 }

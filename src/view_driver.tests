@@ -3,7 +3,7 @@ import extra/term_ui as ui
 import ./app { App }
 import ./first_station { run_to }
 import ./geometry { Deck, Plot, hour_of }
-import ./plots { rim }
+import ./plots { middle, outer, rim }
 import ./view
 
 pub const up = "\x1b[A"
@@ -51,6 +51,14 @@ pub fn Game.press_at(edit self, plot: Plot, keys: Str = "") -> Text {
 pub fn Game.turn_valves(edit self) -> Text {
   for sector in [0, 3, 6, 9] { _ = @press_at(rim(sector), "v") }
   @screen()
+}
+
+// Plans a home, a canteen and a farm that face the first settlers'.
+pub fn Game.plan_facing_rooms(edit self) -> Text {
+  _ = @press("d")
+  _ = @press_at(outer(6), "h")
+  _ = @press_at(middle(10), "c")
+  @press_at(middle(2), "f")
 }
 
 // Types these keys at the start of a game on seed 1.
