@@ -1,8 +1,11 @@
 // Ways for tests to let time go by.
 import ./app { App }
-import ./clock { tick_minutes }
+import ./clock { hour, tick_minutes }
 import ./settlement { Settlement }
 import ./station { Station }
+
+// From 06:02 to 23:58.
+pub const ticks_by_day = 18 * hour / tick_minutes - 1
 
 pub trait Ticking { pass_tick(edit self) }
 
