@@ -2,7 +2,8 @@
 // layout's share may be named as shut valves, and valves.tests says when.
 import random { Rng }
 import ./cause { Cause }
-import ./clock { Time, hour, tick_minutes }
+import ./clock { hour, tick_minutes }
+import ./experiment { Experiment, Twins }
 import ./first_station { at_tank, build_homes, give, move_to, turn_valves }
 import ./geometry { Deck, Plot }
 import ./orders { Order }
@@ -14,38 +15,27 @@ import ./station { Station }
 import ./teacups { rattle_limit }
 import ./timetable { Activity, Event, slot_minutes }
 import ./waiting { ticks_by_day }
-import ./wobble { Trace }
 
 fn cause_of(event: Event) -> Cause { :event(event.activity, event.plot) }
 
-// Fills the homes, and runs the night before the first day. A seed always brings the same people.
-fn before_dawn(rooms: [Room], seed: u64, orders: [Order] = []) -> Station {
-  var station = Station.new(copy rooms, Time { minute: 0 }), rng = random.new(seed)
-  for order in orders { order.carry_out(edit station) }
-  while station.admit(50 + rng.below(61), rng.below(15)) {}
-  while station.time.next().is_night() { station.tick() }
-  station
+// Whether the two imbalances differ by no more than this much of the second.
+fn Station.is_within(self, percent: Int, of: Station) -> Bool {
+  @imbalance().minus(of.imbalance()).length() <= of.imbalance().length() * percent / 100
 }
 
-// The same rooms, with the events at these plots called off.
-fn without(rooms: [Room], plots: [Plot]) -> List<Room> {
-  rooms.map(room => if plots.has(room.plot) { Room { ..room, start: none } } else { room })
-}
+fn Experiment.names_no_event(self) -> Bool { @trace.cause is :layout | :shut_valves }
 
-fn is_much_the_same(station: Station, twin: Station) -> Bool {
-  station.imbalance().minus(twin.imbalance()).length() <= station.imbalance().length() / 10
-}
-
-// Gives an order as the game does, but for free.
-fn obey(order: Order, edit station: Station, edit trace: Trace) {
-  tanks_before = station.tanks
-  order.carry_out(edit station)
-  trace.record_order(order, tanks_before, station)
+// Everybody is home and the pumps are resting, with the rattle that there would be with nobody out.
+fn Experiment.is_back_to_layout(self) -> Bool {
+  @station.transfer is none
+    and @station.residents.all(resident => resident.outing is none)
+    and @twins.nobody_out.is_rattling()
+    and @twins.nobody_out.is_within(percent: 10, of: @station)
 }
 
 // About nine times a day, turns a valve, moves an event, or builds or takes down a room.
-fn meddle(edit station: Station, edit trace: Trace, edit rng: Rng) {
-  room = station.rooms[rng.below(station.rooms.size)]
+fn Experiment.meddle(edit self, edit rng: Rng) {
+  room = @station.rooms[rng.below(@station.rooms.size)]
   orders: List<Order> = [
     :adjust_tank(rim(3 * rng.below(4)), :turn_valve),
     :reschedule(room.plot, :earlier),
@@ -54,31 +44,31 @@ fn meddle(edit station: Station, edit trace: Trace, edit rng: Rng) {
     :take_down(room.plot),
   ]
   if orders.get(rng.below(300)) is some(order) {
-    obey(order, edit station, edit trace) catch _ {}
+    @obey(order) catch _ {}
   }
 }
 
 // About four times a day, puts up a tank or takes one down.
-fn move_tanks(edit station: Station, edit trace: Trace, edit rng: Rng) {
-  tank = station.tanks.all[rng.below(station.tanks.all.size)]
+fn Experiment.move_tanks(edit self, edit rng: Rng) {
+  tank = @station.tanks.all[rng.below(@station.tanks.all.size)]
   orders = [at_tank(rng.below(12), :put_up), at_tank(tank.sector, :take_down)]
   if orders.get(rng.below(300)) is some(order) {
-    obey(order, edit station, edit trace) catch _ {}
+    @obey(order) catch _ {}
   }
 }
 
 test "once its crowd is elsewhere and the ring has been at rest, an event isn't named" (seed: u64) {
   moves_tanks = each(false, true)
-  var rng = random.new(seed), trace = Trace.new()
-  var station = before_dawn(any_rooms(edit rng), seed), suspects = Set<Cause>()
+  var rng = random.new(seed)
+  var day = Experiment(any_rooms(edit rng), seed), suspects = Set<Cause>()
 
   // For each resident, the events that they've set out for since they last got anywhere.
-  var errands = List.filled(station.residents.size, Set<Cause>())
+  var errands = List.filled(day.station.residents.size, Set<Cause>())
   for _ in 0..ticks_by_day {
-    meddle(edit station, edit trace, edit rng)
-    if moves_tanks { move_tanks(edit station, edit trace, edit rng) }
-    station.tick()
-    trace.record(station)
+    day.meddle(edit rng)
+    if moves_tanks { day.move_tanks(edit rng) }
+    day.tick()
+    station = day.station
     if station.transfer is none and not station.is_rattling() { suspects.clear() }
     for at, resident in station.residents {
       engagement = resident.engagement(station.time.minute)
@@ -87,24 +77,22 @@ test "once its crowd is elsewhere and the ring has been at rest, an event isn't 
       suspects.add_all(errands[at])
     }
 
-    expect trace.cause is :layout | :shut_valves or suspects.has(trace.cause)
+    expect day.names_no_event() or suspects.has(day.trace.cause)
   }
 }
 
 test "of events in turn, the only one whose calling off would help is the one named" (seed: u64) {
-  var rng = random.new(seed), trace = Trace.new()
-  rooms = any_timetable_in_turn(edit rng)
-  var station = before_dawn(rooms, seed)
-  events = station.events()
-  var twins = events.map(event => before_dawn(without(rooms, [event.plot]), seed))
+  var rng = random.new(seed)
+  var day = Experiment(any_timetable_in_turn(edit rng), seed)
+  day.twins = Twins.for_each_event(day.station)
   for _ in 0..ticks_by_day {
-    station.tick()
-    trace.record(station)
-    for edit twin in twins { twin.tick() }
+    day.tick()
+    station = day.station
+    twins = day.twins.without_event
     if not station.is_rattling() { continue }
-    if twins.count(twin => not is_much_the_same(station, twin)) > 1 { continue }
+    if twins.count(twin => not twin.is_within(percent: 10, of: station)) > 1 { continue }
     if twins.find_where(twin => twin.wobble() <= station.wobble() / 2) is some(at) {
-      expect trace.cause == cause_of(events[at])
+      expect day.trace.cause == cause_of(station.events()[at])
     }
   }
 }
@@ -122,22 +110,22 @@ test "nor if a tank comes down with another crowd's water in it" {
 }
 
 fn expect_crowd_is_named_for_its_steps(seed: u64, moves_tanks: Bool) {
-  var rng = random.new(seed), trace = Trace.new()
+  var rng = random.new(seed)
   var rooms = any_rooms(edit rng)
   for edit room in rooms {
     if room.start is not none { room.start = 12 * hour + rng.below(4) * slot_minutes }
   }
 
-  var station = before_dawn(rooms, seed), begun = Set<Cause>()
+  var day = Experiment(rooms, seed), begun = Set<Cause>()
 
   // For each crowd that's still on its way, the most that its steps could have added to the rattle.
   var moved = Map<Cause, Int>()
   for _ in 0..ticks_by_day {
-    meddle(edit station, edit trace, edit rng)
-    if moves_tanks { move_tanks(edit station, edit trace, edit rng) }
-    spots = station.residents.map(resident => resident.spot)
-    station.tick()
-    trace.record(station)
+    day.meddle(edit rng)
+    if moves_tanks { day.move_tanks(edit rng) }
+    spots = day.station.residents.map(resident => resident.spot)
+    day.tick()
+    station = day.station
     for at, resident in station.residents {
       event = resident.outing else continue
       if begun.add(cause_of(event)) { moved[cause_of(event)] = 0 }
@@ -149,28 +137,24 @@ fn expect_crowd_is_named_for_its_steps(seed: u64, moves_tanks: Bool) {
     }
 
     if not station.is_rattling() { moved.clear() }
-    if moved.get(trace.cause) is some(total) { expect total >= station.imbalance().length() / 4 }
+    if moved.get(day.trace.cause) is some(total) {
+      expect total >= station.imbalance().length() / 4
+    }
   }
 }
 
 test "a rattle that's mostly there with every event called off is the layout's" (seed: u64) {
-  var rng = random.new(seed), trace = Trace.new()
-  rooms = any_lopsided_rooms(edit rng)
-  var station = before_dawn(rooms, seed)
-  var twin = before_dawn(without(rooms, rooms.map(room => room.plot)), seed)
+  var rng = random.new(seed)
+  var day = Experiment(any_lopsided_rooms(edit rng), seed)
   for order in turn_valves() {
-    if rng.below(3) > 0 { continue }
-    order.carry_out(edit station)
-    order.carry_out(edit twin)
+    if rng.below(3) == 0 { day.obey(order) }
   }
 
   for _ in 0..ticks_by_day {
-    station.tick()
-    twin.tick()
-    trace.record(station)
-    difference = station.imbalance().minus(twin.imbalance())
-    if twin.is_rattling() and difference.length() <= twin.imbalance().length() * 3 / 4 {
-      expect trace.cause is :layout | :shut_valves
+    day.tick()
+    twin = day.twins.nobody_out
+    if twin.is_rattling() and day.station.is_within(percent: 75, of: twin) {
+      expect day.names_no_event()
     }
   }
 }
@@ -184,11 +168,9 @@ test "and it does if a crowd has slowed the ring just enough to still it at that
 }
 
 fn expect_layout_keeps_its_rattle(seed: u64) {
-  var rng = random.new(seed), trace = Trace.new()
+  var rng = random.new(seed)
   rooms = any_lopsided_rooms(edit rng)
-  shut = at_tank(3 * rng.below(4), :turn_valve)
-  var station = before_dawn(rooms, seed, [shut])
-  var twin = before_dawn(without(rooms, rooms.map(room => room.plot)), seed, [shut])
+  var day = Experiment(rooms, seed, night_orders: [at_tank(3 * rng.below(4), :turn_valve)])
   sector = 3 * rng.below(4)
   changes: List<Order> = [
     at_tank(sector, :turn_valve),
@@ -197,55 +179,44 @@ fn expect_layout_keeps_its_rattle(seed: u64) {
     :build(inner(sector), :home),
   ]
   change = changes[rng.below(changes.size)]
-  mid_event = station.events().first().map(event => event.start + 80)
-  was_stuck = twin.transfer is none and twin.wobble() > rattle_limit + 1
+  mid_event = day.station.events().first().map(event => event.start + 80)
+  at_dawn = day.twins.nobody_out
+  was_stuck = at_dawn.transfer is none and at_dawn.wobble() > rattle_limit + 1
   for _ in 0..ticks_by_day {
-    if station.time.minute == mid_event {
-      obey(change, edit station, edit trace) catch _ {}
-      change.carry_out(edit twin) catch _ {}
+    if day.station.time.minute == mid_event {
+      day.obey(change) catch _ {}
     }
 
-    station.tick()
-    twin.tick()
-    trace.record(station)
-    is_all_over = station.transfer is none and station.residents.all(one => one.outing is none)
-    if was_stuck and is_all_over and twin.is_rattling() and is_much_the_same(station, twin) {
-      expect trace.cause is :layout | :shut_valves
-    }
+    day.tick()
+    if was_stuck and day.is_back_to_layout() { expect day.names_no_event() }
   }
 }
 
 test "the layout isn't named for a rattle that's hardly there without the events" (seed: u64) {
-  var rng = random.new(seed), trace = Trace.new()
+  var rng = random.new(seed)
   rooms = if rng.below(2) == 0 { any_rooms(edit rng) } else { any_paired_rooms(edit rng) }
-  var station = before_dawn(rooms, seed)
-  var twin = before_dawn(without(rooms, rooms.map(room => room.plot)), seed)
+  var day = Experiment(rooms, seed)
   home = Order.build(outer(rng.below(12)), :home)
   for order in turn_valves() + [home] {
     if rng.below(4) > 0 { continue }
-    order.carry_out(edit station) catch :occupied {}
-    order.carry_out(edit twin) catch :occupied {}
+    day.obey(order) catch :occupied {}
   }
 
   // Even where they all share a rattle, the one that's named has at least its equal part.
-  causes = max(station.events().size + 1, 4)
+  causes = max(day.station.events().size + 1, 4)
   for _ in 0..ticks_by_day {
-    station.tick()
-    twin.tick()
-    trace.record(station)
-    if station.is_rattling() and trace.cause is :layout | :shut_valves {
-      expect twin.wobble() >= station.wobble() / causes
+    day.tick()
+    if day.station.is_rattling() and day.names_no_event() {
+      expect day.twins.nobody_out.wobble() >= day.station.wobble() / causes
     }
   }
 }
 
 test "no event is left with a rattle that the player made while its crowd was out" (seed: u64) {
-  var rng = random.new(seed), trace = Trace.new()
+  var rng = random.new(seed)
   rooms = any_timetable_in_turn(edit rng)
   sector = 3 * rng.below(4)
-  var station = before_dawn(rooms, seed, [at_tank(sector, :turn_valve)])
-  var twin =
-    before_dawn(without(rooms, rooms.map(room => room.plot)), seed, [at_tank(sector, :turn_valve)])
+  var day = Experiment(rooms, seed, night_orders: [at_tank(sector, :turn_valve)])
   changes: List<List<Order>> = [
     List.filled(rng.below(25), at_tank(sector, :carry_in)),
     List.filled(rng.below(25), at_tank(sector, :carry_out)),
@@ -254,33 +225,17 @@ test "no event is left with a rattle that the player made while its crowd was ou
     [at_tank(3 * rng.below(4), :take_down)],
   ]
   change = changes[rng.below(changes.size)]
-  mid_event = station.events()[rng.below(3)].start + tick_minutes * rng.below(45)
+  mid_event = day.station.events()[rng.below(3)].start + tick_minutes * rng.below(45)
   for _ in 0..ticks_by_day {
-    for order in change {
-      if station.time.minute != mid_event { break }
-      obey(order, edit station, edit trace) catch _ {}
-      order.carry_out(edit twin) catch _ {}
+    if day.station.time.minute == mid_event {
+      for order in change {
+        day.obey(order) catch _ {}
+      }
     }
 
-    station.tick()
-    twin.tick()
-    trace.record(station)
-    is_all_over = station.transfer is none and station.residents.all(one => one.outing is none)
-    if is_all_over and twin.is_rattling() and is_much_the_same(station, twin) {
-      expect trace.cause is :layout | :shut_valves
-    }
+    day.tick()
+    if day.is_back_to_layout() { expect day.names_no_event() }
   }
-}
-
-// A new game's station, with the same people, and the events at these plots called off.
-fn twin_without(game: Settlement, plots: [Plot]) -> Station {
-  var twin = Station.new(without(game.station.rooms, plots), Time { minute: 0 })
-  for resident in game.station.residents {
-    expect twin.admit(resident.kilograms, resident.lateness)
-  }
-
-  while twin.time != game.station.time { twin.tick() }
-  twin
 }
 
 // Takes a tank down, and perhaps replaces it, moves it, or carries some of its water first.
@@ -312,57 +267,44 @@ test "nor does a concert, when water behind a shut valve was hiding it" {
 }
 
 fn expect_no_event_is_named_for_a_tank(seed: u64) {
+  // This plays the real game, since it reads the Cause line in the pause after the orders too.
   var game = Settlement.new(seed), rng = random.new(seed)
   for room in any_timetable_in_turn(edit rng) {
     if room.start is some(start) { give(edit game, move_to(room.plot, 0, start)) }
   }
 
-  // Nobody goes out in the first twin, and each of the others lacks one event.
   events = game.station.events()
-  var twins = [twin_without(game, events.map(event => event.plot))]
-    + events.map(event => twin_without(game, [event.plot]))
+  var twins = Twins.for_each_event(game.station)
 
   // It comes down while a crowd is out, or the pumps are still bringing back its water.
   during = events[rng.below(3)]
   when = min(during.start + rng.below(during.activity.minutes + hour), 23 * hour + 56)
   while game.station.time.minute < when {
     game.tick()
-    for edit twin in twins { twin.tick() }
+    twins.tick()
   }
 
   for order in any_take_down(edit rng) {
     game.obey(order) catch _ { continue }
-    for edit twin in twins {
-      order.carry_out(edit twin) catch _ {}
-    }
+    twins.try_order(order)
   }
 
   while game.station.time.day == 1 {
     named = game.trace.present_cause(game.station)
     if events.find_where(event => cause_of(event) == named) is some(at) {
       // Earlier events may have left the water where it does good, and then this one can undo that.
-      expect not (is_near(game.station, twins[0]) and is_near(game.station, twins[at + 1]))
+      expect not game.station.is_within(percent: 50, of: twins.nobody_out)
+        or not game.station.is_within(percent: 50, of: twins.without_event[at])
     }
 
     game.tick()
-    for edit twin in twins { twin.tick() }
+    twins.tick()
   }
 }
 
-fn is_near(station: Station, twin: Station) -> Bool {
-  station.imbalance().minus(twin.imbalance()).length() <= twin.imbalance().length() / 2
-}
-
 // A crowd has been out for a while, when its room makes way for one of any kind, whose event is
-// `next` and is already on.
-type Turn { station: Station, trace: Trace = Trace.new(), next: Event }
-
-fn Turn.tick(edit self) {
-  @station.tick()
-  @trace.record(@station)
-}
-
-fn any_turn(seed: u64, slots_earlier: Int) -> Turn {
+// already on.
+fn any_turn(seed: u64, slots_earlier: Int) -> Experiment {
   var rng = random.new(seed)
   homes = any_paired_rooms(edit rng).filter(room => room.kind is :home)
   plots = [Deck.middle, Deck.inner].map(deck => Plot { sector: rng.below(12), deck })
@@ -374,9 +316,11 @@ fn any_turn(seed: u64, slots_earlier: Int) -> Turn {
   }
 
   venue = Room { plot: left.plot, kind: venue_for(left.activity), start: left.start }
-  var turn = Turn { station: before_dawn(homes + [venue], seed), next }
+  var turn = Experiment(homes + [venue], seed)
   when = left.start + 14 + rng.below(20)
   while turn.station.time.minute < when { turn.tick() }
+
+  // The twin is left out of this, since its people would go to the new room.
   turn.station.take_down(left.plot)
   turn.station.build(next.plot, venue_for(next.activity))
   turn.station.reschedule(next.plot, next.start - next.activity.usual)
@@ -385,7 +329,8 @@ fn any_turn(seed: u64, slots_earlier: Int) -> Turn {
 
 test "when a crowd turns to a new room, it doesn't matter which event started first" (seed: u64) {
   var earlier = any_turn(seed, slots_earlier: 1), level = any_turn(seed, slots_earlier: 0)
-  while earlier.next.is_on(earlier.station.time.next().minute) {
+  next = earlier.station.events()[0]
+  while next.is_on(earlier.station.time.next().minute) {
     earlier.tick()
     level.tick()
     expect earlier.station.imbalance() == level.station.imbalance()
