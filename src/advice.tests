@@ -54,7 +54,7 @@ test "a room on the wrong deck is pointed out" {
   expect after_hours(settlement, 0) == "Home at 2 o'clock feels too light."
 }
 
-test "and so is its deck, if there's another like it at that hour" {
+test "the steward gives an uncomfortable room's deck, if there's another like it at that hour" {
   var settlement = Settlement.new(1)
   settlement.obey(:build(Plot { sector: 0, deck: :inner }, :home))
   expect after_hours(settlement, 0) == "Home at 12 o'clock, inner deck, feels too light."
@@ -99,7 +99,7 @@ test "gravity isn't blamed for a concert that everybody missed for lunch" {
   expect game.yesterday?.report.concert == 0 and for_player(game) != falls_flat
 }
 
-test "nor for one in a hall that was built after it was over" {
+test "gravity isn't blamed for a concert in a hall that was built after it was over" {
   var game = game_with([:take_down(hall)])
   run_to(edit game, 21)
   game.obey(:build(hall, :hall))

@@ -49,7 +49,7 @@ test "two lunches that face each other at the same time rattle nothing" {
   expect blamed(station, 7 * hour, 23 * hour).is_empty()
 }
 
-test "but each is blamed in its turn if they're hours apart" {
+test "two lunches that face each other are each blamed in turn if they're hours apart" {
   station = settled([venue(2, :canteen, 11 * hour), venue(8, :canteen, 15 * hour)])
   expect blamed(station, 7 * hour, 14 * hour) == ["Lunch at 2 o'clock"]
   expect blamed(station, 15 * hour, 23 * hour) == ["Lunch at 8 o'clock"]
@@ -118,7 +118,7 @@ test "the layout's share is the imbalance with nobody out, whatever is changed d
   }
 }
 
-test "and so it is when an order moves water that was pumped for lunch" {
+test "the layout's share is the imbalance with nobody out, even if an order moves lunch's water" {
   sector = each(0, 3, 6, 9)
   changes: List<List<Order>> = [
     [:adjust_tank(rim(sector), :take_down)],

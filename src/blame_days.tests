@@ -101,7 +101,7 @@ test "a concert's rattle stays the concert's when the hands leave it for the har
   expect day.cups == 3
 }
 
-test "with the valves shut, it stays the concert's until they'd have left the concert anyway" {
+test "with the valves shut, a concert keeps its rattle until the hands would have left it anyway" {
   day = first_day(turn_valves() + move_to(hall, 17, 30) + move_to(farm, 18))
   expect day.rattles[1..]
     == ["17:42-19:42 Concert at 6 o'clock", "19:44-21:22 Harvest at 8 o'clock"]
@@ -128,7 +128,7 @@ test "water that has gone on with a crowd, and is then stranded, isn't the layou
     == ["09:20-09:46 Concert at 6 o'clock", "15:44-23:58 Harvest at 8 o'clock"]
 }
 
-test "nor is water that one crowd left behind, and that made up for the next" {
+test "water that one crowd left, and that made up for the next, isn't the layout's when stranded" {
   orders = move_to(farm, 6, 30) + move_to(hall, 9, 30)
   expect first_day(orders, [at_time(13, 30, turn_valves())]).rattles
     == ["06:48-07:02 Harvest at 8 o'clock", "13:42-23:58 Lunch at 4 o'clock"]
@@ -156,7 +156,7 @@ test "once the player has mended a stuck layout, stranded water is an event's ag
   expect day.rattles[2..4] == ["10:22-11:10 The layout", "12:16-18:22 Lunch at 4 o'clock"]
 }
 
-test "and so it is if they mended it by opening the valves" {
+test "once opening the valves has mended a stuck layout, stranded water is an event's again" {
   turns = [at_time(10, 50, turn_valves()), at_time(12, 50, turn_valves())]
   day = first_day(turn_valves() + build_homes([1]), turns)
   expect day.rattles[2..4] == ["10:28-10:56 Shut valves", "12:18-18:22 Lunch at 4 o'clock"]

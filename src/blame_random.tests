@@ -101,11 +101,11 @@ test "a crowd that sets out in a rattle isn't named unless its steps could matte
   expect_crowd_is_named_for_its_steps(seed, moves_tanks: each(false, true))
 }
 
-test "nor if its room is built while another crowd has the tanks full" {
+test "a crowd that sets out for a new room isn't named for tanks that another crowd has filled" {
   expect_crowd_is_named_for_its_steps(14_243, moves_tanks: false)
 }
 
-test "nor if a tank comes down with another crowd's water in it" {
+test "a crowd that sets out isn't named for a tank that comes down with another crowd's water" {
   expect_crowd_is_named_for_its_steps(9550, moves_tanks: true)
 }
 
@@ -163,7 +163,7 @@ test "a stuck layout keeps its rattle through a change that doesn't mend it" (se
   expect_layout_keeps_its_rattle(seed)
 }
 
-test "and it does if a crowd has slowed the ring just enough to still it at that moment" {
+test "a stuck layout keeps its rattle, though a crowd has slowed the ring enough to still it" {
   expect_layout_keeps_its_rattle(23_675)
 }
 
@@ -258,11 +258,11 @@ test "whenever a tank comes down, no event gets a rattle that it didn't make" (s
   expect_no_event_is_named_for_a_tank(seed)
 }
 
-test "nor does lunch, when its crowd leaves a harvest that was hiding that rattle" {
+test "lunch doesn't get a tank's rattle when its crowd leaves a harvest that was hiding it" {
   expect_no_event_is_named_for_a_tank(2499)
 }
 
-test "nor does a concert, when water behind a shut valve was hiding it" {
+test "a concert doesn't get a tank's rattle that water behind a shut valve was hiding" {
   expect_no_event_is_named_for_a_tank(9140)
 }
 

@@ -37,14 +37,14 @@ test "a harvest clashes with lunch, unless there's time for both to count" {
   expect after_day(move_to(farm, 10)) == no_beds
 }
 
-test "taking any room down ends the advice" {
+test "taking any room down ends the advice about a clash" {
   var game = game_with(move_to(hall, 12) + build_homes([6]))
   expect at_midnight(edit game) == concert_clash
   game.obey(:take_down(Plot { sector: 6, deck: :outer }))
   expect advice.for_player(game).starts_with("Rooms that face")
 }
 
-test "other orders don't, and nor do refused ones" {
+test "the advice about a clash outlasts building, work on the tanks, the spin and refused orders" {
   var game = game_with(move_to(hall, 12))
   _ = at_midnight(edit game)
   give(edit game, build_homes([6]) + [at_tank(1, :put_up), at_tank(1, :take_down), :spin_faster])
@@ -54,7 +54,7 @@ test "other orders don't, and nor do refused ones" {
   expect advice.for_player(game) == concert_clash
 }
 
-test "the next midnight ends it, if that day had no clash" {
+test "the next midnight ends the advice about a clash, if that day had none" {
   var game = game_with(move_to(farm, 15) + move_to(canteen, 15))
 
   // Lunch is moved back before midnight, so that no order ends the advice.
@@ -64,7 +64,7 @@ test "the next midnight ends it, if that day had no clash" {
   expect not at_midnight(edit game).contains("clash")
 }
 
-test "the deck is named too, if there's another such room at that hour" {
+test "a clash names the deck too, if there's another such room at that hour" {
   outer = Plot { ..canteen, deck: :outer }
   expect after_day(move_to(farm, 12) + [:build(outer, :canteen)])
     == "Lunch at 4 o'clock, outer: a clash made 10 miss it."

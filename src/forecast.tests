@@ -15,7 +15,7 @@ test "the first day's forecast is the same from dawn to its last tick" {
   expect tonight.trace.worst_cause()?.title() == "Lunch at 4 o'clock"
 }
 
-test "from 00:00 on, it's about the coming day" {
+test "from 00:00 on, the forecast is about the coming day" {
   var game = game_with(move_to(hall, 12))
   run_to(edit game, 0)
   run_to(edit game, each(0, 1, 6))
@@ -23,7 +23,7 @@ test "from 00:00 on, it's about the coming day" {
   expect game.clash?.missed_by == 12 and Forecast(game).clash?.missed_by == 14
 }
 
-test "it foresees a clash, and people leaving" {
+test "the forecast foresees a clash, and people leaving" {
   expect Forecast(game_with(move_to(farm, 12))).clash?.missed_by == 10
 
   var game = game_with([])

@@ -63,7 +63,7 @@ test "a player who builds in facing pairs and buys pumps wins within two weeks" 
   expect play(each(1..=5), careful_plan(), 14).won_on is not none
 }
 
-test "without stronger pumps, the same plan breaks too many teacups for that" {
+test "a player who builds in facing pairs but buys no pumps doesn't win within two weeks" {
   plan = careful_plan().filter(order => order is not :strengthen_pumps)
   expect play(1, plan, 14).won_on is none
 }

@@ -9,7 +9,7 @@ test "the pumps move water away from the heavy side" {
   expect levels(tanks) == [30, 29, 30, 31] and tanks.moment() == Vector { x: -across }
 }
 
-test "they rest in balance, and when a cask would only swap the heavy side" {
+test "the pumps rest in balance, and when a cask would only swap the heavy side" {
   var tanks = Tanks.new()
   expect tanks.pump(Vector { x: each(0, 1, across / 2) }) is none
   expect tanks == Tanks.new()
@@ -20,7 +20,7 @@ test "strong pumps lift less than they could if that's better" {
   expect tanks.pump(Vector { y: 2 * across }) == Transfer { from: 0, to: 2, casks: 2 }
 }
 
-test "of equally good transfers, they take the one between the oldest tanks, then the smallest" {
+test "of equally good transfers, the pumps choose by the oldest tanks, and then the smallest" {
   var tanks = Tanks.new()
   expect tanks.pump(Vector { x: across / 2, y: across / 2 })
     == Transfer { from: 0, to: 3, casks: 1 }
@@ -29,13 +29,13 @@ test "of equally good transfers, they take the one between the oldest tanks, the
   expect tanks.pump(Vector { y: 5 * across / 2 }) == Transfer { from: 0, to: 2, casks: 2 }
 }
 
-test "they go round a shut valve" {
+test "the pumps go round a shut valve" {
   var tanks = Tanks.new()
   tanks.all[3].is_open = false
   expect tanks.pump(Vector { x: 10 * across }) == Transfer { from: 1, to: 0, casks: 1 }
 }
 
-test "they come to rest when the tanks can do no more" {
+test "the pumps come to rest when the tanks can do no more" {
   var tanks = Tanks.new()
   for _ in 0..100 { _ = tanks.pump(Vector { x: 1000 * across }) }
   expect levels(tanks) == [35, 0, 35, 50] and tanks.pump(Vector { x: 1000 * across }) is none

@@ -43,12 +43,12 @@ test "stranded water is the harvest's at first, and the shut valves' once no eve
   expect_cause_until(edit game, 7, 18, "Shut valves")
 }
 
-test "the steward doesn't ask at night, when no cause is shown" {
+test "the steward doesn't ask for the valves at night, when no cause is shown" {
   game = stranded_until(each(0, 5), each(0, 58))
   expect game.station.wobble() > 15 and not is_asked_to_open(game)
 }
 
-test "once they're opened the steward stops asking, but the name stays until the cups are still" {
+test "opened valves are no longer asked for, but stay named until the cups are still" {
   var game = stranded_until(22)
   give(edit game, turn_valves())
   expect_cause_until(edit game, 22, 30, "Shut valves")
@@ -66,7 +66,7 @@ test "one shut valve is named if the pumps need it" {
   expect_cause_until(edit game, 7, 12, "Shut valves")
 }
 
-test "but not if they can do without it" {
+test "a shut valve isn't named if the pumps can do without it" {
   var game = game_with(build_homes([2, 3]) + [at_tank(0, :turn_valve)])
   game.tick()
   expect_cause_until(edit game, 6, 22, "The layout")
@@ -178,7 +178,7 @@ test "whatever the player does, the valves are named just when they're the cure"
   expect_valves_are_named_as_cure(seed)
 }
 
-test "and so they are through a night when the shuttle takes people away" {
+test "the valves are named just when they're the cure, through a night when people leave" {
   expect_valves_are_named_as_cure(4)
 }
 
