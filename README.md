@@ -1,70 +1,102 @@
 # Keep the Ring Turning
 
-A full-screen terminal game. Grow a spinning space settlement from 12 people to 80, while its
-gravity and balance shift whenever they go to lunch, harvest a field or gather for a concert.
+This is a full-screen terminal game about a space settlement that spins to make its own gravity.
+Your job is to grow it from 12 people to 80. Whenever they go to lunch, harvest a field or gather
+for a concert, their weight pulls the ring off balance and the teacups rattle. Slow pumps move water
+round the rim to make up for it. You choose the rooms, the tanks, the spin and the timetable.
+
+A game takes about a quarter of an hour, and isn't saved. It needs a terminal of 80 by 24 or more,
+with Unicode.
+
+## A first game
+Build the program, and start it on seed 7. A seed gives the same people and events each time, and
+without one you get a game at random.
 
     stet build
-    tmp/main            # or tmp/main --seed 7, for the same people and events each time
+    tmp/main --seed 7
 
-It needs a terminal of 80 by 24 or more, with Unicode. A game takes about a quarter of an hour, and
-isn't saved.
+1. Press Enter to close the help, and then Space straight away to stop the clock. The figures below
+   hold if you stop it before 07:00, which gives you three seconds. The top line says `PAUSED`,
+   `12/80 people` and `150 cr`, which is your credits. Places on the ring are named as on a clock,
+   and the cursor is on the home at 12 o'clock.
+2. Press `d` to open the drawing board, which shows how the day will end. It says
+   `Tonight: cups 3 → 3, mood 89 → 89, shuttle +4 → +4`, so three cups will break and four people
+   will arrive. The tallest peak of the trace on the right is marked `C@4`, which is the canteen at
+   4 o'clock.
+3. Press → six times and then `h`, to plan a home across the ring from the first two. It has beds
+   for more people, so the forecast now ends with `shuttle +4 → +6`.
+4. Press → four times, ↓ once and then `c`, to plan a canteen that faces the first one. The `C@4` is
+   gone from the trace.
+5. Press → four times and then `f`, to plan a farm that faces the first one too. The forecast says
+   `cups 3 → 0, mood 89 → 96, shuttle +4 → +8`.
+6. Press Enter to carry out the plan, and `3` to play at the fastest pace. Midnight comes in a
+   little over ten seconds, and the line below the picture then begins `Mood 96, 8 arrived.`
+7. Press `r` to stop and read the day's report, which says `Teacups  0 broken`. Then press Enter to
+   play on, or `q` twice to quit.
 
-## Playing
+## How to play
 | Keys | What they do |
 |-|-|
-| ← → and ↑ ↓ | Go round the ring, and out to the rim or in toward the hub |
-| h f c m | Build a home, a farm, a canteen or a music hall |
-| t, x | Build a tank on the rim. Take down a room or a tank |
-| - + | Set the spin |
-| [ ] | Move this room's event half an hour earlier or later |
-| v, i o | Open or shut this tank's valve. Carry a cask in or out by hand |
-| p | Buy stronger pumps |
-| Space, 1 2 3 | Pause. Set the pace |
-| d | Open the drawing board. There, u takes an order back, Enter carries out the plan, and Escape drops it |
-| r, ?, q | Yesterday's report. Help. Quit, or start a new game |
+| ← → and ↑ ↓ | Go round the ring, and out to the rim or in toward the hub. |
+| h f c m | Build a home, a farm, a canteen or a music hall. |
+| t, x | Build a tank on the rim. Take down a room or a tank. |
+| - + | Set the spin. |
+| [ ] | Move this room's event half an hour earlier or later. |
+| v, i o | Open or shut this tank's valve. Carry a cask of water in or out by hand. |
+| p | Buy stronger pumps. |
+| Space, 1 2 3 | Pause the game. Set the pace. |
+| d | Open the drawing board. There, u takes an order back, Enter carries out the plan, and Escape drops it. |
+| r, ?, q | Read yesterday's report. Open the help. Quit, or start a new game. |
 
-- **Gravity** grows with the spin and the distance from the hub. Homes like it heavy, farms and
-  canteens less so, and music halls light. A crowd that moves inward speeds the ring up.
-- **Balance.** Yellow dots are people walking, and a room's tile counts those inside. They drag the
-  center of mass ◆ off the hub, and the pumps follow slowly. Rooms that face each other, with events
-  at the same time, cancel out.
-- **A new room's event** starts at the same time as the latest-starting room of its kind that's
-  standing. If there's none, it starts at the usual time: 07:00 for a harvest, 12:00 for lunch and
-  18:00 for a concert. The limit is that places are then given out afresh, nearest home first,
-  whatever the time. So building during an event, or between two of one kind, may still make people
-  miss it.
-- **Taking down a tank** with `x` is one order, which costs 1 credit for each cask in it and pays
-  nothing back. Its details show the price. Each cask goes to the other tank that's then the
-  emptiest, or the oldest of those, whatever the valves say. The last three tanks can't be taken
-  down, since two wouldn't hold all of the water.
-- **The trace** shows the day's wobble above the timetable, and names the culprit: `C@4` is the
-  canteen at 4 o'clock, `V` is shut valves, and `L` is the layout. Above the dotted line, teacups
-  rattle and break. If two canteens share an hour, the Cause and Worst lines give the deck too.
-- **Who gets the blame.** An event's share of the wobble is what its crowd has added since setting
-  out, less what the pumps have made up for. The layout's is what your same orders would leave if
-  nobody had gone out. Where several share a rattle, the trace names the one that pulls hardest the
-  way the ring is off, passing over crowds that cancel each other. No event is named unless the
-  events together pull harder that way than the layout. The limit is that it names only one, and
-  doesn't try the day without it. So moving that event may leave some of the rattle, or all of it if
-  the same people would have walked that way for another event. When a crowd more than cancels the
-  layout and tips the ring another way, its event is named, even if the wobble would be worse with
-  nobody out.
-- **Shut valves** are named in place of the layout if the pumps, with everybody held where they are,
-  could still the cups with every valve open, but not with the valves as they are. The name stays,
-  even once you open them, until the cups are still, an event is named, or open valves would no
-  longer do. One limit remains: the layout may be named wrongly for a while after a change in
-  mid-event.
-- **The steward** gives one piece of advice, below the picture. That includes any event that three
-  or more people missed yesterday because it clashed with another. Opening the valves comes first,
-  whenever the cups rattle by day and only that would let the pumps still them, with everybody held
-  where they are. That's whatever the Cause line names, and even in a pause.
-- **Each midnight** the shuttle brings newcomers if there are beds and the mood is good, or takes
-  people away if it's bad. Then one room, marked `*`, gets the next day's headline event. It has
-  twice its usual places, and people choose it ahead of a nearer one.
-- **The drawing board** lets you try orders while time stands still. It shows the station with your
-  plan, and how the day will end if you give no more orders: the trace at midnight, any clash, and
-  the broken cups, the mood and the shuttle, each without the plan and then with it. There, `r`
-  gives tonight's report. The game doesn't change until you press Enter.
+**Keep people happy.** Each midnight the shuttle brings newcomers if there are beds and the mood is
+good, or takes people away if it's bad. A good mood takes lunch, music, the right gravity and
+unbroken cups. The steward gives you one piece of advice, below the picture. It may be to build a
+room or to open the valves, or it may be that two events clashed and people missed one.
+
+**Give each room its gravity.** Gravity grows with the spin and the distance from the hub. Homes
+like it heavy, farms and canteens less so, and music halls light. A crowd that moves inward speeds
+the ring up.
+
+**Keep the ring in balance.** Yellow dots are people walking, and a room's tile counts those inside.
+They drag the center of mass ◆ off the hub, and the pumps follow slowly. Rooms that face each other,
+with events at the same time, cancel out.
+
+**Read the trace.** It shows the day's wobble above the timetable. Above the dotted line, teacups
+rattle and break, and the trace names the culprit. `C@4` is the canteen at 4 o'clock, `V` is shut
+valves, and `L` is the layout of your rooms and tanks. The Cause line names what's rattling the cups
+now, and the Worst line names what has rattled them most today. If two rooms of a kind share an
+hour, those lines give the deck too.
+
+**Set the timetable.** A new room's event starts with the latest one of its kind. If there's none,
+it starts at the usual time, which is 07:00 for a harvest, 12:00 for lunch and 18:00 for a concert.
+Each midnight one room, marked `*`, gets the next day's headline event. It has twice its usual
+places, and people choose it ahead of a nearer one.
+
+**Move the tanks.** Taking one down costs 1 credit for each cask in it, as its details show, and
+pays nothing back. Its water goes to the emptiest of the others. The last three tanks can't be taken
+down, since two wouldn't hold all of the water.
+
+**Try it on the drawing board.** Time stands still there, and the game doesn't change until you
+press Enter. The board shows the station with your plan, and how the day will end if you give no
+more orders. You see the trace at midnight and any clash. You also see the broken cups, the mood and
+the shuttle, each without the plan and then with it. There, `r` gives tonight's report.
+
+## Known limits
+- The trace names only one cause, and doesn't try the day without it. So moving that event may leave
+  some of the rattle, or all of it if the same people would have walked that way for another event.
+- When a crowd more than cancels the layout and tips the ring another way, its event is named, even
+  if the wobble would be worse with nobody out.
+- The layout may be named wrongly for a while after a change in the middle of an event.
+- After an order in a pause, the Cause line can name an innocent event until time moves.
+- When you build a room, places are given out afresh, nearest home first, whatever the time. So
+  building during an event, or between two of one kind, may make people miss it.
+- The steward can say "or buy pumps" when there are none to buy, and "no seat at lunch" when the
+  headline canteen seats everybody.
+- On the board at night, the gauges give yesterday's cups and Worst line above the coming day's
+  trace.
+- On the board, Alt with a key, or an arrow key that's split by a slow link, reads as Escape and
+  drops the plan. The key then acts on the real game.
+- In a window that's too small, `q` quits without asking.
 
 ## What's proved
 The proofs stop short of the keyboard and the screen. So for every rule here, which key does what,
