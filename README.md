@@ -99,81 +99,80 @@ the shuttle, each without the plan and then with it. There, `r` gives tonight's 
 - In a window that's too small, `q` quits without asking.
 
 ## What's proved
-The proofs stop short of the keyboard and the screen. So for every rule here, which key does what,
-and that the screen shows the right names, prices and figures, are only tested.
+`stet prove` shows that these rules always hold. They are about the game behind the screen, and the
+next section says where they stop.
 
 - **Water.** The tanks always hold 120 whole casks between them, and none overflows or goes below
   empty. Only the pumps and your orders about a tank move it.
 - **The pumps.** In every tick, which is two minutes of the game, they make the available transfer
-  that most reduces the imbalance. They rest only if none helps. Which of two equally good transfers
-  they take is only tested.
+  that most reduces the imbalance. They rest only if none helps.
 - **Weight.** The imbalance that the pumps answer to counts every room, all of the water, and every
-  resident where that resident is standing at that moment. The distances, and what a room or a cask
-  weighs, are only tested.
+  resident where that resident is standing at that moment.
 - **Walking.** In a tick, nobody moves more than one step, and no order moves anybody. Each tick
   takes everybody a step nearer the latest event that they're due at, or else nearer home, until
-  they're there. That they arrive in time, and are home by midnight, is only tested.
+  they're there.
 - **The shuttle.** Newcomers step off at the hub, the latest to arrive are the first to leave, and
   those who stay aren't moved. A newcomer who asks for a bed is turned away only if every home is
-  full. How many ask, and how many leave, are only tested.
+  full.
 - **Beds.** Everybody's home is standing, and no home has more people than beds. A home can be taken
-  down just when the others have enough beds, and then its people all get one. Which home they get
-  is only tested.
+  down just when the others have enough beds, and then its people all get one.
 - **Places.** No room is booked for more people than it has places, and every booking is for an
-  event that's on the timetable. People who are only passing through a room don't count. How many
-  places a room has, that free ones are given out, and who gets them, are only tested.
+  event that's on the timetable.
 - **Orders.** One that's refused changes nothing in the settlement. One that's carried out costs its
   price, and the credits never go below zero. It's refused as too costly just when its price is more
-  than you have. Taking a room down removes that room and no other. Unless this list says so, what
-  an order's price is, and what the order does, are only tested.
+  than you have. Taking a room down removes that room and no other.
 - **A new room's event** starts with the latest of its kind, or at the usual time if there's none,
-  and building it moves no other event. That building before any of them begins keeps nobody away is
-  only tested.
+  and building it moves no other event.
 - **Taking down a tank** is refused just when it holds more casks than you have credits, or is one
   of the last three. Otherwise it costs 1 credit a cask, takes no time, and removes that tank and no
   other, so the pumps choose among those that are left. Those keep their valves and their own water.
-  Each cask goes to the emptiest, or to the oldest of those. That the game keeps track of which tank
-  is older is only tested.
+  Each cask goes to the emptiest, or to the first of those in the game's list of tanks.
 - **The trace.** For each ten minutes, it keeps the worst wobble that was measured, with the cause
-  that was named at that moment. That the wobble is measured in every tick, and that the right cause
-  is named, are only tested.
+  that was named at that moment.
 - **Shut valves** are blamed only at a moment when the cups rattle, and a trial run of the pumps
-  with every valve open stills them. That trial itself, and that they're blamed whenever they should
-  be, are only tested.
-- **The steward asks for the valves** whenever the cups rattle by day, and that trial stills them
-  with every valve open, but not with the valves as they are. When else the steward asks for them is
-  only tested.
-- **Clashes.** Finding who missed an event by a clash is only tested. From those people, the game
-  picks the event that the most missed, and counts them. It picks none if that's fewer than three.
-  Moving an event or taking a room down clears that warning, and no other order does. Which of two
-  equally missed events is picked, and when the steward speaks of it, are only tested.
+  with every valve open stills them. The steward asks for the valves whenever the cups rattle by
+  day, and that trial stills them with every valve open, but not with the valves as they are.
+- **Clashes.** From the people who were found to have missed an event by a clash, the game picks the
+  event that the most missed, and counts them. It picks none if that's fewer than three. Moving an
+  event or taking a room down clears that warning, and no other order does.
 - **Plans.** Opening the drawing board, giving orders there, taking them back and dropping the plan
   leave the game, its luck, its pace and its pause exactly as they were. An accepted order goes at
   the end of the plan, a refused one doesn't, and taking one back removes the last. Carrying out the
-  plan gives just its orders, one by one, with no mark of any that you took back.
+  plan gives you a copy of the game that has had just its orders, one by one, with no mark of any
+  that you took back.
 - **The forecast** is always for the plan as it now stands, beside one for no plan. Each gives the
   report, shuttle, credits, trace and clash of a copy of the game that's played to the next
   midnight.
 
-Plans and the forecast both work on a copy of the game. That the copy takes an order and passes a
-tick just as the real game does, and that the real clock stays stopped meanwhile, are only tested.
-
 ## What's only tested
-Everything else: gravity, spin and wobble, broken cups, which event gets the blame, the daily tally
-and the mood, the steward's other advice, the picture, the rest of the screen and the keys. Tests
-also play whole games, to see that care wins and a lopsided station doesn't. Colors and the stars
-have no test. Arithmetic that overflows is caught as the game runs.
+`stet test --scripts` checks the rest. That takes in the keyboard and the whole screen, so which key
+does what, and that the right names, prices and figures are shown, are only tested. So are gravity,
+spin and wobble, broken cups, which cause gets the blame, the daily tally, the mood and the
+steward's other advice. Colors and the stars have no test. Arithmetic that overflows is caught as
+the game runs.
 
-Blame is tested on random stations too: an event isn't named after its crowd has gone and the ring
-has been at rest, or while its crowd is on the way and has barely added to a rattle, or for a layout
-that the pumps couldn't mend before or after a change. With the valves set at dawn, the layout isn't
-named for a rattle that the events made. The name is also compared with what happens when events are
-called off. Shut valves are checked against a plain trial of the pumps through days of random
-orders, and clashes and flat concerts against a plain count of who was where.
+These things lie close to the proved rules, but they too are only tested.
 
-Tanks are taken down at random moments of an event, and no event is named for a rattle that's much
-the same both with nobody out and without that event. Crowds are turned toward new rooms, and get
-the same names whichever event started first.
+| Beside the proof about | Only tests check |
+|-|-|
+| The pumps | which of two equally good transfers they take |
+| Weight | the distances, and what a room or a cask weighs |
+| Walking | that people arrive in time, and are home by midnight |
+| The shuttle | how many ask to come, and how many leave |
+| Beds | which home people get |
+| Places | how many a room has, that free ones are given out, and who gets them |
+| Orders | each order's price and what it does, unless the list above gives it |
+| A new room's event | that building before any event of its kind begins keeps nobody away |
+| Taking down a tank | that the list of tanks runs from the oldest to the newest |
+| The trace | that the wobble is measured in every tick, and that the right cause is named |
+| Shut valves | the trial itself, that they're blamed whenever they should be, and when else the steward asks |
+| Clashes | finding who missed an event, which of two equally missed is picked, and when the steward speaks of it |
+| Plans and the forecast | that the copy takes an order and passes a tick just as the real game does, and that the real clock stays stopped meanwhile |
+
+The tests play the first game above. They also play whole games, to see that care wins and a
+lopsided station doesn't. On random stations, the cause that's named is compared with what happens
+when events are called off. Shut valves are checked against a plain trial of the pumps through days
+of random orders, and clashes and flat concerts against a plain count of who was where.
 
 Random plans on the drawing board, at any hour, are compared for two days with games that are played
 without it. A script times the board's keys on a full station, and taking back the last of 20,000
